@@ -1,0 +1,40 @@
+// Amounts of feed through the year. People think in months, and the sums are done in weeks.
+import ./calendar { Month, Week, days_in_year, weeks_in_year }
+
+// Grams of dry matter a day. Whole grams keep every sum exact.
+pub type Grams = Int where it >= 0
+
+// An amount for each week.
+pub type Curve = List<Grams> where it.size == weeks_in_year
+
+pub fn by_week(amount: pure fn(Week) -> Grams) -> Curve {
+  claim every week in 0..weeks_in_year { result[week] == amount(week) }
+
+  List.filled_by(weeks_in_year, week => amount(week))
+}
+
+// Puts each month's figure at the middle of that month, and joins them with straight lines.
+pub fn from_months(months: [Grams]) -> Curve {
+  require months.size == 12
+
+  by_week(week => on_day(months, week * 7 + 3))
+}
+
+fn on_day(months: [Grams], day: Int) -> Grams {
+  next = Month.all.count(month => middle_day(Int(month)) <= day)
+  (from, to) = (middle_day(next - 1), middle_day(next))
+  (earlier, later) = (months[(next + 11) % 12], months[next % 12])
+  (earlier * (to - day) + later * (day - from)) / (to - from)
+}
+
+// Month -1 is last December, and month 12 is next January.
+fn middle_day(index: Int) -> Int {
+  month = Month.all[index.floor_mod(12)]
+  index.floor_div(12) * days_in_year + month.first_day + month.days / 2
+}
+
+pub fn peak(curve: [Grams]) -> Grams {
+  claim every amount in curve { amount <= result }
+
+  curve.max() else 0
+}
