@@ -1,0 +1,77 @@
+// What the paddocks grow, set against what the flock eats. Each week stands alone, so grass that's
+// spare in one week doesn't feed the next.
+import ./calendar { Stretch, Week, WeekCount, week_after, weeks_in_year }
+import ./curve { Curve, Grams, by_week }
+import ./farm { Farm, Paddock }
+
+// Days of feed for the whole flock, in tenths. They're rounded once for each week, so every total
+// on the page is the exact sum of its parts.
+pub type DayTenths = Int
+
+pub data Budget { demand: Curve, supply: Curve }
+
+pub fn Budget.of_farm(farm: Farm) -> Budget {
+  Budget { demand: farm.flock.demand(), supply: total_growth(farm.paddocks) }
+}
+
+pub fn total_growth(paddocks: [Paddock]) -> Curve {
+  claim every week in 0..weeks_in_year { result[week] == paddocks.sum(it => it.sward()[week]) }
+
+  var total = by_week(_ => 0)
+  for at, paddock in paddocks {
+    invariant every week in 0..weeks_in_year {
+      total[week] == paddocks[..at].sum(it => it.sward()[week])
+    }
+
+    sward = paddock.sward()
+    total = by_week(week => total[week] + sward[week])
+  }
+
+  total
+}
+
+pub fn Budget.shortfall(self, week: Week) -> Grams { max(@demand[week] - @supply[week], 0) }
+
+pub fn Budget.surplus(self, week: Week) -> Grams { max(@supply[week] - @demand[week], 0) }
+
+// A week that grows half of what the flock eats needs three and a half days of hay.
+pub fn Budget.hay(self, week: Week) -> DayTenths {
+  claim 0 <= result <= 70
+  claim if @supply[week] >= @demand[week] { result == 0 }
+  claim if @supply[week] == 0 and @demand[week] > 0 { result == 70 }
+
+  demand = @demand[week]
+  if demand == 0 { return 0 }
+  (70 * @shortfall(week) + demand / 2) / demand
+}
+
+pub fn Budget.hay_in(self, stretch: Stretch) -> DayTenths {
+  stretch.weeks().sum(week => @hay(week))
+}
+
+pub fn Budget.kg_short_in(self, stretch: Stretch) -> Int {
+  stretch.weeks().sum(week => @shortfall(week)) * 7 / 1000
+}
+
+pub fn Budget.kg_spare_in(self, stretch: Stretch) -> Int {
+  stretch.weeks().sum(week => @surplus(week)) * 7 / 1000
+}
+
+pub fn Budget.is_hungry(self, week: Week) -> Bool { @hay(week) > 0 }
+
+// Each unbroken run of weeks that need hay, in the order that they begin.
+pub fn Budget.gaps(self) -> List<Stretch> {
+  if calendar.whole_year.weeks().all(week => @is_hungry(week)) { return [calendar.whole_year] }
+
+  var gaps = List<Stretch>()
+  for first in 0..weeks_in_year {
+    if not @is_hungry(first) or @is_hungry(week_after(first, -1)) { continue }
+    var last: Week = first
+    while @is_hungry(week_after(last, 1)) { last = week_after(last, 1) }
+    gaps.push(Stretch.spanning(first, last))
+  }
+
+  gaps
+}
+
+pub fn Budget.gap_at(self, week: Week) -> Stretch? { @gaps().first_where(gap => gap.has(week)) }

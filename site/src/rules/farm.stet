@@ -1,0 +1,49 @@
+// A farm's figures, just as the farmer entered them. All feed is counted as dry matter.
+import json { Json }
+import ./curve { Curve, by_week, from_months }
+
+pub type Tenths = Decimal(1)
+
+// The limits are far beyond any real farm's. They catch a figure that's in the wrong unit.
+pub type Ewes = Int where 1 <= it <= 100_000, "Enter a whole number from 1 to 100,000."
+pub type Hectares = Tenths where 0.1 <= it <= 10_000.0, "Enter from 0.1 to 10,000 hectares."
+
+// Kilograms that a hectare grows in a day.
+pub type GrowthRate = Tenths where 0.0 <= it <= 200.0, "Enter from 0 to 200 kg."
+
+// Kilograms that a ewe eats in a day, along with her lambs.
+pub type Intake = Tenths where 0.0 <= it <= 10.0, "Enter from 0 to 10 kg."
+
+pub table Drainage | label: Str      | ground: Str {
+  free             | "Free-draining" | "free-draining"
+  moderate         | "Moderate"      | "moderately drained"
+  wet              | "Heavy and wet" | "heavy, wet"
+}
+
+pub data Flock { ewes: Ewes, monthly_intake: [Intake; 12] }
+
+pub data Paddock {
+  key id: Text,
+  name: Text,
+  area: Hectares,
+  drainage: Drainage,
+  monthly_growth: [GrowthRate; 12],
+}
+
+pub data Farm { flock: Flock, paddocks: List<Paddock> }
+pub Farm is Json
+
+pub fn Flock.demand(self) -> Curve {
+  each_ewe = from_months(@monthly_intake.map(kg => kg.units * 100))
+  by_week(week => each_ewe[week] * @ewes)
+}
+
+// What the whole paddock grows now.
+pub fn Paddock.sward(self) -> Curve {
+  @yield_at(from_months(@monthly_growth.map(kg => kg.units * 100)))
+}
+
+// What the whole paddock would grow, if each hectare grew this much.
+pub fn Paddock.yield_at(self, each_hectare: Curve) -> Curve {
+  by_week(week => each_hectare[week] * @area.units / 10)
+}

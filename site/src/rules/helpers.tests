@@ -1,0 +1,18 @@
+// Farms whose figures are the same all year, so that their sums can be done by hand.
+import ./farm { Farm, Flock, GrowthRate, Hectares, Paddock }
+
+pub fn level_paddock(name: Str, area: Hectares, growth: GrowthRate) -> Paddock {
+  Paddock { id: name, name, area, drainage: :free, monthly_growth: [growth; 12] }
+}
+
+// The flock eats 140 kg a day, and the paddocks grow 40 and 60. So each week needs two days of hay,
+// and every 20 kg a day is worth one day in a week.
+pub fn level_farm() -> Farm {
+  Farm {
+    flock: Flock { ewes: 100, monthly_intake: [1.4; 12] },
+    paddocks: [
+      level_paddock("Bank", 2.0, 20.0),
+      Paddock { ..level_paddock("Bog", 1.5, 40.0), drainage: :wet },
+    ],
+  }
+}
