@@ -22,6 +22,9 @@ pub table Month | label: Str  | short: Str | first_day: Int | days: Int {
   december      | "December"  | "Dec"      | 334            | 31
 }
 
+// The week that the 15th falls in.
+pub fn Month.middle_week(self) -> Week { (@first_day + 14) / 7 }
+
 pub fn week_after(week: Week, count: Int) -> Week { (week + count).floor_mod(weeks_in_year) }
 
 // How many weeks forward it is from one week to another.

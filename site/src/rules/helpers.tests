@@ -1,5 +1,8 @@
-// Farms whose figures are the same all year, so that their sums can be done by hand.
+// Farms and forages that are the same all year, so that their sums can be done by hand.
+import ./calendar { Stretch }
+import ./curve { by_week }
 import ./farm { Farm, Flock, GrowthRate, Hectares, Paddock }
+import ./forage { Forage }
 
 pub fn level_paddock(name: Str, area: Hectares, growth: GrowthRate) -> Paddock {
   Paddock { id: name, name, area, drainage: :free, monthly_growth: [growth; 12] }
@@ -14,5 +17,20 @@ pub fn level_farm() -> Farm {
       level_paddock("Bank", 2.0, 20.0),
       Paddock { ..level_paddock("Bog", 1.5, 40.0), drainage: :wet },
     ],
+  }
+}
+
+// It's sown on April 9, can be grazed ten weeks later, and gives half as much in its first year.
+pub fn level_forage(name: Str, kg_a_hectare: u8) -> Forage {
+  Forage {
+    name,
+    family: :grass,
+    soils: [:free],
+    years: 3,
+    rest_weeks: 3,
+    establishing: Stretch { first: 14, length: 10 },
+    first_year_percent: 50,
+    full_growth: by_week(_ => Int(kg_a_hectare) * 1000),
+    note: "",
   }
 }

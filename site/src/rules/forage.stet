@@ -1,0 +1,73 @@
+// Something to sow, and what a hectare of it gives in its sowing year and in a settled one.
+import ./calendar { Stretch, weeks_in_year }
+import ./curve { Curve, by_week }
+import ./farm { Drainage }
+
+pub table Family | label: Str {
+  grass          | "Grass"
+  legume         | "Legume"
+  herb           | "Herb"
+  mixture        | "Mixture"
+  crop           | "Grazing crop"
+}
+
+pub table Lifespan | label: Str {
+  annual           | "One season"
+  short            | "2 to 4 years"
+  long             | "5 years or more"
+}
+
+pub table Rest | label: Str {
+  short        | "Up to 3 weeks"
+  medium       | "4 to 5 weeks"
+  long         | "6 weeks or more"
+  grazed_once  | "Grazed only once"
+}
+
+pub type Years = Int where it >= 1
+pub type Percent = Int where 0 <= it <= 100
+
+pub data Forage {
+  key name: Text,
+  family: Family,
+  soils: List<Drainage>,
+  years: Years,
+  rest_weeks: Int?,       // This is none for a crop that doesn't grow back.
+  establishing: Stretch,  // It runs from sowing until the week before the first grazing.
+  first_year_percent: Percent,
+  full_growth: Curve,
+  note: Text,
+}
+
+pub fn Forage.is_annual(self) -> Bool { @years == 1 }
+
+pub fn Forage.lifespan(self) -> Lifespan {
+  match @years {
+    1 => :annual
+    2..=4 => :short
+    else => :long
+  }
+}
+
+pub fn Forage.rest(self) -> Rest {
+  weeks = @rest_weeks else return :grazed_once
+  if weeks <= 3 { :short } else if weeks <= 5 { :medium } else { :long }
+}
+
+// The sowing year is the 52 weeks from the day of sowing, so an autumn sowing's wait is all in it.
+pub fn Forage.sowing_year(self) -> Curve {
+  claim every week in 0..weeks_in_year {
+    if @establishing.has(week) { result[week] == 0 }
+  }
+
+  by_week(week => if @establishing.has(week) {
+    0
+  } else {
+    @full_growth[week] * @first_year_percent / 100
+  })
+}
+
+// An annual never settles. It's sown again each year, and has the same wait each time.
+pub fn Forage.settled_year(self) -> Curve {
+  if @is_annual() { @sowing_year() } else { @full_growth }
+}
