@@ -1,0 +1,129 @@
+// Trying a forage in a paddock. A trial only reads the farm, and gives back nothing that could be
+// saved in its place.
+import ./budget { Budget, DayTenths }
+import ./calendar { Stretch, Week, weeks_in_year, whole_year }
+import ./curve { Curve, by_week }
+import ./farm { Farm, Paddock }
+import ./forage { Forage }
+
+// A paddock that might be reseeded. The farm's supply is split into what this paddock grows, which
+// a reseeding destroys, and what the rest of the farm does.
+pub type Site {
+  pub readonly paddock: Paddock,
+  pub readonly budget: Budget,
+  pub readonly old_sward: Curve,
+  pub readonly elsewhere: Curve,
+}
+  claim every week in 0..weeks_in_year {
+    @budget.supply[week] == @old_sward[week] + @elsewhere[week]
+  }
+
+pub fn sites(farm: Farm) -> List<Site> {
+  claim result.map(site => site.paddock) == farm.paddocks
+  claim every site in result {
+    site.budget == Budget.of_farm(farm) and site.old_sward == site.paddock.sward()
+  }
+
+  whole_farm = Budget.of_farm(farm)
+  farm.paddocks.map(paddock => {
+    old_sward = paddock.sward()
+    elsewhere = by_week(week => whole_farm.supply[week] - old_sward[week])
+    Site { paddock, budget: whole_farm, old_sward, elsewhere }
+  })
+}
+
+pub fn Site.suits(self, forage: Forage) -> Bool { forage.soils.has(@paddock.drainage) }
+
+// One year of a trial. Only `Site.replace_sward` makes one, so none can count the old sward too.
+pub type Outcome {
+  pub readonly before: Budget,
+  pub readonly after: Budget,
+  pub readonly new_growth: Curve,
+  pub readonly establishing: Stretch?,
+}
+
+// The flock eats what it did before, and the farm grows what its other paddocks do and what the new
+// sowing does. Nothing of the old sward is left.
+spec fn is_replacement(outcome: Outcome, site: Site, each_hectare: Curve) -> Bool {
+  outcome.before == site.budget
+    and outcome.after.demand == site.budget.demand
+    and every week in 0..weeks_in_year {
+      outcome.new_growth[week] == each_hectare[week] * site.paddock.area.units / 10
+        and outcome.after.supply[week] == site.elsewhere[week] + outcome.new_growth[week]
+    }
+}
+
+pub fn Site.sowing_year(self, forage: Forage) -> Outcome {
+  claim is_replacement(result, self, forage.sowing_year())
+
+  // She's never promised less hay in a week when the paddock is a seedbed.
+  claim every week in 0..weeks_in_year {
+    if forage.establishing.has(week) {
+      result.new_growth[week] == 0 and result.after.hay(week) >= @budget.hay(week)
+    }
+  }
+
+  @replace_sward(forage.sowing_year(), forage.establishing)
+}
+
+pub fn Site.settled_year(self, forage: Forage) -> Outcome {
+  claim is_replacement(result, self, forage.settled_year())
+
+  @replace_sward(forage.settled_year(), if forage.is_annual() { forage.establishing } else { none })
+}
+
+fn Site.replace_sward(self, each_hectare: Curve, establishing: Stretch?) -> Outcome {
+  new_growth = @paddock.yield_at(each_hectare)
+  supply = by_week(week => @elsewhere[week] + new_growth[week])
+  Outcome {
+    before: @budget,
+    after: Budget { demand: @budget.demand, supply },
+    new_growth,
+    establishing,
+  }
+}
+
+// Grazing days that a reseeding gains and loses.
+pub data Ledger {
+  hay_before: DayTenths = 0,
+  gained: DayTenths = 0,
+  lost_establishing: DayTenths = 0,
+  lost_otherwise: DayTenths = 0,
+  hay_after: DayTenths = 0,
+}
+
+pub fn Ledger.net(self) -> DayTenths { @gained - @lost_establishing - @lost_otherwise }
+
+pub fn Outcome.ledger(self, stretch: Stretch = whole_year) -> Ledger {
+  claim result.hay_before == @before.hay_in(stretch) and result.hay_after == @after.hay_in(stretch)
+  claim result.net() == result.hay_before - result.hay_after
+  claim result.gained >= 0 and result.lost_establishing >= 0 and result.lost_otherwise >= 0
+
+  // More grass in a week that already has enough gains nothing.
+  claim result.gained <= result.hay_before
+
+  var ledger = Ledger {}
+  for week in stretch.weeks() {
+    (before, after) = (@before.hay(week), @after.hay(week))
+    ledger.hay_before += before
+    ledger.hay_after += after
+    if after <= before {
+      ledger.gained += before - after
+    } else if @is_establishing(week) {
+      ledger.lost_establishing += after - before
+    } else {
+      ledger.lost_otherwise += after - before
+    }
+  }
+
+  ledger
+}
+
+fn Outcome.is_establishing(self, week: Week) -> Bool {
+  @establishing is some(wait) and wait.has(week)
+}
+
+// The sowing year and all the settled years that follow it, until the forage is spent.
+pub fn Site.lifetime_net(self, forage: Forage) -> DayTenths {
+  @sowing_year(forage).ledger().net() + (forage.years - 1) * @settled_year(forage).ledger().net()
+}

@@ -1,0 +1,45 @@
+import ./helpers { level_farm, level_forage }
+
+// Bank has 2 ha that grow 40 kg a day between them, and the farm needs two days of hay a week.
+fn bank() -> Site { sites(level_farm())[0] }
+
+test "a settled year gains only what the new sowing grows beyond the old sward" {
+  expect bank().settled_year(level_forage("Ley", 30)).ledger()
+    == Ledger { hay_before: 1040, gained: 520, hay_after: 520 }
+}
+
+test "the sowing year loses the old sward while it waits, and then grows thinly" {
+  expect bank().sowing_year(level_forage("Ley", 30)).ledger() == Ledger {
+    hay_before: 1040,
+    lost_establishing: 10 * 20,
+    lost_otherwise: 42 * 5,
+    hay_after: 1450,
+  }
+}
+
+test "a lifetime is one sowing year, and then settled ones" {
+  expect bank().lifetime_net(level_forage("Ley", 30)) == -410 + 2 * 520
+}
+
+test "sowing what's already there gains nothing" {
+  expect bank().settled_year(level_forage("Same", 20)).after == bank().budget
+}
+
+test "feed beyond the flock's appetite gains nothing" {
+  expect bank().settled_year(level_forage("Huge", 250)).ledger().gained == 1040
+}
+
+test "an annual's wait is lost in every year" {
+  annual = Forage { ..level_forage("Rape", 60), years: 1 }
+  expect bank().settled_year(annual).ledger().lost_establishing == 200
+}
+
+test "a wait that runs over New Year is counted in full" {
+  late = Forage { ..level_forage("Late", 60), establishing: Stretch.spanning(48, 3) }
+  expect bank().sowing_year(late).ledger().lost_establishing == 8 * 20
+}
+
+test "a stretch's ledger has only its own weeks" {
+  ledger = bank().sowing_year(level_forage("Ley", 60)).ledger(stretch: Stretch.spanning(22, 26))
+  expect (ledger.lost_establishing, ledger.gained) == (2 * 20, 3 * 10)
+}
