@@ -1,0 +1,71 @@
+// Finding the forages that grow in a stretch of weeks, and narrowing them by facets.
+import ./calendar { Stretch }
+import ./farm { Drainage }
+import ./forage { Forage, Lifespan, Rest }
+import ./trial { Outcome, Site }
+
+// A forage grows in a stretch if a hectare of it averages this many kilograms a day.
+pub const useful_growth = 10
+
+// A forage, with how its two kinds of year would go in one paddock.
+pub data Candidate { forage: Forage, sowing: Outcome, settled: Outcome }
+
+pub fn candidates(site: Site, forages: [Forage]) -> List<Candidate> {
+  forages.map(forage => Candidate {
+    forage,
+    sowing: site.sowing_year(forage),
+    settled: site.settled_year(forage),
+  })
+}
+
+// A facet that's none lets anything through.
+pub data Facets { drainage: Drainage? = none, lifespan: Lifespan? = none, rest: Rest? = none }
+
+pub type Choice = drainage(Drainage?) | lifespan(Lifespan?) | rest(Rest?)
+
+// A choice takes the place of the last one in its own facet, and leaves the others.
+pub fn Facets.choosing(self, choice: Choice) -> Facets {
+  match choice {
+    :drainage(drainage) => Facets { ..self, drainage }
+    :lifespan(lifespan) => Facets { ..self, lifespan }
+    :rest(rest) => Facets { ..self, rest }
+  }
+}
+
+fn Facets.allow(self, forage: Forage) -> Bool {
+  if @drainage is some(drainage) and not forage.soils.has(drainage) { return false }
+  if @lifespan is some(lifespan) and forage.lifespan() != lifespan { return false }
+  if @rest is some(rest) and forage.rest() != rest { return false }
+  true
+}
+
+fn grows_in(forage: Forage, stretch: Stretch) -> Bool {
+  growth = forage.settled_year()
+  stretch.weeks().sum(week => growth[week]) >= useful_growth * 1000 * stretch.length
+}
+
+fn Candidate.matches(self, stretch: Stretch, facets: Facets) -> Bool {
+  facets.allow(@forage) and grows_in(@forage, stretch)
+}
+
+// Those that gain most in the stretch come first. A tie goes to the better settled year.
+pub fn results(all: [Candidate], stretch: Stretch, facets: Facets) -> List<Candidate> {
+  claim is_permutation(result, all.filter(it => it.matches(stretch, facets)))
+
+  // She's never offered a forage that would fail on the ground that she asked about.
+  claim if facets.drainage is some(drainage) {
+    every found in result { found.forage.soils.has(drainage) }
+  }
+
+  all
+    .filter(it => it.matches(stretch, facets))
+    .sorted_by(it => (-it.settled.ledger(stretch: stretch).net(), -it.settled.ledger().net()))
+}
+
+// The number that's shown beside a choice.
+pub fn count_for(all: [Candidate], stretch: Stretch, facets: Facets, choice: Choice) -> Int {
+  claim result == results(all, stretch, facets.choosing(choice)).size
+
+  chosen = facets.choosing(choice)
+  all.count(it => it.matches(stretch, chosen))
+}
