@@ -33,6 +33,8 @@ pub fn Plot.spans(self, stretch: Stretch) -> List<Span> {
 
 pub fn Plot.line(self, curve: Curve) -> Text { path(@points(curve)) }
 
+pub fn Plot.area(self, curve: Curve) -> Text { "{@line(curve)} 52,100 0,100Z" }
+
 // The area between two curves, but only where `upper` is the higher.
 pub fn Plot.band(self, lower: Curve, upper: Curve) -> Text {
   (lows, highs) = (@points(lower), @points(upper))

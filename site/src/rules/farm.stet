@@ -47,3 +47,5 @@ pub fn Paddock.sward(self) -> Curve {
 pub fn Paddock.yield_at(self, each_hectare: Curve) -> Curve {
   by_week(week => each_hectare[week] * @area.units / 10)
 }
+
+pub fn Farm.area(self) -> Tenths { Tenths.units(@paddocks.sum(paddock => paddock.area.units)) }
