@@ -25,7 +25,7 @@ path.line {
 }
 
 .gridline {
-  inset-inline: 0;
+  inset-inline: calc(-1 * var(--gutter, 0px)) 0;
   border-top: 1px solid color-mix(in srgb, var(--foreground) 10%, transparent);
   color: var(--muted-foreground);
 
@@ -40,6 +40,45 @@ path.line {
   > span { position: absolute; top: 0.25rem; translate: -50% }
 }
 
+.chart-label {
+  --shift-x: -50%;
+  --shift-y: -100%;
+  translate: var(--shift-x) var(--shift-y);
+  width: max-content;
+  padding-block: 0.25em;
+  font-size: 1.1em;
+  font-weight: 700;
+  text-align: center;
+
+  /* A halo keeps the words legible where a line passes behind them. */
+  paint-order: stroke;
+  -webkit-text-stroke: 3px color-mix(in srgb, var(--paper) 80%, transparent);
+
+  &.from-start { --shift-x: -0.2em; text-align: left }
+  &.from-end { --shift-x: calc(0.2em - 100%); text-align: right }
+  &.below { --shift-y: 0.35em }
+  &.growth { color: var(--growth-ink) }
+  &.gap { color: var(--gap-ink) }
+  &.aside { font: italic 1.25em var(--font-heading); -webkit-text-stroke: 0 }
+
+  small { display: block; color: var(--foreground); font-size: 0.9em; font-weight: 400 }
+}
+
+.leader {
+  border-left: 1px solid var(--gap-ink);
+
+  &::after {
+    content: "";
+    position: absolute;
+    inset: auto auto -2px -3px;
+    border: 2.5px solid var(--gap-ink);
+    border-radius: 50%;
+  }
+}
+
 @container (width < 27rem) {
-  .month-ending { display: none }
+  .month-ending, .callout small { display: none }
+  .chart-label { font-size: 0.95em }
+  .chart-label.aside { font-size: 1em }
+  .callout, .chart-label.aside { max-width: 5.2em }
 }

@@ -24,7 +24,7 @@
   --loss-fill: light-dark(#dd6b5c, #c0503f);
 }
 
-body, dialog { background: var(--paper) }
+html, body, dialog { background: var(--paper) }
 
 h1, h2, h3 { font-family: var(--font-heading); font-weight: 700 }
 

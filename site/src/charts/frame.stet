@@ -1,8 +1,12 @@
 // The parts that every chart is made of. They go one over another in an element of class "plot".
 import ../rules/calendar { Month, Stretch, Week }
-import ../rules/curve { Grams }
+import ../rules/curve { Curve, Grams }
 import ../words
+import ./notes
 import ./plot { Plot }
+
+// The share of a chart's height, in percent, that a label needs.
+pub const label_height = 12.0
 
 pub view Drawing(description: Str, children: view()) {
   <svg viewBox="0 0 52 100" preserveAspectRatio="none" role="img" aria-label={description}>
@@ -25,25 +29,40 @@ pub view Gridlines(plot: Plot) {
 pub view Months(plot: Plot) {
   <div class="months" aria-hidden="true">
     for month in Month.all {
-      <span style.left="{plot.across(month.middle_week())}%">
+      <span style.left="{plot.across_month(month)}%">
         {month.short.first_bytes(1)}<span class="month-ending">{month.short[1..]}</span>
       </span>
     }
   </div>
 }
 
-// Words that sit at a point on the chart. Near an edge they slide inward, so they're never cut off.
+// Words that sit just above a point on the chart, or under it if they have the class "below".
 pub view Label(plot: Plot, week: Week, amount: Grams, children: view(), ...span) {
-  live across = plot.across(week)
+  live anchor = notes.anchor(calendar.weeks_between(plot.first_week, week))
 
   <span
-    class="chart-label"
-    class.at-left={@across < 15.0}
-    class.at-right={@across > 85.0}
-    style.left="{@across}%"
+    class="chart-label from-{@anchor.name}"
+    style.left="{plot.across(week)}%"
     style.top="{plot.down(amount)}%"
     ...
   >
     children()
   </span>
+}
+
+// A line's name, which clears the line for a few weeks on each side. The lower of two lines is
+// named from below, if there's room.
+pub view LineName(plot: Plot, line: Curve, week: Week, is_lower: Bool, children: view(), ...Label) {
+  nearby = List.filled_by(5, i => line[calendar.week_after(week, i - 2)]).sorted()
+  is_below = is_lower and plot.down(nearby[0]) < 100.0 - label_height
+
+  <Label
+    plot={plot}
+    week={week}
+    amount={nearby[if is_below { 0 } else { 4 }]}
+    class.below={is_below}
+    ...
+  >
+    children()
+  </Label>
 }

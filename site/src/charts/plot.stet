@@ -1,6 +1,6 @@
 // Turns curves into shapes. A drawing is 52 wide, one for each week, and 100 high. The style sheet
 // stretches it to any size, and its labels are placed over it in percent, so they never stretch.
-import ../rules/calendar { Stretch, Week, week_after, weeks_between, weeks_in_year }
+import ../rules/calendar { Month, Stretch, Week, week_after, weeks_between, weeks_in_year }
 import ../rules/curve { Curve, Grams }
 import ./scale { Scale }
 
@@ -16,6 +16,12 @@ data Point { x: F64, y: F64 }
 // How far the middle of a week is from the left, in percent.
 pub fn Plot.across(self, week: Week) -> F64 {
   percent(weeks_between(@first_week, week)) + percent(1) / 2.0
+}
+
+// The same for the middle of a month.
+pub fn Plot.across_month(self, month: Month) -> F64 {
+  day = (month.first_day + month.days / 2 - @first_week * 7).floor_mod(calendar.days_in_year)
+  percent(day) / 7.0
 }
 
 // How far an amount is from the top, in percent.

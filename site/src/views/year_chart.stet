@@ -2,11 +2,14 @@
 import ../charts/frame { Drawing, Gridlines, Months }
 import ../charts/plot { Plot }
 import ../charts/scale { Scale }
+import ../rules/budget { Budget }
+import ../rules/curve { by_week }
 import ../state/my_farm
+import ./year_notes { YearNotes }
 
 pub view YearChart() {
   live feed = my_farm.feed
-  live plot = Plot { scale: Scale.fitting([@feed.supply, @feed.demand]) }
+  live plot = plot_for(@feed)
 
   <figure class="year-chart">
     <div class="plot">
@@ -19,6 +22,12 @@ pub view YearChart() {
       </Drawing>
       <Gridlines plot={@plot}/>
       <Months plot={@plot}/>
+      <YearNotes plot={@plot} feed={@feed}/>
     </div>
   </figure>
+}
+
+fn plot_for(feed: Budget) -> Plot {
+  room_for_callouts = by_week(week => feed.demand[week] * 5 / 4)
+  Plot { scale: Scale.fitting([feed.supply, room_for_callouts]) }
 }

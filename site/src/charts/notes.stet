@@ -1,0 +1,65 @@
+// Decides where the year chart's words go, so that they keep clear of each other for any farm.
+import ../rules/budget { Budget }
+import ../rules/calendar { Stretch, Week, weeks_in_year, whole_year }
+import ../rules/curve { Grams }
+
+// A label is about this many weeks wide on a phone, which is where room is tightest.
+const label_weeks = 12
+
+// A note that points down at the worst week of a gap, from a height that clears both lines.
+pub data Callout { gap: Stretch, key week: Week, height: Grams }
+
+// The worst gaps go first. One is left out if it would crowd another, or the lines' names.
+pub fn callouts(feed: Budget) -> List<Callout> {
+  var placed = List<Callout>()
+  for gap in feed.gaps().sorted_by(it => -feed.hay_in(it)) {
+    week = middle_best(gap.weeks(), it => feed.shortfall(it))
+    callout = Callout { gap, week, height: highest_line_under(feed, week) }
+    if is_clear_of(placed, week) and not free_weeks(placed + [callout]).is_empty() {
+      placed.push(callout)
+    }
+  }
+
+  placed
+}
+
+// The lines are named where they're farthest apart.
+pub fn naming_week(feed: Budget, placed: [Callout]) -> Week {
+  middle_best(free_weeks(placed), week => feed.shortfall(week) + feed.surplus(week))
+}
+
+// The week with the highest score, or the middle one of several that tie.
+pub fn middle_best(weeks: [Week], score: fn(Week) -> Int) -> Week {
+  best = weeks.map(week => score(week)).max() else panic("there are no weeks to choose from")
+  tied = weeks.filter(week => score(week) == best)
+  tied[tied.size / 2]
+}
+
+// Which part of a label is at its week. Near an edge that's one end, so that it isn't cut off.
+pub type Anchor = start | middle | end
+
+pub fn anchor(column: Week) -> Anchor {
+  if column < label_weeks / 2 { return :start }
+  if column >= weeks_in_year - label_weeks / 2 { :end } else { :middle }
+}
+
+fn label_center(week: Week) -> Int {
+  match anchor(week) {
+    :start => week + label_weeks / 2
+    :middle => week
+    :end => week - label_weeks / 2
+  }
+}
+
+fn free_weeks(placed: [Callout]) -> List<Week> {
+  whole_year.weeks().filter(week => is_clear_of(placed, week))
+}
+
+fn is_clear_of(placed: [Callout], week: Week) -> Bool {
+  placed.all(other => (label_center(other.week) - label_center(week)).abs() >= label_weeks)
+}
+
+fn highest_line_under(feed: Budget, week: Week) -> Grams {
+  under = whole_year.weeks().filter(other => (other - label_center(week)).abs() <= label_weeks / 2)
+  curve.peak(under.map(other => max(feed.supply[other], feed.demand[other])))
+}

@@ -1,0 +1,7 @@
+figure { margin: 0 }
+
+.plot {
+  --gutter: 2.6rem;
+  height: clamp(14rem, 26vw, 19rem);
+  margin: 2.2rem 0 2rem var(--gutter);
+}

@@ -1,0 +1,46 @@
+// The words on the year chart, which take the place of a legend.
+import ../charts/frame { Label, LineName, label_height }
+import ../charts/notes { Callout }
+import ../charts/plot { Plot }
+import ../rules/budget { Budget }
+import ../rules/calendar { Week }
+import ../words
+
+pub view YearNotes(plot: Plot, feed: Budget) {
+  live callouts = notes.callouts(feed)
+
+  <LineNames plot={plot} feed={feed} week={notes.naming_week(feed, @callouts)}/>
+  for callout in @callouts { <GapNote plot={plot} feed={feed} callout={callout}/> }
+}
+
+view LineNames(plot: Plot, feed: Budget, week: Week) {
+  (grown, eaten) = (feed.supply[week], feed.demand[week])
+
+  <LineName plot={plot} line={feed.supply} week={week} is_lower={grown < eaten} class="growth">
+    "Grass grown"
+  </LineName>
+  <LineName plot={plot} line={feed.demand} week={week} is_lower={grown >= eaten}>
+    "Flock’s needs"
+  </LineName>
+  if plot.down(eaten) - plot.down(grown) > 2.0 * label_height {
+    <Label plot={plot} week={week} amount={(grown + eaten) / 2} class="growth aside below">
+      "Grass to spare"
+    </Label>
+  }
+}
+
+view GapNote(plot: Plot, feed: Budget, callout: Callout) {
+  week = callout.week
+  height = min(callout.height + plot.scale.top / 20, plot.scale.top * 17 / 20)
+  mid_gap = (feed.supply[week] + feed.demand[week]) / 2
+
+  <div
+    class="leader"
+    style.left="{plot.across(week)}%"
+    style.top="{plot.down(height)}%"
+    style.bottom="{100.0 - plot.down(mid_gap)}%"
+  ></div>
+  <Label plot={plot} week={week} amount={height} class="gap callout">
+    "{words.days(feed.hay_in(callout.gap))} of hay" <small>{callout.gap.label()}</small>
+  </Label>
+}
