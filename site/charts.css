@@ -64,6 +64,33 @@ path.line {
   small { display: block; color: var(--foreground); font-size: 0.9em; font-weight: 400 }
 }
 
+.weeks { inset-block: 0 }
+
+.weeks.chosen { background: color-mix(in srgb, var(--foreground) 6%, transparent) }
+
+.year-chart .weeks.chosen {
+  border: solid color-mix(in srgb, var(--foreground) 45%, transparent);
+  border-width: 2px 1px 0;
+  border-top-color: var(--foreground);
+}
+
+.chart-label.chosen-dates {
+  padding-inline: 0.6em;
+  background: var(--foreground);
+  color: var(--paper);
+  font-size: 1em;
+  -webkit-text-stroke: 0;
+}
+
+/* A finger can still scroll the page up and down from here. */
+.plot > .brush {
+  inset: 0;
+  cursor: col-resize;
+  pointer-events: auto;
+  touch-action: pan-y;
+  user-select: none;
+}
+
 .leader {
   border-left: 1px solid var(--gap-ink);
 

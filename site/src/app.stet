@@ -1,8 +1,10 @@
+import ./views/brush
 import ./views/headline { Headline }
+import ./views/week_picker { WeekPicker }
 import ./views/year_chart { YearChart }
 
 view Page() {
-  <div class="page">
+  <div class="page" on.keydown.escape={brush.cancel()}>
     <header class="masthead">
       <h1>"Forage for the Hungry Weeks"</h1>
       <p>"Which field to reseed, and with what, to feed less hay"</p>
@@ -12,6 +14,7 @@ view Page() {
         <section aria-label="Your year">
           <Headline/>
           <YearChart/>
+          <WeekPicker/>
         </section>
       </div>
     </main>

@@ -36,6 +36,13 @@ pub view Months(plot: Plot) {
   </div>
 }
 
+// A strip from the top of the chart to the bottom, over some of its weeks.
+pub view Weeks(plot: Plot, stretch: Stretch, kind: Literal) {
+  for i, span in plot.spans(stretch) key i {
+    <div class="weeks {kind}" style.left="{span.left}%" style.width="{span.width}%"></div>
+  }
+}
+
 // Words that sit just above a point on the chart, or under it if they have the class "below".
 pub view Label(plot: Plot, week: Week, amount: Grams, children: view(), ...span) {
   live anchor = notes.anchor(calendar.weeks_between(plot.first_week, week))

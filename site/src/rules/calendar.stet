@@ -62,6 +62,8 @@ pub fn Stretch.spanning(first: Week, last: Week) -> Stretch {
 
 pub fn Stretch.last(self) -> Week { week_after(@first, @length - 1) }
 
+pub fn Stretch.middle(self) -> Week { week_after(@first, @length / 2) }
+
 pub fn Stretch.has(self, week: Week) -> Bool { weeks_between(@first, week) < @length }
 
 pub fn Stretch.is_whole_year(self) -> Bool { @length == weeks_in_year }

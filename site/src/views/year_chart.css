@@ -5,3 +5,6 @@ figure { margin: 0 }
   height: clamp(14rem, 26vw, 19rem);
   margin: 2.2rem 0 2rem var(--gutter);
 }
+
+figcaption { margin-bottom: 0.6rem; color: var(--muted-foreground) }
+figcaption strong { color: var(--foreground) }

@@ -1,10 +1,12 @@
 // The main chart: a year of grass against a year of appetite.
-import ../charts/frame { Drawing, Gridlines, Months }
+import ../charts/frame { Drawing, Gridlines, Label, Months, Weeks }
 import ../charts/plot { Plot }
 import ../charts/scale { Scale }
 import ../rules/budget { Budget }
 import ../rules/curve { by_week }
+import ../state/browsing
 import ../state/my_farm
+import ./brush { Brush }
 import ./year_notes { YearNotes }
 
 pub view YearChart() {
@@ -22,8 +24,21 @@ pub view YearChart() {
       </Drawing>
       <Gridlines plot={@plot}/>
       <Months plot={@plot}/>
+      <Weeks plot={@plot} stretch={browsing.stretch} kind="chosen"/>
+      <Label
+        plot={@plot}
+        week={browsing.stretch.middle()}
+        amount={@plot.scale.top}
+        class="chosen-dates"
+      >
+        {browsing.stretch.label()}
+      </Label>
       <YearNotes plot={@plot} feed={@feed}/>
+      <Brush/>
     </div>
+    <figcaption>
+      <strong>"Drag across the chart"</strong> ", or pick a shaded gap, to find what grows then."
+    </figcaption>
   </figure>
 }
 
