@@ -57,3 +57,14 @@ h1, h2, h3 { font-family: var(--font-heading); font-weight: 700 }
 @media (width < 58rem) {
   .lead { grid-template-columns: minmax(0, 1fr) }
 }
+
+dialog.editor {
+  width: 46rem;
+  max-width: calc(100vw - 1rem);
+
+  h2 { font-size: 1.5rem }
+  form { max-width: none }
+  input:user-invalid { border-color: var(--loss-ink); outline-color: var(--loss-ink) }
+  .fields { display: grid; grid-template-columns: repeat(auto-fill, minmax(11rem, 1fr)); gap: 1rem }
+  .presets { --gap: 0.4rem; margin-bottom: 0.5rem; color: var(--muted-foreground) }
+}

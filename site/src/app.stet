@@ -1,4 +1,5 @@
 import ./views/brush
+import ./views/farm_panel { FarmPanel }
 import ./views/headline { Headline }
 import ./views/week_picker { WeekPicker }
 import ./views/year_chart { YearChart }
@@ -16,6 +17,7 @@ view Page() {
           <YearChart/>
           <WeekPicker/>
         </section>
+        <FarmPanel/>
       </div>
     </main>
   </div>

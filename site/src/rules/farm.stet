@@ -5,14 +5,17 @@ import ./curve { Curve, by_week, from_months }
 pub type Tenths = Decimal(1)
 
 // The limits are far beyond any real farm's. They catch a figure that's in the wrong unit.
+pub const max_growth: Tenths = 200.0
+pub const max_intake: Tenths = 10.0
+
 pub type Ewes = Int where 1 <= it <= 100_000, "Enter a whole number from 1 to 100,000."
 pub type Hectares = Tenths where 0.1 <= it <= 10_000.0, "Enter from 0.1 to 10,000 hectares."
 
 // Kilograms that a hectare grows in a day.
-pub type GrowthRate = Tenths where 0.0 <= it <= 200.0, "Enter from 0 to 200 kg."
+pub type GrowthRate = Tenths where 0.0 <= it <= max_growth, "Enter from 0 to 200 kg."
 
 // Kilograms that a ewe eats in a day, along with her lambs.
-pub type Intake = Tenths where 0.0 <= it <= 10.0, "Enter from 0 to 10 kg."
+pub type Intake = Tenths where 0.0 <= it <= max_intake, "Enter from 0 to 10 kg."
 
 pub table Drainage | label: Str      | ground: Str {
   free             | "Free-draining" | "free-draining"

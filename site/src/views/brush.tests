@@ -1,5 +1,5 @@
 import test_tabs { BrowserTab, css, open_tab }
-import ./helpers { brush_weeks, point_at_week, week_x }
+import ./steps { brush_weeks, point_at_week, week_x }
 
 with test_tabs
 

@@ -4,7 +4,7 @@ import ../state/my_farm
 import ../words
 
 pub view Headline() {
-  live farm = my_farm.farm
+  live farm = my_farm.figures
   live hay = my_farm.feed.hay_in(whole_year)
 
   <hgroup class="headline">

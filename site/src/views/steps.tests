@@ -1,4 +1,6 @@
-import test_tabs { BrowserTab, css }
+import json
+import test_tabs { BrowserTab, css, open_blank_tab }
+import ../rules/farm { Farm }
 
 // The middle of a week on the year chart, in pixels.
 pub fn week_x(tab: BrowserTab, week: Int) -> F64 {
@@ -15,3 +17,12 @@ pub fn brush_weeks(tab: BrowserTab, from: Int, to: Int) {
   point_at_week(tab, to)
   tab.pointer_up()
 }
+
+pub fn open_farm(farm: Farm) -> BrowserTab {
+  tab = open_blank_tab()
+  tab.store(:local, "farm", json.encode(farm))
+  tab.visit("/")
+  tab
+}
+
+pub fn story(tab: BrowserTab) -> Text { tab.texts(css(".headline p")).join("|") }

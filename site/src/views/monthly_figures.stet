@@ -1,0 +1,39 @@
+// Twelve figures for a form, each with a slider to sketch it by and a field to type it in.
+import ../rules/calendar { Month }
+import ../rules/farm { Tenths }
+
+// A figure is none while its field is blank or can't be read. The sliders cover the usual range,
+// and the fields go on to `limit`.
+pub view MonthlyFigures(
+  edit figures: List<Tenths?>,
+  usual_most: Tenths,
+  slider_step: Tenths,
+  limit: Tenths,
+) {
+  <div class="monthly">
+    for i, month in Month.all key i {
+      <div>
+        <input
+          type="range"
+          aria-label="{month.label} slider"
+          tabindex="-1"
+          min="0"
+          max={usual_most.units}
+          step={slider_step.units}
+          value={@figures[i]?.units else 0}
+          on.input={@figures[i] = Tenths.units(value)}
+        />
+        <input
+          type="number"
+          aria-label={month.label}
+          required
+          min="0"
+          max="{limit}"
+          step="0.1"
+          value={edit @figures[i]}
+        />
+        <small aria-hidden="true">{month.short}</small>
+      </div>
+    }
+  </div>
+}
