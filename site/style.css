@@ -26,6 +26,7 @@
 
 html, body, dialog { background: var(--paper) }
 
+h1, h2, h3, p, figure { margin: 0 }
 h1, h2, h3 { font-family: var(--font-heading); font-weight: 700 }
 
 .page {
@@ -66,5 +67,6 @@ dialog.editor {
   form { max-width: none }
   input:user-invalid { border-color: var(--loss-ink); outline-color: var(--loss-ink) }
   .fields { display: grid; grid-template-columns: repeat(auto-fill, minmax(11rem, 1fr)); gap: 1rem }
+  .remove { margin-right: auto }
   .presets { --gap: 0.4rem; margin-bottom: 0.5rem; color: var(--muted-foreground) }
 }

@@ -1,3 +1,5 @@
+import widgets/dialog
+import widgets/toasts
 import ./views/brush
 import ./views/farm_panel { FarmPanel }
 import ./views/headline { Headline }
@@ -21,4 +23,6 @@ view Page() {
       </div>
     </main>
   </div>
+  <dialog.ConfirmDialog/>
+  <toasts.ToastList/>
 }

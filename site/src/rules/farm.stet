@@ -52,3 +52,13 @@ pub fn Paddock.yield_at(self, each_hectare: Curve) -> Curve {
 }
 
 pub fn Farm.area(self) -> Tenths { Tenths.units(@paddocks.sum(paddock => paddock.area.units)) }
+
+// Replaces the paddock that has the same id. If there's none, it goes in at `position`, or at the
+// end.
+pub fn Farm.put(edit self, paddock: Paddock, position: Size? = none) {
+  if @paddocks.find_where(it => it.id == paddock.id) is some(at) {
+    @paddocks[at] = paddock
+  } else {
+    @paddocks.insert(min(position else @paddocks.size, @paddocks.size), paddock)
+  }
+}

@@ -1,8 +1,10 @@
 // The farmer's own figures, which are saved in her browser. Only the functions here can change
 // them.
 import storage
+import widgets/dialog
+import widgets/toasts
 import ../rules/budget { Budget }
-import ../rules/farm { Flock }
+import ../rules/farm { Farm, Flock, Paddock }
 import ../rules/presets { example_farm }
 
 live saved = storage.slot("farm", example_farm())
@@ -14,3 +16,34 @@ pub live feed = Budget.of_farm(@figures)
 pub live gaps = @feed.gaps()
 
 pub fn save_flock(flock: Flock) { @saved.change(it => it.flock = flock) }
+
+pub fn save_paddock(paddock: Paddock) { @saved.change(it => it.put(paddock)) }
+
+pub action remove_paddock(id: Text) {
+  overlap if running
+
+  position = @figures.paddocks.find_where(it => it.id == id) else return
+  paddock = @figures.paddocks[position]
+  @saved.change(it => it.paddocks.retain(other => other.id != id))
+  if await toasts.show_with_button("Removed {paddock.name}.", "Undo") {
+    @saved.change(it => it.put(paddock, position: position))
+  }
+}
+
+// The example can always be brought back, so this doesn't ask first.
+pub fn clear_example() {
+  @saved.change(it => if it == example_farm() { it.paddocks.clear() })
+}
+
+pub action restore_example() {
+  skip if running
+
+  if await dialog.confirm(
+    "Go back to the example farm?",
+    detail: "Your flock and paddocks will be erased.",
+    accept: "Erase my figures",
+    is_destructive: true,
+  ) {
+    @saved.set(example_farm())
+  }
+}

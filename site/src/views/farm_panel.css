@@ -5,7 +5,8 @@ aside {
 }
 
 h2 { font-size: 1.3rem }
-p { font-size: 0.85rem }
+p, .link { font-size: 0.85rem }
+.row { justify-content: space-between }
 
 ul { margin: 0; padding: 0; list-style: none; border-top: 1px solid var(--foreground) }
 li { margin: 0; border-bottom: 1px solid var(--rule) }

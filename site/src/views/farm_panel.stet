@@ -1,12 +1,16 @@
 // The farm's figures in brief, each of which opens its form.
 import icons { Icon }
 import ../rules/curve
+import ../rules/farm { Paddock }
 import ../state/my_farm
 import ../words
 import ./flock_form { FlockForm }
+import ./paddock_form { PaddockForm }
+
+type Form = closed | flock | paddock(Paddock?)
 
 pub view FarmPanel() {
-  var is_editing_flock = false
+  var form = Form.closed
 
   live flock = my_farm.figures.flock
 
@@ -23,14 +27,37 @@ pub view FarmPanel() {
       <Entry
         title={@flock.ewes.with_noun("ewe", "ewes")}
         aria-label="Edit the flock"
-        on.click={@is_editing_flock = true}
+        on.click={@form = :flock}
       >
         "Eating up to {words.kg(curve.peak(my_farm.feed.demand))} kg a day"
       </Entry>
+      for paddock in my_farm.figures.paddocks {
+        <Entry
+          title={paddock.name}
+          aria-label="Edit {paddock.name}"
+          on.click={@form = :paddock(paddock)}
+        >
+          "{words.hectares(paddock.area)} · {paddock.drainage.label}"
+        </Entry>
+      }
     </ul>
+    <div class="row">
+      <button class="small" on.click={@form = :paddock(none)}>"Add a paddock"</button>
+      if my_farm.is_example {
+        <button class="link" on.click={my_farm.clear_example()}>"Clear the example"</button>
+      } else {
+        <button class="link" on.click={my_farm.restore_example()}>"Back to the example"</button>
+      }
+    </div>
   </aside>
-  if @is_editing_flock {
-    <FlockForm flock={@flock} on.close={@is_editing_flock = false}/>
+  match @form {
+    :closed => {}
+    :flock => <FlockForm flock={@flock} on.close={@form = :closed}/>
+    :paddock(paddock) => <PaddockForm
+      key={paddock?.id else ""}
+      paddock={paddock}
+      on.close={@form = :closed}
+    />
   }
 }
 

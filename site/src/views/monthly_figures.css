@@ -7,12 +7,27 @@
 
 .monthly > div { display: grid; justify-items: center; gap: 0.25rem }
 
+/* Each slider is drawn as a bar, so together they make a chart of the year. */
 input[type="range"] {
-  width: 1.5rem;
-  height: 7rem;
+  width: 100%;
+  height: 7.5rem;
+  border-radius: 0;
+  background: linear-gradient(to top, var(--spare-fill) var(--level), var(--eaten-fill) 0);
   writing-mode: vertical-lr;
   direction: rtl;
-  accent-color: var(--growth-ink);
+  cursor: ns-resize;
+}
+
+input::-webkit-slider-runnable-track { width: 100%; height: 100%; background: none }
+input::-moz-range-track, input::-moz-range-progress { background: none }
+
+input::-webkit-slider-thumb {
+  all: unset;
+  appearance: none;
+  display: block;
+  width: 100%;
+  height: 6px;
+  background: var(--growth-ink);
 }
 
 input[type="number"] { width: 100%; padding-inline: 0; text-align: center; appearance: textfield }

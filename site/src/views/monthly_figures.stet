@@ -17,6 +17,7 @@ pub view MonthlyFigures(
           type="range"
           aria-label="{month.label} slider"
           tabindex="-1"
+          style.--level="{100.0 * F64(@figures[i]?.units else 0) / F64(usual_most.units)}%"
           min="0"
           max={usual_most.units}
           step={slider_step.units}

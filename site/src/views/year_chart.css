@@ -1,5 +1,3 @@
-figure { margin: 0 }
-
 .plot {
   --gutter: 2.6rem;
   height: clamp(14rem, 26vw, 19rem);

@@ -1,0 +1,111 @@
+// The form works on a draft, so the farm doesn't change until it's saved.
+import page
+import unicode
+import widgets/dialog
+import ../rules/farm { Drainage, GrowthRate, Hectares, Paddock, Tenths, max_growth }
+import ../rules/presets { Sward, typical_growth }
+import ../state/my_farm
+import ./monthly_figures { MonthlyFigures }
+
+// With no paddock, it adds a new one.
+pub view PaddockForm(paddock: Paddock?, on.close) {
+  var id: Text = paddock?.id else page.uuid()
+  var name: Text = paddock?.name else ""
+  var area: Hectares? = paddock?.area
+  var drainage = paddock?.drainage else Drainage.moderate
+  var figures = draft_of(paddock?.monthly_growth else typical_growth(:old_pasture))
+  var name_problem: Text? = none
+
+  live title = if paddock is none { "Add a paddock" } else { "Edit a paddock" }
+
+  fn save() {
+    @name_problem = problem_with(@name, @id)
+    if @name_problem is not none { return Window.focus("paddock-name") }
+    var monthly_growth: [GrowthRate; 12] = [0; 12]
+    for i, figure in @figures {
+      monthly_growth[i] = GrowthRate.of(figure else return) else return
+    }
+
+    my_farm.save_paddock(Paddock {
+      id: @id,
+      name: unicode.trim(@name),
+      area: @area else return,
+      drainage: @drainage,
+      monthly_growth,
+    })
+
+    on.close()
+  }
+
+  fn remove() {
+    my_farm.remove_paddock(@id)
+    on.close()
+  }
+
+  <dialog.AlertDialog class="editor" aria-label={@title} on.close={on.close()}>
+    <form on.submit={save()}>
+      <h2>{@title}</h2>
+      <div class="fields">
+        <label>
+          "Name"
+          <input
+            id="paddock-name"
+            maxlength="40"
+            autocomplete="off"
+            value={edit @name}
+            on.input={@name_problem = none}
+          />
+        </label>
+        <label>"Hectares" <input inputmode="decimal" required value={edit @area}/></label>
+        <label>
+          "Ground"
+          <select value={edit @drainage}>
+            for choice in Drainage.all { <option value={choice.name}>{choice.label}</option> }
+          </select>
+        </label>
+      </div>
+      if @name_problem is some(problem) { <p class="danger" role="alert">{problem}</p> }
+      <fieldset>
+        <legend>"Roughly what a hectare grows, in kg of dry matter a day"</legend>
+        <div class="row presets">
+          "Fill in for"
+          for sward in Sward.all {
+            <button
+              type="button"
+              class="small"
+              on.click={@figures = draft_of(typical_growth(sward))}
+            >
+              {sward.label}
+            </button>
+          }
+        </div>
+        <MonthlyFigures
+          figures={edit @figures}
+          usual_most={90.0}
+          slider_step={1.0}
+          limit={max_growth}
+        />
+      </fieldset>
+      <footer>
+        if paddock is not none {
+          <button type="button" class="ghost danger remove" on.click={remove()}>"Remove"</button>
+        }
+        <button type="button" on.click={on.close()}>"Cancel"</button>
+        <button class="primary">"Save"</button>
+      </footer>
+    </form>
+  </dialog.AlertDialog>
+}
+
+fn draft_of(growth: [GrowthRate]) -> List<Tenths?> {
+  growth.map(kg => some(Tenths.units(kg.units)))
+}
+
+// Paddocks are picked by name, so each needs its own.
+fn problem_with(name: Str, id: Str) -> Text? {
+  if unicode.trim(name).is_empty() { return "Give the paddock a name." }
+  is_taken = my_farm.figures.paddocks.any(
+    other => other.id != id and unicode.name_key(other.name) == unicode.name_key(name)
+  )
+  if is_taken { "Another paddock has that name." } else { none }
+}

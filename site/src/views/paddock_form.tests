@@ -1,0 +1,76 @@
+import test_tabs { BrowserTab, css, open_blank_tab, open_tab }
+import ../rules/helpers { level_farm }
+import ./steps { open_farm, story }
+
+with test_tabs
+
+fn paddocks(tab: BrowserTab) -> List<Text> { tab.texts(css(".entry"))[1..] }
+
+test "a paddock's area and ground can be changed" {
+  tab = open_farm(level_farm())
+  tab.click("Edit Bank")
+  tab.type("Hectares", "3")
+  tab.type("Ground", "Moderate")
+  tab.click("Save")
+  expect paddocks(tab) == ["Bank 3 ha · Moderate", "Bog 1.5 ha · Heavy and wet"]
+  expect story(tab) == "A flock of 100 ewes on 4.5 ha needs 52 days of hay a year."
+}
+
+test "a new paddock needs an area and a name of its own" {
+  tab = open_farm(level_farm())
+  tab.click("Add a paddock")
+  tab.click("Save")
+  expect tab.count(css("input:invalid")) == 1
+  tab.type("Hectares", "2.5")
+  tab.click("Save")
+  expect tab.is_visible("Give the paddock a name.")
+  tab.type("Name", " bog ")
+  tab.click("Save")
+  expect tab.is_visible("Another paddock has that name.")
+  tab.type("Name", "Brow")
+  tab.click("Dry bank")
+  tab.click("Save")
+  expect paddocks(tab)[2..] == ["Brow 2.5 ha · Moderate"]
+  tab.click("Edit Brow")
+  expect tab.value("August") == "5.0"
+}
+
+test "Undo puts a removed paddock back in its place" {
+  tab = open_farm(level_farm())
+  as_entered = tab.stored(:local, "farm")
+  tab.click("Edit Bank")
+  tab.click("Remove")
+  expect story(tab) == "A flock of 100 ewes on 1.5 ha needs 208 days of hay a year."
+  tab.click("Undo")
+  expect tab.stored(:local, "farm") == as_entered
+}
+
+test "two tabs that edit at once keep both changes" {
+  (first, second) = (open_farm(level_farm()), open_tab("/"))
+  first.click("Edit Bank")
+  second.click("Edit Bog")
+  first.type("Hectares", "7")
+  second.type("Hectares", "8")
+  second.click("Save")
+  first.click("Save")
+  expect paddocks(second) == ["Bank 7 ha · Free-draining", "Bog 8 ha · Heavy and wet"]
+}
+
+test "the example can be cleared, and comes back only if she agrees" {
+  tab = open_tab("/")
+  tab.click("Clear the example")
+  expect story(tab) == "A flock of 220 ewes on 0 ha needs 364 days of hay a year."
+  tab.click("Back to the example")
+  tab.click("Cancel")
+  expect paddocks(tab).is_empty()
+  tab.click("Back to the example")
+  tab.click("Erase my figures")
+  expect paddocks(tab).size == 6
+}
+
+test "she's told if her saved farm can't be read" {
+  tab = open_blank_tab()
+  tab.store(:local, "farm", "not a farm")
+  tab.visit("/")
+  expect tab.is_visible("Your saved figures couldn’t be read, so this is the example farm.")
+}
