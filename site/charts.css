@@ -14,6 +14,11 @@
 path.eaten { fill: var(--eaten-fill) }
 path.spare { fill: var(--spare-fill) }
 path.gap { fill: var(--gap-fill) }
+path.gain { fill: var(--gain-fill) }
+path.loss { fill: var(--loss-fill) }
+
+span.gain { color: var(--gain-ink) }
+span.loss { color: var(--loss-ink) }
 
 path.line {
   fill: none;
@@ -21,6 +26,7 @@ path.line {
   vector-effect: non-scaling-stroke;
 
   &.demand { stroke: var(--foreground); stroke-width: 1.75 }
+  &.old { stroke: var(--old-ink); stroke-dasharray: 3 2.5 }
   &.growth { stroke: var(--growth-ink); stroke-width: 2.25 }
 }
 
@@ -31,6 +37,9 @@ path.line {
 
   span { position: absolute; bottom: 2px; white-space: nowrap }
 }
+
+/* A small chart only has room to number its top line. */
+.small-chart .gridline:has(+ .gridline) { display: none }
 
 .months {
   inset: 100% 0 auto;

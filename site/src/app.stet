@@ -1,8 +1,10 @@
 import widgets/dialog
 import widgets/toasts
+import ./state/browsing
 import ./views/brush
 import ./views/farm_panel { FarmPanel }
 import ./views/headline { Headline }
+import ./views/results { Results }
 import ./views/week_picker { WeekPicker }
 import ./views/year_chart { YearChart }
 
@@ -21,6 +23,13 @@ view Page() {
         </section>
         <FarmPanel/>
       </div>
+      if browsing.site is some(site) {
+        <Results site={site}/>
+      } else {
+        <p class="empty">
+          "Add a paddock, and the forages that you could sow in it will appear here."
+        </p>
+      }
     </main>
   </div>
   <dialog.ConfirmDialog/>

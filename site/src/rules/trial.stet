@@ -2,7 +2,7 @@
 // saved in its place.
 import ./budget { Budget, DayTenths }
 import ./calendar { Stretch, Week, weeks_in_year, whole_year }
-import ./curve { Curve, by_week }
+import ./curve { Curve, by_week, excess }
 import ./farm { Farm, Paddock }
 import ./forage { Forage }
 
@@ -31,6 +31,9 @@ pub fn sites(farm: Farm) -> List<Site> {
     Site { paddock, budget: whole_farm, old_sward, elsewhere }
   })
 }
+
+// What the flock needs from this paddock, once it has eaten what the others grow.
+pub fn Site.needed(self) -> Curve { excess(@budget.demand, @elsewhere) }
 
 pub fn Site.suits(self, forage: Forage) -> Bool { forage.soils.has(@paddock.drainage) }
 

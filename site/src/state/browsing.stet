@@ -1,7 +1,11 @@
 // What she's looking for. None of it is saved, and none of it can change her farm.
 import ../rules/calendar { Month, Stretch, whole_year }
+import ../rules/catalog
+import ../rules/search { Candidate, Facets }
+import ../rules/trial
 import ./my_farm
 
+var chosen_paddock: Text? = none
 var chosen_weeks: Stretch? = none
 
 // The weeks under a drag that isn't over. They're kept apart, so that giving it up loses nothing.
@@ -13,6 +17,18 @@ live suggested_weeks = my_farm.feed.gap_at(Month.august.middle_week())
   else whole_year
 
 pub live stretch = @brushing else @chosen_weeks else @suggested_weeks
+
+pub live sites = trial.sites(my_farm.figures)
+
+// It's the first paddock until she picks one, or if hers is removed.
+pub live site = @sites.first_where(it => it.paddock.id == @chosen_paddock) else @sites.first()
+
+pub live candidates: List<Candidate> =
+  @site.map(it => search.candidates(it, catalog.forages)) else []
+
+pub live results = search.results(@candidates, @stretch, Facets {})
+
+pub fn choose_paddock(id: Str) { @chosen_paddock = id }
 
 pub fn choose_weeks(weeks: Stretch) { (@chosen_weeks, @brushing) = (weeks, none) }
 

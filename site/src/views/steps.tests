@@ -26,3 +26,14 @@ pub fn open_farm(farm: Farm) -> BrowserTab {
 }
 
 pub fn story(tab: BrowserTab) -> Text { tab.texts(css(".headline p")).join("|") }
+
+// Reads a shape back in kilograms, at one week's column. A line has one height, and a band has its
+// top and then its bottom.
+pub fn heights_at(tab: BrowserTab, shape: Str, column: Int, top_kg: Int) -> List<Int> {
+  path = tab.attribute(shape, "d") else panic("it isn't a path")
+  depths =
+    path.split(' ').list().filter_map(point => (try point.strip_prefix("{column}.50,")).to_float())
+  depths.map(
+    depth => ((100.0 - depth) / 100.0 * F64(top_kg)).round().to_int() else panic("no number")
+  )
+}

@@ -1,0 +1,12 @@
+// The small charts, which each lay one forage over the same paddock's gap.
+import ../rules/search { Candidate }
+import ../rules/trial { Site }
+import ./scale { Scale }
+
+// It's given the whole catalog, so that nothing changes size as she narrows it.
+pub fn shared_scale(site: Site, all: [Candidate]) -> Scale {
+  claim result.fits(site.old_sward) and result.fits(site.needed())
+  claim every candidate in all { result.fits(candidate.settled.new_growth) }
+
+  Scale.fitting(all.map(it => it.settled.new_growth) + [site.old_sward, site.needed()])
+}

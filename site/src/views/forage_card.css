@@ -1,0 +1,18 @@
+.result {
+  position: relative;
+  margin: 0;
+  padding: 0.6rem 0 0.75rem;
+  border-top: 1px solid var(--foreground);
+}
+
+h3 { font-size: 1.2rem }
+.traits, dt { color: var(--muted-foreground); font-size: 0.8rem; font-weight: 400 }
+.plot { height: 8rem; margin-top: 1.5rem; font-size: 0.7rem }
+
+dl { display: grid; grid-template-columns: 1.2fr 1fr 1fr; gap: 0.5rem; margin: 0 }
+dl > div { display: block }
+dd { margin: 0; line-height: 1.4rem; white-space: nowrap }
+.main dd { font-size: 1.15rem; font-weight: 700 }
+
+.unsuited { margin-top: 0.25rem; color: var(--loss-ink); font-size: 0.8rem; font-weight: 700 }
+.result:has(.unsuited) .plot { opacity: 0.55 }

@@ -1,0 +1,53 @@
+// One result. Her gap is stacked on the old sward, so a curve has to clear that before it fills
+// any.
+import ../charts/frame { Drawing, Gridlines, Months, Weeks }
+import ../charts/plot { Plot }
+import ../rules/budget { DayTenths }
+import ../rules/curve { Curve, lesser }
+import ../rules/search { Candidate }
+import ../rules/trial { Site }
+import ../state/browsing
+import ../words
+
+pub view ForageCard(candidate: Candidate, site: Site, plot: Plot) {
+  live forage = candidate.forage
+
+  <li class="result">
+    <h3>{@forage.name}</h3>
+    <p class="traits">{words.traits(@forage)}</p>
+    <SmallChart name={@forage.name} growth={candidate.settled.new_growth} site={site} plot={plot}/>
+    <dl>
+      <div class="main">
+        <dt>"These weeks"</dt>
+        <dd><Change days={candidate.settled.ledger(stretch: browsing.stretch).net()}/></dd>
+      </div>
+      <div><dt>"Sowing year"</dt> <dd><Change days={candidate.sowing.ledger().net()}/></dd></div>
+      <div><dt>"Settled year"</dt> <dd><Change days={candidate.settled.ledger().net()}/></dd></div>
+    </dl>
+    if not site.suits(@forage) {
+      <p class="unsuited">"Not for {site.paddock.drainage.ground} ground"</p>
+    }
+  </li>
+}
+
+view SmallChart(name: Str, growth: Curve, site: Site, plot: Plot) {
+  live needed = site.needed()
+
+  <div class="plot small-chart">
+    <Drawing description="{name}’s growth in {site.paddock.name}, over your gap">
+      <path class="eaten" d={plot.area(site.old_sward)}/>
+      <path class="gap" d={plot.band(site.old_sward, @needed)}/>
+      <path class="gain" d={plot.band(site.old_sward, lesser(growth, @needed))}/>
+      <path class="loss" d={plot.band(growth, lesser(site.old_sward, @needed))}/>
+      <path class="line old" d={plot.line(site.old_sward)}/>
+      <path class="line growth" d={plot.line(growth)}/>
+    </Drawing>
+    <Gridlines plot={plot}/>
+    <Months plot={plot}/>
+    <Weeks plot={plot} stretch={browsing.stretch} kind="chosen"/>
+  </div>
+}
+
+pub view Change(days: DayTenths) {
+  <span class="change" class.gain={days > 0} class.loss={days < 0}>{words.change(days)}</span>
+}

@@ -1,0 +1,65 @@
+// The forages that grow in the chosen weeks.
+import ../charts/multiples { shared_scale }
+import ../charts/plot { Plot }
+import ../rules/calendar { Stretch }
+import ../rules/trial { Site }
+import ../state/browsing
+import ../state/my_farm
+import ../words
+import ./forage_card { ForageCard }
+
+pub view Results(site: Site) {
+  live plot = Plot { scale: shared_scale(site, browsing.candidates) }
+
+  <section class="catalog" aria-labelledby="results-title">
+    <header>
+      <h2 id="results-title" aria-live="polite">
+        {title(browsing.results.size, browsing.stretch)}
+      </h2>
+      <p class="shortfall">{shortfall(browsing.stretch)}</p>
+    </header>
+    <div class="narrowing">
+      <label>
+        "Sown in"
+        <select
+          aria-label="Sown in"
+          value={site.paddock.id}
+          on.change={browsing.choose_paddock(value)}
+        >
+          for paddock in my_farm.figures.paddocks {
+            <option value={paddock.id}>{paddock.name}</option>
+          }
+        </select>
+        <small>
+          "{words.hectares(site.paddock.area)} of {site.paddock.drainage.ground} ground"
+        </small>
+      </label>
+    </div>
+    <div>
+      <p class="guide">
+        "Figures are grazing days gained or lost, after taking away the old sward. The charts and “these weeks” are for a settled year, and the charts share one scale. "
+        <em>"All forage numbers are illustrative."</em>
+      </p>
+      <ul>
+        for candidate in browsing.results key candidate.forage.name {
+          <ForageCard candidate={candidate} site={site} plot={@plot}/>
+        }
+      </ul>
+    </div>
+  </section>
+}
+
+fn title(count: Int, stretch: Stretch) -> Text {
+  forages = count.with_noun("forage grows", "forages grow")
+  if stretch.is_whole_year() {
+    "{forages} at some time of year"
+  } else {
+    "{forages} from {stretch.label()}"
+  }
+}
+
+fn shortfall(stretch: Stretch) -> Text {
+  hay = my_farm.feed.hay_in(stretch)
+  if hay == 0 { return "You need no hay then, so there are no days to gain." }
+  "You’re {words.weight(my_farm.feed.kg_short_in(stretch))} short then, which is {words.days(hay)} of hay."
+}

@@ -1,0 +1,63 @@
+import test_tabs { BrowserTab, css, in_row, open_tab }
+import ../rules/helpers { level_farm }
+import ./steps { brush_weeks, heights_at, open_farm }
+
+with test_tabs
+
+fn names(tab: BrowserTab) -> List<Text> { tab.texts(css(".result h3")) }
+
+test "summer and winter find different forages" {
+  tab = open_tab("/")
+  expect names(tab).has("Chicory") and not names(tab).has("Kale")
+  brush_weeks(tab, 0, 3)
+
+  // The first three fill the whole gap, and oats tie with rye, so those go by their settled years.
+  expect names(tab) == [
+    "Fodder beet", "Kale", "Swedes", "Stubble turnips", "Prairie brome", "Forage oats",
+    "Forage rye", "Winter triticale",
+  ]
+  expect tab.is_visible("8 forages grow from Jan 1 to Jan 28")
+}
+
+test "the shortfall is that of the chosen weeks" {
+  tab = open_farm(level_farm())
+  brush_weeks(tab, 30, 34)
+  expect tab.is_visible("You’re 1,400 kg short then, which is 10 days of hay.")
+}
+
+// In the middle of August, timothy grows 24 kg a hectare. That's 8 kg a day more than Bank does
+// now, and 24 less than Bog.
+test "a result's gain is net of the chosen paddock's old sward" {
+  tab = open_farm(level_farm())
+  tab.type("First week", "Aug 13")
+  tab.type("Last week", "Aug 19")
+  expect tab.texts(in_row("Timothy", css(".main dd"))) == ["+0.4 days"]
+  expect tab.texts(in_row("Timothy", css(".unsuited"))) == ["Not for free-draining ground"]
+  tab.type("Sown in", "Bog")
+  expect tab.texts(in_row("Timothy", css(".main dd"))) == ["−1.2 days"]
+  expect tab.count(in_row("Timothy", css(".unsuited"))) == 0
+}
+
+test "a small chart stacks the gap on the old sward, under the forage's curve" {
+  tab = open_farm(level_farm())
+  expect august_kg(tab, "Timothy", ".old") == [40]
+  expect august_kg(tab, "Timothy", ".gap") == [80, 40]
+  expect august_kg(tab, "Timothy", ".gain") == [48, 40]
+  expect august_kg(tab, "Lucerne", ".gain") == [80, 40]
+  expect august_kg(tab, "Kale", ".loss") == [40, 0]
+}
+
+test "every small chart is drawn to one scale, whichever weeks are chosen" {
+  tab = open_farm(level_farm())
+  expect ["Timothy", "Lucerne", "Sudangrass"].map(name => august_kg(tab, name, ".growth")[0])
+    == [48, 136, 184]
+  boxes = tab.bounding_boxes(css(".small-chart"))
+  expect boxes.size == 36 and boxes.all(box => box.height == boxes[0].height)
+  brush_weeks(tab, 40, 42)
+  expect tab.count(css(".small-chart .gridline", text: "200 kg a day")) == names(tab).size
+  expect august_kg(tab, "Timothy", ".growth") == [48]
+}
+
+fn august_kg(tab: BrowserTab, name: Str, shape: Str) -> List<Int> {
+  heights_at(tab, in_row(name, css("path{shape}")), 32, 200)
+}
