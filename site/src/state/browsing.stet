@@ -1,10 +1,11 @@
 // What she's looking for. None of it is saved, and none of it can change her farm.
 import ../rules/calendar { Month, Stretch, whole_year }
 import ../rules/catalog
-import ../rules/search { Candidate, Facets }
+import ../rules/search { Candidate, Choice, Facets }
 import ../rules/trial
 import ./my_farm
 
+pub var facets = Facets {}
 var chosen_paddock: Text? = none
 var chosen_weeks: Stretch? = none
 
@@ -26,7 +27,12 @@ pub live site = @sites.first_where(it => it.paddock.id == @chosen_paddock) else 
 pub live candidates: List<Candidate> =
   @site.map(it => search.candidates(it, catalog.forages)) else []
 
-pub live results = search.results(@candidates, @stretch, Facets {})
+pub live is_narrowed = @facets != Facets {}
+pub live results = search.results(@candidates, @stretch, @facets)
+
+pub fn choose(choice: Choice) { @facets = @facets.choosing(choice) }
+
+pub fn clear_facets() { @facets = Facets {} }
 
 pub fn choose_paddock(id: Str) { @chosen_paddock = id }
 

@@ -6,6 +6,7 @@ import ../rules/trial { Site }
 import ../state/browsing
 import ../state/my_farm
 import ../words
+import ./facet_list { FacetList }
 import ./forage_card { ForageCard }
 
 pub view Results(site: Site) {
@@ -34,12 +35,19 @@ pub view Results(site: Site) {
           "{words.hectares(site.paddock.area)} of {site.paddock.drainage.ground} ground"
         </small>
       </label>
+      <FacetList/>
     </div>
     <div>
       <p class="guide">
         "Figures are grazing days gained or lost, after taking away the old sward. The charts and “these weeks” are for a settled year, and the charts share one scale. "
         <em>"All forage numbers are illustrative."</em>
       </p>
+      if browsing.results.is_empty() {
+        <div class="empty">
+          <p>"Nothing that grows in these weeks fits all of your choices."</p>
+          <button on.click={browsing.clear_facets()}>"Clear the filters"</button>
+        </div>
+      }
       <ul>
         for candidate in browsing.results key candidate.forage.name {
           <ForageCard candidate={candidate} site={site} plot={@plot}/>
@@ -50,7 +58,8 @@ pub view Results(site: Site) {
 }
 
 fn title(count: Int, stretch: Stretch) -> Text {
-  forages = count.with_noun("forage grows", "forages grow")
+  noun = if browsing.is_narrowed { "matching forage" } else { "forage" }
+  forages = count.with_noun("{noun} grows", "{noun}s grow")
   if stretch.is_whole_year() {
     "{forages} at some time of year"
   } else {
