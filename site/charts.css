@@ -67,6 +67,7 @@ path.line {
   &.from-end { --shift-x: calc(0.2em - 100%); text-align: right }
   &.below { --shift-y: 0.35em }
   &.growth { color: var(--growth-ink) }
+  &.old_sward { color: var(--old-ink) }
   &.gap { color: var(--gap-ink) }
   &.aside { font: italic 1.25em var(--font-heading); -webkit-text-stroke: 0 }
 

@@ -19,7 +19,7 @@
   --gap-ink: light-dark(#8a5700, #f0bd5c);
   --gap-fill: light-dark(#f5cb70, #86621b);
   --gain-ink: light-dark(#0b6474, #6fd0e0);
-  --gain-fill: light-dark(#58b4c2, #268494);
+  --gain-fill: light-dark(#8ccdd6, #268494);
   --loss-ink: light-dark(#ab2f25, #ff9d90);
   --loss-fill: light-dark(#dd6b5c, #c0503f);
 }

@@ -14,10 +14,9 @@ pub fn callouts(feed: Budget) -> List<Callout> {
   var placed = List<Callout>()
   for gap in feed.gaps().sorted_by(it => -feed.hay_in(it)) {
     week = middle_best(gap.weeks(), it => feed.shortfall(it))
-    callout = Callout { gap, week, height: highest_line_under(feed, week) }
-    if is_clear_of(placed, week) and not free_weeks(placed + [callout]).is_empty() {
-      placed.push(callout)
-    }
+    if not is_clear_of(placed, week) { continue }
+    placed.push(Callout { gap, week, height: highest_line_under(feed, week) })
+    if free_weeks(placed).is_empty() { _ = placed.pop() }
   }
 
   placed
@@ -29,7 +28,7 @@ pub fn naming_week(feed: Budget, placed: [Callout]) -> Week {
 }
 
 // The week with the highest score, or the middle one of several that tie.
-pub fn middle_best(weeks: [Week], score: fn(Week) -> Int) -> Week {
+fn middle_best(weeks: [Week], score: fn(Week) -> Int) -> Week {
   best = weeks.map(week => score(week)).max() else panic("there are no weeks to choose from")
   tied = weeks.filter(week => score(week) == best)
   tied[tied.size / 2]

@@ -1,21 +1,29 @@
 // One result. Her gap is stacked on the old sward, so a curve has to clear that before it fills
 // any.
-import ../charts/frame { Drawing, Gridlines, Months, Weeks }
+import ../charts/frame { Drawing, Gridlines, Months, Names, Weeks }
+import ../charts/placement { Wish }
 import ../charts/plot { Plot }
 import ../rules/budget { DayTenths }
-import ../rules/curve { Curve, lesser }
+import ../rules/curve { Curve, excess, greater, lesser }
 import ../rules/search { Candidate }
 import ../rules/trial { Site }
 import ../state/browsing
 import ../words
 
-pub view ForageCard(candidate: Candidate, site: Site, plot: Plot) {
+// As in a newspaper, only the first of the small charts names its parts.
+pub view ForageCard(candidate: Candidate, site: Site, plot: Plot, is_first: Bool) {
   live forage = candidate.forage
 
   <li class="result">
     <h3>{@forage.name}</h3>
     <p class="traits">{words.traits(@forage)}</p>
-    <SmallChart name={@forage.name} growth={candidate.settled.new_growth} site={site} plot={plot}/>
+    <SmallChart
+      name={@forage.name}
+      growth={candidate.settled.new_growth}
+      site={site}
+      plot={plot}
+      has_names={is_first}
+    />
     <dl>
       <div class="main">
         <dt>"These weeks"</dt>
@@ -30,7 +38,7 @@ pub view ForageCard(candidate: Candidate, site: Site, plot: Plot) {
   </li>
 }
 
-view SmallChart(name: Str, growth: Curve, site: Site, plot: Plot) {
+view SmallChart(name: Str, growth: Curve, site: Site, plot: Plot, has_names: Bool) {
   live needed = site.needed()
 
   <div class="plot small-chart">
@@ -45,7 +53,31 @@ view SmallChart(name: Str, growth: Curve, site: Site, plot: Plot) {
     <Gridlines plot={plot}/>
     <Months plot={plot}/>
     <Weeks plot={plot} stretch={browsing.stretch} kind="chosen"/>
+    if has_names {
+      <Names plot={plot} wishes={part_names(growth, site.old_sward, @needed)}/>
+    }
   </div>
+}
+
+fn part_names(growth: Curve, sward: Curve, needed: Curve) -> List<Wish> {
+  (met, relied_on) = (lesser(growth, needed), lesser(sward, needed))
+  [
+    Wish { text: "New growth", tone: :growth, sits_on: growth, prefers: growth },
+    Wish { text: "Old sward", tone: :old_sward, sits_on: sward, prefers: sward },
+    Wish {
+      text: "Your gap",
+      tone: :gap,
+      sits_on: needed,
+      prefers: excess(needed, greater(growth, sward)),
+    },
+    Wish {
+      text: "Filled",
+      tone: :gain,
+      sits_on: curve.midway(sward, met),
+      prefers: excess(met, sward),
+    },
+    Wish { text: "Lost", tone: :loss, sits_on: relied_on, prefers: excess(relied_on, growth) },
+  ]
 }
 
 pub view Change(days: DayTenths) {

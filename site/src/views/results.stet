@@ -49,8 +49,8 @@ pub view Results(site: Site) {
         </div>
       }
       <ul>
-        for candidate in browsing.results key candidate.forage.name {
-          <ForageCard candidate={candidate} site={site} plot={@plot}/>
+        for i, candidate in browsing.results key candidate.forage.name {
+          <ForageCard candidate={candidate} site={site} plot={@plot} is_first={i == 0}/>
         }
       </ul>
     </div>

@@ -58,6 +58,11 @@ test "every small chart is drawn to one scale, whichever weeks are chosen" {
   expect august_kg(tab, "Timothy", ".growth") == [48]
 }
 
+test "the first small chart names its parts" {
+  expect open_tab("/").texts(css(".result .chart-label"))
+    == ["New growth", "Old sward", "Your gap", "Filled", "Lost"]
+}
+
 fn august_kg(tab: BrowserTab, name: Str, shape: Str) -> List<Int> {
   heights_at(tab, in_row(name, css("path{shape}")), 32, 200)
 }
