@@ -78,6 +78,11 @@ path.line {
 
 .weeks.chosen { background: color-mix(in srgb, var(--foreground) 6%, transparent) }
 
+.weeks.establishing {
+  --hatch: color-mix(in srgb, var(--foreground) 12%, transparent);
+  background: repeating-linear-gradient(135deg, var(--hatch) 0 1px, transparent 1px 6px);
+}
+
 .year-chart .weeks.chosen {
   border: solid color-mix(in srgb, var(--foreground) 45%, transparent);
   border-width: 2px 1px 0;

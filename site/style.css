@@ -26,6 +26,8 @@
 
 html, body, dialog { background: var(--paper) }
 
+:root:has(:modal) { overflow: hidden; scrollbar-gutter: stable }
+
 h1, h2, h3, p, figure { margin: 0 }
 h1, h2, h3 { font-family: var(--font-heading); font-weight: 700 }
 

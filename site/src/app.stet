@@ -5,6 +5,7 @@ import ./views/brush
 import ./views/farm_panel { FarmPanel }
 import ./views/headline { Headline }
 import ./views/results { Results }
+import ./views/trial_dialog { TrialDialog }
 import ./views/week_picker { WeekPicker }
 import ./views/year_chart { YearChart }
 
@@ -25,6 +26,7 @@ view Page() {
       </div>
       if browsing.site is some(site) {
         <Results site={site}/>
+        if browsing.on_trial is some(forage) { <TrialDialog forage={forage} site={site}/> }
       } else {
         <p class="empty">
           "Add a paddock, and the forages that you could sow in it will appear here."

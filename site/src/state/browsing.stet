@@ -1,10 +1,12 @@
 // What she's looking for. None of it is saved, and none of it can change her farm.
 import ../rules/calendar { Month, Stretch, whole_year }
 import ../rules/catalog
+import ../rules/forage { Forage }
 import ../rules/search { Candidate, Choice, Facets }
 import ../rules/trial
 import ./my_farm
 
+pub var on_trial: Forage? = none
 pub var facets = Facets {}
 var chosen_paddock: Text? = none
 var chosen_weeks: Stretch? = none
@@ -39,3 +41,7 @@ pub fn choose_paddock(id: Str) { @chosen_paddock = id }
 pub fn choose_weeks(weeks: Stretch) { (@chosen_weeks, @brushing) = (weeks, none) }
 
 pub fn preview_weeks(weeks: Stretch?) { @brushing = weeks }
+
+pub fn open_trial(forage: Forage) { @on_trial = forage }
+
+pub fn close_trial() { @on_trial = none }

@@ -6,6 +6,13 @@
 }
 
 h3 { font-size: 1.2rem }
+
+button { display: flex; align-items: center; justify-content: space-between; width: 100%; font: inherit }
+button:hover { color: var(--growth-ink); text-decoration: underline }
+
+/* The title's button reaches over the whole result. */
+button::after { content: ""; position: absolute; inset: 0; z-index: 1; cursor: pointer }
+
 .traits, dt { color: var(--muted-foreground); font-size: 0.8rem; font-weight: 400 }
 .plot { height: 8rem; margin-top: 1.5rem; font-size: 0.7rem }
 

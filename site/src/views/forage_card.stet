@@ -1,21 +1,26 @@
 // One result. Her gap is stacked on the old sward, so a curve has to clear that before it fills
 // any.
+import icons { Icon }
 import ../charts/frame { Drawing, Gridlines, Months, Names, Weeks }
 import ../charts/placement { Wish }
 import ../charts/plot { Plot }
-import ../rules/budget { DayTenths }
 import ../rules/curve { Curve, excess, greater, lesser }
 import ../rules/search { Candidate }
 import ../rules/trial { Site }
 import ../state/browsing
 import ../words
+import ./change { Change }
 
 // As in a newspaper, only the first of the small charts names its parts.
 pub view ForageCard(candidate: Candidate, site: Site, plot: Plot, is_first: Bool) {
   live forage = candidate.forage
 
   <li class="result">
-    <h3>{@forage.name}</h3>
+    <h3>
+      <button class="plain" aria-label="Try {@forage.name}" on.click={browsing.open_trial(@forage)}>
+        {@forage.name} <Icon name={icons.arrow_up_right}/>
+      </button>
+    </h3>
     <p class="traits">{words.traits(@forage)}</p>
     <SmallChart
       name={@forage.name}
@@ -78,8 +83,4 @@ fn part_names(growth: Curve, sward: Curve, needed: Curve) -> List<Wish> {
     },
     Wish { text: "Lost", tone: :loss, sits_on: relied_on, prefers: excess(relied_on, growth) },
   ]
-}
-
-pub view Change(days: DayTenths) {
-  <span class="change" class.gain={days > 0} class.loss={days < 0}>{words.change(days)}</span>
 }

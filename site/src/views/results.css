@@ -12,8 +12,6 @@ h2 { font-size: 1.65rem }
 .shortfall { font: 1.15rem/1.4 var(--font-heading) }
 
 .narrowing { display: grid; gap: 1.1rem; align-self: start }
-.narrowing > label { font-weight: 700 }
-.narrowing select, .narrowing small { width: 100%; font-weight: 400 }
 
 .guide { margin-bottom: 0.8rem; color: var(--muted-foreground); font-size: 0.85rem }
 .guide em { color: var(--foreground) }

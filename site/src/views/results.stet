@@ -8,6 +8,7 @@ import ../state/my_farm
 import ../words
 import ./facet_list { FacetList }
 import ./forage_card { ForageCard }
+import ./paddock_picker { PaddockPicker }
 
 pub view Results(site: Site) {
   live plot = Plot { scale: shared_scale(site, browsing.candidates) }
@@ -20,26 +21,12 @@ pub view Results(site: Site) {
       <p class="shortfall">{shortfall(browsing.stretch)}</p>
     </header>
     <div class="narrowing">
-      <label>
-        "Sown in"
-        <select
-          aria-label="Sown in"
-          value={site.paddock.id}
-          on.change={browsing.choose_paddock(value)}
-        >
-          for paddock in my_farm.figures.paddocks {
-            <option value={paddock.id}>{paddock.name}</option>
-          }
-        </select>
-        <small>
-          "{words.hectares(site.paddock.area)} of {site.paddock.drainage.ground} ground"
-        </small>
-      </label>
+      <PaddockPicker label="Sown in" chosen={site.paddock}/>
       <FacetList/>
     </div>
     <div>
       <p class="guide">
-        "Figures are grazing days gained or lost, after taking away the old sward. The charts and “these weeks” are for a settled year, and the charts share one scale. "
+        "Open one to try it. Figures are grazing days gained or lost, after taking away the old sward. The charts and “these weeks” are for a settled year, and the charts share one scale. "
         <em>"All forage numbers are illustrative."</em>
       </p>
       if browsing.results.is_empty() {

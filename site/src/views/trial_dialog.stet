@@ -1,0 +1,73 @@
+// A forage tried in one paddock, with its sowing year beside a settled one.
+import icons { Icon }
+import widgets/dialog
+import ../charts/plot { Plot }
+import ../charts/scale { Scale }
+import ../rules/calendar { start_date, week_after }
+import ../rules/forage { Forage }
+import ../rules/trial { Site }
+import ../state/browsing
+import ../words
+import ./paddock_picker { PaddockPicker }
+import ./trial_year { TrialYear }
+
+pub view TrialDialog(forage: Forage, site: Site) {
+  <dialog.Dialog class="trial" aria-labelledby="trial-title" on.close={browsing.close_trial()}>
+    <div class="heading">
+      <div>
+        <h2 id="trial-title">"{forage.name} in {site.paddock.name}"</h2>
+        <p class="traits">"{words.traits(forage)} · Illustrative numbers"</p>
+        <p class="note">{forage.note}</p>
+      </div>
+      <PaddockPicker label="Try it in" chosen={site.paddock}/>
+      <button class="ghost icon" aria-label="Close" autofocus on.click={browsing.close_trial()}>
+        <Icon name={icons.x}/>
+      </button>
+    </div>
+    if not site.suits(forage) {
+      <p class="unsuited" role="alert">
+        "{site.paddock.name} is {site.paddock.drainage.ground} ground, which doesn’t suit this forage. Expect less than these figures show."
+      </p>
+    }
+    <BothYears forage={forage} site={site}/>
+    <p class="promise">"This is only a trial. Your farm’s figures stay as you entered them."</p>
+  </dialog.Dialog>
+}
+
+// Both charts run from the day of sowing, on one scale, so they read as one year after another.
+view BothYears(forage: Forage, site: Site) {
+  live sowing = site.sowing_year(forage)
+  live settled = site.settled_year(forage)
+  live plot = Plot {
+    scale: Scale.fitting([
+      site.budget.demand,
+      site.budget.supply,
+      @sowing.after.supply,
+      @settled.after.supply,
+    ]),
+    first_week: forage.establishing.first,
+  }
+
+  <div class="years">
+    <TrialYear class="sowing" title="The sowing year" outcome={@sowing} plot={@plot}>
+      {sowing_plan(forage)}
+    </TrialYear>
+    <TrialYear class="settled" title="A settled year" outcome={@settled} plot={@plot}>
+      if forage.is_annual() {
+        "It has to be sown again, so every year has the same wait."
+      } else {
+        "It’s at full yield from year 2, and is spent after year {forage.years}."
+      }
+    </TrialYear>
+  </div>
+}
+
+fn sowing_plan(forage: Forage) -> Text {
+  wait = forage.establishing
+  dates = "Sown {start_date(wait.first)} and first grazed {start_date(week_after(wait.last(), 1))}"
+  if forage.first_year_percent == 100 {
+    "{dates}."
+  } else {
+    "{dates}, at {forage.first_year_percent}% of its full yield."
+  }
+}

@@ -1,0 +1,75 @@
+import test_tabs { BrowserTab, css, open_tab }
+import ../rules/helpers { level_farm }
+import ./steps { heights_at, open_farm, story }
+
+with test_tabs
+
+// These figures were worked out by a separate model, outside Stet.
+test "the sowing year and a settled year are captioned separately" {
+  tab = open_tab("/")
+  tab.click("Try Lucerne")
+  expect tab.texts(css(".trial h2")) == ["Lucerne in Top Bank"]
+  expect tab.is_visible("Sown Apr 9 and first grazed Jul 30, at 55% of its full yield.")
+  expect tab.texts(css(".years h3")) == ["The sowing year −4.5 days", "A settled year +8.8 days"]
+  expect tab.texts(css(".years figcaption")) == [
+    "It gains 6.6 days of grazing, and loses 1.5 days while it establishes. It loses 9.6 days in other weeks, when the old sward would have grown more. Hay rises from 69.6 to 74.1 days.",
+    "It gains 16.7 days of grazing. It loses 7.9 days in other weeks, when the old sward would have grown more. Hay falls from 69.6 to 60.8 days.",
+  ]
+}
+
+// The middle of August is 18 weeks after sowing, when Bank's 2 ha of settled lucerne grow 136 kg.
+test "both charts take the old sward away" {
+  tab = open_farm(level_farm())
+  tab.click("Try Lucerne")
+  expect tab.count(css(".years .gridline", text: "250 kg a day")) == 2
+  expect kg(tab, ".sowing path.old", 0) == [100] and kg(tab, ".sowing path.demand", 0) == [140]
+  expect kg(tab, ".sowing path.growth", 0) == [60]
+  expect kg(tab, ".sowing path.loss", 0) == [100, 60]
+    and kg(tab, ".sowing path.gap", 0) == [140, 100]
+  expect kg(tab, ".sowing path.growth", 18) == [60 + 75]
+  expect kg(tab, ".settled path.growth", 18) == [60 + 136]
+  expect kg(tab, ".settled path.gain", 18) == [140, 100]
+  expect tab.count(css(".sowing .establishing")) == 1
+    and tab.count(css(".settled .establishing")) == 0
+}
+
+// Bank is bare for kale's 24 weeks, and each of those costs two days.
+test "an annual loses its wait in a settled year too" {
+  tab = open_farm(level_farm())
+  tab.click("Try Kale")
+  expect tab.count(css(".years span.loss", text: "48 days while it establishes")) == 2
+}
+
+test "she's warned if the paddock's ground doesn't suit the forage" {
+  tab = open_farm(level_farm())
+  tab.click("Try Lucerne")
+  expect tab.count(css(".trial .unsuited")) == 0
+  tab.type("Try it in", "Bog")
+  expect tab.has_text(css(".trial .unsuited"), "Bog is heavy, wet ground")
+  expect tab.has_text(css(".sowing"), "loses 48 days while it establishes")
+}
+
+test "trying forages leaves the farm as she entered it, and one trial doesn't affect the next" {
+  tab = open_farm(level_farm())
+  as_entered = farm_as_shown(tab)
+  tab.click("Try Lucerne")
+  first_trial = tab.texts(css(".years figcaption"))
+  tab.type("Try it in", "Bog")
+  tab.press("escape")
+  tab.click("Try Kale")
+  tab.type("Try it in", "Bank")
+  tab.click("Close")
+  expect farm_as_shown(tab) == as_entered
+  tab.click("Try Lucerne")
+  expect tab.texts(css(".years figcaption")) == first_trial
+  tab.reload()
+  expect farm_as_shown(tab) == as_entered
+}
+
+fn farm_as_shown(tab: BrowserTab) -> (Text?, Text, Text?) {
+  (tab.stored(:local, "farm"), story(tab), tab.attribute(css(".year-chart path.growth"), "d"))
+}
+
+fn kg(tab: BrowserTab, shape: Str, column: Int) -> List<Int> {
+  heights_at(tab, css(shape), column, 250)
+}

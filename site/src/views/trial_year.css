@@ -1,0 +1,25 @@
+figure { display: grid; grid-row: span 4; grid-template-rows: subgrid; gap: 0 }
+
+h3 {
+  display: flex;
+  justify-content: space-between;
+  gap: 1rem;
+  padding-top: 0.5rem;
+  border-top: 1px solid var(--foreground);
+  font-size: 1.3rem;
+}
+
+.setting { color: var(--muted-foreground); font-size: 0.85rem }
+
+.plot {
+  --gutter: 2.3rem;
+  height: 13rem;
+  margin: 1.8rem 0 2rem var(--gutter);
+  font-size: 0.72rem;
+}
+
+/* The chart begins on the day of sowing, so the wait is always at its left edge. */
+.wait-label { bottom: 0.2rem; left: 0.25rem; color: var(--old-ink); font-style: italic }
+
+figcaption { margin: 0 0 1rem; color: var(--foreground); font: 1.08rem/1.4 var(--font-heading) }
+figcaption span { font-weight: 700 }

@@ -1,0 +1,77 @@
+// One year of a trial: the whole farm's chart, and a caption of the days gained and lost.
+import ../charts/frame { Drawing, Gridlines, Months, Names, Weeks }
+import ../charts/placement { Wish }
+import ../charts/plot { Plot }
+import ../rules/curve { excess, greater, lesser }
+import ../rules/trial { Ledger, Outcome }
+import ../words
+import ./change { Change }
+
+pub view TrialYear(title: Str, outcome: Outcome, plot: Plot, children: view(), ...figure) {
+  live ledger = outcome.ledger()
+
+  <figure ...>
+    <h3>{title} " " <Change days={@ledger.net()}/></h3>
+    <p class="setting">children()</p>
+    <FarmChart title={title} outcome={outcome} plot={plot}/>
+    <figcaption><Caption ledger={@ledger} has_wait={outcome.establishing is not none}/></figcaption>
+  </figure>
+}
+
+view FarmChart(title: Str, outcome: Outcome, plot: Plot) {
+  (demand, before, after) = (outcome.before.demand, outcome.before.supply, outcome.after.supply)
+
+  <div class="plot">
+    <Drawing description="{title}: the farm’s growth before and after reseeding">
+      <path class="gap" d={plot.band(greater(before, after), demand)}/>
+      <path class="gain" d={plot.band(before, lesser(after, demand))}/>
+      <path class="loss" d={plot.band(after, lesser(before, demand))}/>
+      <path class="line demand" d={plot.line(demand)}/>
+      <path class="line old" d={plot.line(before)}/>
+      <path class="line growth" d={plot.line(after)}/>
+    </Drawing>
+    <Gridlines plot={plot}/>
+    <Months plot={plot}/>
+    if outcome.establishing is some(wait) {
+      <Weeks plot={plot} stretch={wait} kind="establishing"/>
+      <span class="wait-label">"Establishing"</span>
+    }
+    <Names plot={plot} wishes={part_names(outcome)}/>
+  </div>
+}
+
+fn part_names(outcome: Outcome) -> List<Wish> {
+  (demand, before, after) = (outcome.before.demand, outcome.before.supply, outcome.after.supply)
+  (fed_before, fed_after) = (lesser(before, demand), lesser(after, demand))
+  still_short = excess(demand, greater(before, after))
+  away_from_growth = excess(greater(after, demand), fed_after)
+  [
+    Wish { text: "Gained", tone: :gain, sits_on: fed_after, prefers: excess(fed_after, before) },
+    Wish { text: "Lost", tone: :loss, sits_on: fed_before, prefers: excess(fed_before, after) },
+    Wish { text: "Reseeded", tone: :growth, sits_on: after, prefers: after },
+    Wish { text: "As it is", tone: :old_sward, sits_on: before, prefers: before },
+    Wish { text: "Flock’s needs", tone: :demand, sits_on: demand, prefers: away_from_growth },
+    Wish { text: "Still hay", tone: :gap, sits_on: demand, prefers: still_short },
+  ]
+}
+
+view Caption(ledger: Ledger, has_wait: Bool) {
+  "It gains " <span class="gain">"{words.days(ledger.gained)} of grazing"</span>
+  if has_wait {
+    ", and loses "
+    <span class="loss">"{words.days(ledger.lost_establishing)} while it establishes"</span>
+  }
+  ". "
+  if ledger.lost_otherwise > 0 {
+    "It loses " <span class="loss">{words.days(ledger.lost_otherwise)}</span>
+    " in other weeks, when the old sward would have grown more. "
+  }
+  {hay_sentence(ledger)}
+}
+
+fn hay_sentence(ledger: Ledger) -> Text {
+  after = words.days(ledger.hay_after)
+  if ledger.net() == 0 { return "Hay stays at {after}." }
+  moves = if ledger.net() > 0 { "falls" } else { "rises" }
+  "Hay {moves} from {words.figure(ledger.hay_before)} to {after}."
+}
