@@ -65,6 +65,7 @@ path.line {
 
   &.from-start { --shift-x: -0.2em; text-align: left }
   &.from-end { --shift-x: calc(0.2em - 100%); text-align: right }
+  &.centered { --shift-x: -50%; --shift-y: -50% }
   &.below { --shift-y: 0.35em }
   &.growth { color: var(--growth-ink) }
   &.old_sward { color: var(--old-ink) }

@@ -3,8 +3,11 @@ import ../rules/calendar { Month, Stretch, Week }
 import ../rules/curve { Curve, Grams }
 import ../words
 import ./notes
-import ./placement { Wish, label_height, place }
+import ./placement { Wish, place }
 import ./plot { Plot }
+
+// The share of a chart's height, in percent, that a label needs.
+pub const label_height = 12.0
 
 pub view Drawing(description: Str, children: view()) {
   <svg viewBox="0 0 52 100" preserveAspectRatio="none" role="img" aria-label={description}>
@@ -72,9 +75,10 @@ pub view LineName(plot: Plot, line: Curve, week: Week, is_lower: Bool, children:
   </Label>
 }
 
-pub view Names(plot: Plot, wishes: [Wish]) {
-  for name in place(plot, wishes) {
-    <Label plot={plot} week={name.week} amount={name.amount} class={name.tone.name}>
+// Names that find their own places, clear of each other and of the lines if they can.
+pub view Names(plot: Plot, wishes: [Wish], lines: [Curve]) {
+  for name in place(plot, wishes, lines) {
+    <Label plot={plot} week={name.week} amount={name.amount} class="centered {name.tone.name}">
       {name.text}
     </Label>
   }

@@ -3,23 +3,27 @@ import ./scale { Scale }
 
 const chart = Plot { scale: Scale { top: 100, step: 50 } }
 
-fn wish_for_midsummer(text: Str, height: Grams) -> Wish {
-  Wish {
-    text,
-    tone: :gap,
-    sits_on: by_week(_ => height),
-    prefers: by_week(week => 50 - (week - 26).abs()),
-  }
+fn level(amount: Grams) -> Curve { by_week(_ => amount) }
+
+fn at_midsummer(text: Str, amount: Grams) -> Wish {
+  Wish.for_line(text, :growth, level(amount), by_week(week => 50 - (week - 26).abs()))
+}
+
+fn spots(wishes: [Wish], lines: [Curve]) -> List<(Int, Int)> {
+  place(chart, wishes, lines).map(it => (Int(it.week), Int(it.amount)))
 }
 
 test "a name moves aside for an earlier one, unless they're at different heights" {
-  wishes = [
-    wish_for_midsummer("Rape", 10), wish_for_midsummer("Kale", 15), wish_for_midsummer("Oats", 60),
-  ]
-  expect place(chart, wishes).map(it => it.week) == [26, 20, 26]
+  wishes = [at_midsummer("Rape", 0), at_midsummer("Kale", 2), at_midsummer("Oats", 60)]
+  expect spots(wishes, []).map(it => it.0) == [26, 21, 26]
 }
 
-test "an area that isn't there isn't named" {
-  expect place(chart, [Wish { ..wish_for_midsummer("Lost", 0), prefers: by_week(_ => 0) }])
-    .is_empty()
+test "a name goes under its line if another line runs just above" {
+  expect spots([at_midsummer("Rape", 50)], [level(50)]) == [(26, 55)]
+  expect spots([at_midsummer("Rape", 50)], [level(50), level(57)]) == [(26, 45)]
+}
+
+test "an area is named in its middle, unless it isn't there" {
+  expect spots([Wish.for_band("Lost", :loss, level(20), level(60))], []).map(it => it.1) == [40]
+  expect spots([Wish.for_band("Lost", :loss, level(60), level(20))], []).is_empty()
 }

@@ -43,7 +43,5 @@ pub fn lesser(a: Curve, b: Curve) -> Curve { by_week(week => min(a[week], b[week
 
 pub fn greater(a: Curve, b: Curve) -> Curve { by_week(week => max(a[week], b[week])) }
 
-pub fn midway(a: Curve, b: Curve) -> Curve { by_week(week => (a[week] + b[week]) / 2) }
-
 // How far the first curve is above the second, or zero where it isn't.
 pub fn excess(a: Curve, b: Curve) -> Curve { by_week(week => max(a[week] - b[week], 0)) }

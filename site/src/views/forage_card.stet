@@ -59,28 +59,21 @@ view SmallChart(name: Str, growth: Curve, site: Site, plot: Plot, has_names: Boo
     <Months plot={plot}/>
     <Weeks plot={plot} stretch={browsing.stretch} kind="chosen"/>
     if has_names {
-      <Names plot={plot} wishes={part_names(growth, site.old_sward, @needed)}/>
+      <Names
+        plot={plot}
+        wishes={part_names(growth, site.old_sward, @needed)}
+        lines={[growth, site.old_sward]}
+      />
     }
   </div>
 }
 
 fn part_names(growth: Curve, sward: Curve, needed: Curve) -> List<Wish> {
-  (met, relied_on) = (lesser(growth, needed), lesser(sward, needed))
   [
-    Wish { text: "New growth", tone: :growth, sits_on: growth, prefers: growth },
-    Wish { text: "Old sward", tone: :old_sward, sits_on: sward, prefers: sward },
-    Wish {
-      text: "Your gap",
-      tone: :gap,
-      sits_on: needed,
-      prefers: excess(needed, greater(growth, sward)),
-    },
-    Wish {
-      text: "Filled",
-      tone: :gain,
-      sits_on: curve.midway(sward, met),
-      prefers: excess(met, sward),
-    },
-    Wish { text: "Lost", tone: :loss, sits_on: relied_on, prefers: excess(relied_on, growth) },
+    Wish.for_band("Filled", :gain, sward, lesser(growth, needed)),
+    Wish.for_band("Your gap", :gap, greater(growth, sward), needed),
+    Wish.for_line("New growth", :growth, growth, growth),
+    Wish.for_line("Old sward", :old_sward, sward, sward),
+    Wish.for_band("Lost", :loss, growth, lesser(sward, needed)),
   ]
 }

@@ -60,7 +60,7 @@ test "every small chart is drawn to one scale, whichever weeks are chosen" {
 
 test "the first small chart names its parts" {
   expect open_tab("/").texts(css(".result .chart-label"))
-    == ["New growth", "Old sward", "Your gap", "Filled", "Lost"]
+    == ["Filled", "Your gap", "New growth", "Old sward", "Lost"]
 }
 
 fn august_kg(tab: BrowserTab, name: Str, shape: Str) -> List<Int> {

@@ -2,7 +2,7 @@
 import ../charts/frame { Drawing, Gridlines, Months, Names, Weeks }
 import ../charts/placement { Wish }
 import ../charts/plot { Plot }
-import ../rules/curve { excess, greater, lesser }
+import ../rules/curve { Curve, excess, greater, lesser }
 import ../rules/trial { Ledger, Outcome }
 import ../words
 import ./change { Change }
@@ -36,24 +36,23 @@ view FarmChart(title: Str, outcome: Outcome, plot: Plot) {
       <Weeks plot={plot} stretch={wait} kind="establishing"/>
       <span class="wait-label">"Establishing"</span>
     }
-    <Names plot={plot} wishes={part_names(outcome)}/>
+    <Names plot={plot} wishes={part_names(outcome)} lines={[demand, before, after]}/>
   </div>
 }
 
 fn part_names(outcome: Outcome) -> List<Wish> {
   (demand, before, after) = (outcome.before.demand, outcome.before.supply, outcome.after.supply)
-  (fed_before, fed_after) = (lesser(before, demand), lesser(after, demand))
-  still_short = excess(demand, greater(before, after))
-  away_from_growth = excess(greater(after, demand), fed_after)
   [
-    Wish { text: "Gained", tone: :gain, sits_on: fed_after, prefers: excess(fed_after, before) },
-    Wish { text: "Lost", tone: :loss, sits_on: fed_before, prefers: excess(fed_before, after) },
-    Wish { text: "Reseeded", tone: :growth, sits_on: after, prefers: after },
-    Wish { text: "As it is", tone: :old_sward, sits_on: before, prefers: before },
-    Wish { text: "Flock’s needs", tone: :demand, sits_on: demand, prefers: away_from_growth },
-    Wish { text: "Still hay", tone: :gap, sits_on: demand, prefers: still_short },
+    Wish.for_band("Gained", :gain, before, lesser(after, demand)),
+    Wish.for_band("Lost", :loss, after, lesser(before, demand)),
+    Wish.for_band("Still hay", :gap, greater(before, after), demand),
+    Wish.for_line("Now", :old_sward, before, before),
+    Wish.for_line("Reseeded", :growth, after, after),
+    Wish.for_line("Needs", :demand, demand, apart(demand, after)),
   ]
 }
+
+fn apart(a: Curve, b: Curve) -> Curve { excess(greater(a, b), lesser(a, b)) }
 
 view Caption(ledger: Ledger, has_wait: Bool) {
   "It gains " <span class="gain">"{words.days(ledger.gained)} of grazing"</span>

@@ -1,7 +1,6 @@
 // The words on the year chart, which take the place of a legend.
-import ../charts/frame { Label, LineName }
+import ../charts/frame { Label, LineName, label_height }
 import ../charts/notes { Callout }
-import ../charts/placement { label_height }
 import ../charts/plot { Plot }
 import ../rules/budget { Budget }
 import ../rules/calendar { Week }
