@@ -1,7 +1,7 @@
 // Something to sow, and what a hectare of it gives in its sowing year and in a settled one.
 import ./calendar { Stretch, weeks_in_year }
 import ./curve { Curve, by_week }
-import ./farm { Drainage }
+import ./farm { Drainage, Paddock }
 
 pub table Family | label: Str {
   grass          | "Grass"
@@ -40,6 +40,8 @@ pub data Forage {
 }
 
 pub fn Forage.is_annual(self) -> Bool { @years == 1 }
+
+pub fn Forage.suits(self, paddock: Paddock) -> Bool { @soils.has(paddock.drainage) }
 
 pub fn Forage.lifespan(self) -> Lifespan {
   match @years {

@@ -35,8 +35,6 @@ pub fn sites(farm: Farm) -> List<Site> {
 // What the flock needs from this paddock, once it has eaten what the others grow.
 pub fn Site.needed(self) -> Curve { excess(@budget.demand, @elsewhere) }
 
-pub fn Site.suits(self, forage: Forage) -> Bool { forage.soils.has(@paddock.drainage) }
-
 // One year of a trial. Only `Site.replace_sward` makes one, so none can count the old sward too.
 pub type Outcome {
   pub readonly before: Budget,
@@ -124,9 +122,4 @@ pub fn Outcome.ledger(self, stretch: Stretch = whole_year) -> Ledger {
 
 fn Outcome.is_establishing(self, week: Week) -> Bool {
   @establishing is some(wait) and wait.has(week)
-}
-
-// The sowing year and all the settled years that follow it, until the forage is spent.
-pub fn Site.lifetime_net(self, forage: Forage) -> DayTenths {
-  @sowing_year(forage).ledger().net() + (forage.years - 1) * @settled_year(forage).ledger().net()
 }

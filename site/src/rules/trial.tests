@@ -17,10 +17,6 @@ test "the sowing year loses the old sward while it waits, and then grows thinly"
   }
 }
 
-test "a lifetime is one sowing year, and then settled ones" {
-  expect bank().lifetime_net(level_forage("Ley", 30)) == -410 + 2 * 520
-}
-
 test "sowing what's already there gains nothing" {
   expect bank().settled_year(level_forage("Same", 20)).after == bank().budget
 }

@@ -37,7 +37,7 @@ pub view ForageCard(candidate: Candidate, site: Site, plot: Plot, is_first: Bool
       <div><dt>"Sowing year"</dt> <dd><Change days={candidate.sowing.ledger().net()}/></dd></div>
       <div><dt>"Settled year"</dt> <dd><Change days={candidate.settled.ledger().net()}/></dd></div>
     </dl>
-    if not site.suits(@forage) {
+    if not @forage.suits(site.paddock) {
       <p class="unsuited">"Not for {site.paddock.drainage.ground} ground"</p>
     }
   </li>

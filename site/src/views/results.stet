@@ -6,6 +6,7 @@ import ../rules/trial { Site }
 import ../state/browsing
 import ../state/my_farm
 import ../words
+import ./best_bet { BestBet }
 import ./facet_list { FacetList }
 import ./forage_card { ForageCard }
 import ./paddock_picker { PaddockPicker }
@@ -25,6 +26,9 @@ pub view Results(site: Site) {
       <FacetList/>
     </div>
     <div>
+      if my_farm.feed.hay_in(browsing.stretch) > 0 and not browsing.results.is_empty() {
+        <BestBet/>
+      }
       <p class="guide">
         "Open one to try it. Figures are grazing days gained or lost, after taking away the old sward. The charts and “these weeks” are for a settled year, and the charts share one scale. "
         <em>"All forage numbers are illustrative."</em>

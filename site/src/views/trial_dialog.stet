@@ -24,7 +24,7 @@ pub view TrialDialog(forage: Forage, site: Site) {
         <Icon name={icons.x}/>
       </button>
     </div>
-    if not site.suits(forage) {
+    if not forage.suits(site.paddock) {
       <p class="unsuited" role="alert">
         "{site.paddock.name} is {site.paddock.drainage.ground} ground, which doesn’t suit this forage. Expect less than these figures show."
       </p>

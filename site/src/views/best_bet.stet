@@ -1,0 +1,28 @@
+// The page's answer to "which field, and with what?", out of every paddock and every result.
+import ../rules/advice { Prospect, best_bet, every_pairing }
+import ../state/browsing
+import ../words
+
+pub view BestBet() {
+  live best =
+    best_bet(every_pairing(browsing.sites, browsing.results.map(it => it.forage), browsing.stretch))
+
+  <div class="best-bet">
+    if @best is some(best) {
+      <p>
+        <strong>"Best bet: {best.forage.name} in {best.paddock.name}."</strong>
+        " It would save {words.days(best.in_stretch)} of that hay in a settled year."
+      </p>
+      <button class="primary" on.click={open(best)}>"Try it"</button>
+    } else {
+      <p>
+        "None of these would help in a paddock that suits it, without costing more days than it saves."
+      </p>
+    }
+  </div>
+}
+
+fn open(best: Prospect) {
+  browsing.choose_paddock(best.paddock.id)
+  browsing.open_trial(best.forage)
+}
