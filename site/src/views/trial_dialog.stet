@@ -9,6 +9,7 @@ import ../rules/trial { Site }
 import ../state/browsing
 import ../words
 import ./paddock_picker { PaddockPicker }
+import ./paddock_table { PaddockTable }
 import ./trial_year { TrialYear }
 
 pub view TrialDialog(forage: Forage, site: Site) {
@@ -30,6 +31,8 @@ pub view TrialDialog(forage: Forage, site: Site) {
       </p>
     }
     <BothYears forage={forage} site={site}/>
+    <h3>"Which field is best for it?"</h3>
+    <PaddockTable forage={forage} chosen={site.paddock}/>
     <p class="promise">"This is only a trial. Your farm’s figures stay as you entered them."</p>
   </dialog.Dialog>
 }

@@ -1,0 +1,23 @@
+import test_tabs { css, in_row, open_tab }
+
+with test_tabs
+
+test "the paddocks that suit a forage come first, with the same figures as its result" {
+  tab = open_tab("/")
+  expect tab.texts(in_row("Lucerne", css("dd"))) == ["+16.7 days", "−4.5 days", "+8.8 days"]
+  tab.click("Try Lucerne")
+  expect tab.texts(css("tbody tr:has(.row-link)"))[0]
+    == "Top Bank Suits it +16.7 days −4.5 days +8.8 days +39.5 days"
+  expect tab.texts(css(".row-link"))[..3] == ["Top Bank", "Quarry Piece", "Home Close"]
+  expect tab.count(css("td", text: "Doesn’t suit it")) == 3
+}
+
+test "picking a row moves the trial there" {
+  tab = open_tab("/")
+  tab.click("Try Lucerne")
+  tab.click("Try it in Home Close")
+  expect tab.texts(css(".trial h2")) == ["Lucerne in Home Close"]
+  expect tab.texts(css(".row-link[aria-current]")) == ["Home Close"]
+  expect tab.texts(css(".years h3 span"))
+    == tab.texts(css("tr:has([aria-current]) :is(.gain, .loss)"))[1..3]
+}
