@@ -4,6 +4,7 @@ import ./state/browsing
 import ./views/brush
 import ./views/farm_panel { FarmPanel }
 import ./views/headline { Headline }
+import ./views/method { Method }
 import ./views/results { Results }
 import ./views/trial_dialog { TrialDialog }
 import ./views/week_picker { WeekPicker }
@@ -33,6 +34,7 @@ view Page() {
         </p>
       }
     </main>
+    <Method/>
   </div>
   <dialog.ConfirmDialog/>
   <toasts.ToastList/>

@@ -10,4 +10,5 @@
 }
 
 p { font: 1.12rem/1.35 var(--font-heading); overflow-wrap: anywhere }
+small { display: block; color: inherit; font: 0.85rem/1.5 var(--font-sans) }
 button { flex: none }

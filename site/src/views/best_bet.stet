@@ -12,6 +12,10 @@ pub view BestBet() {
       <p>
         <strong>"Best bet: {best.forage.name} in {best.paddock.name}."</strong>
         " It would save {words.days(best.in_stretch)} of that hay in a settled year."
+        <small>
+          "Counting every week, it’s {words.change(best.sowing_year)} of grazing in the sowing year, "
+          "and {words.change(best.settled_year)} in a settled one."
+        </small>
       </p>
       <button class="primary" on.click={open(best)}>"Try it"</button>
     } else {

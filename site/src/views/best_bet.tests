@@ -5,8 +5,9 @@ with test_tabs
 test "the best bet follows the facets, and opens in its own paddock" {
   tab = open_tab("/")
   tab.type("Sown in", "Long Acre")
-  expect tab.texts(css(".best-bet p"))
-    == ["Best bet: Lucerne in Top Bank. It would save 16.7 days of that hay in a settled year."]
+  expect tab.texts(css(".best-bet p")) == [
+    "Best bet: Lucerne in Top Bank. It would save 16.7 days of that hay in a settled year. Counting every week, it’s −4.5 days of grazing in the sowing year, and +8.8 days in a settled one.",
+  ]
   tab.click(css(".option-name", text: "2 to 4 years"))
   tab.click("Try it")
   expect tab.texts(css(".trial h2")) == ["Chicory in Top Bank"]

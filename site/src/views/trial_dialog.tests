@@ -11,9 +11,13 @@ test "the sowing year and a settled year are captioned separately" {
   expect tab.texts(css(".trial h2")) == ["Lucerne in Top Bank"]
   expect tab.is_visible("Sown Apr 9 and first grazed Jul 30, at 55% of its full yield.")
   expect tab.texts(css(".years h3")) == ["The sowing year −4.5 days", "A settled year +8.8 days"]
-  expect tab.texts(css(".years figcaption")) == [
+  expect tab.texts(css(".years .caption")) == [
     "It gains 6.6 days of grazing, and loses 1.5 days while it establishes. It loses 9.6 days in other weeks, when the old sward would have grown more. Hay rises from 69.6 to 74.1 days.",
     "It gains 16.7 days of grazing. It loses 7.9 days in other weeks, when the old sward would have grown more. Hay falls from 69.6 to 60.8 days.",
+  ]
+  expect tab.texts(css(".years .spare")) == [
+    "That leaves 28.7 tonnes to spare in the good weeks, against 41.2 tonnes now.",
+    "That leaves 62.4 tonnes to spare in the good weeks, against 41.2 tonnes now.",
   ]
 }
 
@@ -53,7 +57,7 @@ test "trying forages leaves the farm as she entered it, and one trial doesn't af
   tab = open_farm(level_farm())
   as_entered = farm_as_shown(tab)
   tab.click("Try Lucerne")
-  first_trial = tab.texts(css(".years figcaption"))
+  first_trial = tab.texts(css(".years .caption"))
   tab.type("Try it in", "Bog")
   tab.press("escape")
   tab.click("Try Kale")
@@ -61,7 +65,7 @@ test "trying forages leaves the farm as she entered it, and one trial doesn't af
   tab.click("Close")
   expect farm_as_shown(tab) == as_entered
   tab.click("Try Lucerne")
-  expect tab.texts(css(".years figcaption")) == first_trial
+  expect tab.texts(css(".years .caption")) == first_trial
   tab.reload()
   expect farm_as_shown(tab) == as_entered
 }

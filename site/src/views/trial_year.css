@@ -9,7 +9,7 @@ h3 {
   font-size: 1.3rem;
 }
 
-.setting { color: var(--muted-foreground); font-size: 0.85rem }
+.setting, .spare { color: var(--muted-foreground); font-size: 0.85rem }
 
 .plot {
   --gutter: 2.3rem;
@@ -21,5 +21,6 @@ h3 {
 /* The chart begins on the day of sowing, so the wait is always at its left edge. */
 .wait-label { bottom: 0.2rem; left: 0.25rem; color: var(--old-ink); font-style: italic }
 
-figcaption { margin: 0 0 1rem; color: var(--foreground); font: 1.08rem/1.4 var(--font-heading) }
-figcaption span { font-weight: 700 }
+figcaption { margin: 0 0 1rem }
+.caption { margin-bottom: 0.2rem; color: var(--foreground); font: 1.08rem/1.4 var(--font-heading) }
+.caption span { font-weight: 700 }

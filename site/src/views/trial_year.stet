@@ -2,6 +2,7 @@
 import ../charts/frame { Drawing, Gridlines, Months, Names, Weeks }
 import ../charts/placement { Wish }
 import ../charts/plot { Plot }
+import ../rules/calendar { whole_year }
 import ../rules/curve { Curve, excess, greater, lesser }
 import ../rules/trial { Ledger, Outcome }
 import ../words
@@ -14,7 +15,10 @@ pub view TrialYear(title: Str, outcome: Outcome, plot: Plot, children: view(), .
     <h3>{title} " " <Change days={@ledger.net()}/></h3>
     <p class="setting">children()</p>
     <FarmChart title={title} outcome={outcome} plot={plot}/>
-    <figcaption><Caption ledger={@ledger} has_wait={outcome.establishing is not none}/></figcaption>
+    <figcaption>
+      <p class="caption"><Caption ledger={@ledger} has_wait={outcome.establishing is not none}/></p>
+      <p class="spare">{spare_sentence(outcome)}</p>
+    </figcaption>
   </figure>
 }
 
@@ -73,4 +77,11 @@ fn hay_sentence(ledger: Ledger) -> Text {
   if ledger.net() == 0 { return "Hay stays at {after}." }
   moves = if ledger.net() > 0 { "falls" } else { "rises" }
   "Hay {moves} from {words.figure(ledger.hay_before)} to {after}."
+}
+
+// A spring sowing can cost few grazing days, and still take much of the hay crop.
+fn spare_sentence(outcome: Outcome) -> Text {
+  before = words.weight(outcome.before.kg_spare_in(whole_year))
+  after = words.weight(outcome.after.kg_spare_in(whole_year))
+  "That leaves {after} to spare in the good weeks, against {before} now."
 }
