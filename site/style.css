@@ -25,6 +25,7 @@
 }
 
 html, body, dialog { background: var(--paper) }
+dialog.trial { --background: var(--paper); --card: var(--paper); --popover: var(--paper) }
 
 :root:has(:modal) { overflow: hidden; scrollbar-gutter: stable }
 

@@ -1,4 +1,7 @@
 import test_tabs { css, open_tab }
+import ./rules/farm { Farm, Flock }
+import ./rules/helpers { level_farm, level_paddock }
+import ./views/steps { heights_at, open_farm, story }
 
 with test_tabs
 
@@ -9,4 +12,42 @@ test "the first visit tells the story of an example farm" {
     == ["52.4 days of hay Nov 5 to Mar 11", "17.2 days of hay Jul 2 to Sep 9"]
   expect tab.texts(css("mark")) == ["69.6 days of hay"]
   expect tab.texts(css(".year-chart .gridline")) == ["500", "1,000", "1,500 kg a day"]
+}
+
+test "the year chart shades the space between the grass and the flock's needs" {
+  tab = open_farm(level_farm())
+  expect tab.texts(css(".year-chart .gridline")).last() == "200 kg a day"
+  expect heights_at(tab, css(".year-chart path.growth"), 30, 200) == [100]
+  expect heights_at(tab, css(".year-chart path.demand"), 30, 200) == [140]
+  expect heights_at(tab, css(".year-chart path.gap"), 30, 200) == [140, 100]
+  expect heights_at(tab, css(".year-chart path.spare"), 30, 200) == [140, 140]
+}
+
+test "the smallest and the largest figures that the forms allow can be tried" {
+  flock = each(
+    Flock { ewes: 1, monthly_intake: [0.0; 12] },
+    Flock { ewes: 100_000, monthly_intake: [10.0; 12] },
+  )
+  paddock = each(level_paddock("Yard", 0.1, 0.0), level_paddock("Range", 10_000.0, 200.0))
+  tab = open_farm(Farm { flock, paddocks: [paddock] })
+  is_starving = flock.ewes > 1 and paddock.name == "Yard"
+  expect story(tab).ends_with(if is_starving { "364 days of hay a year." } else { "no hay." })
+  tab.click("Try Kale")
+  expect tab.count(css(".years .caption")) == 2
+}
+
+test "the page, a trial and a form all fit a phone" {
+  tab = open_tab("/")
+  tab.resize(360, 740)
+  expect not tab.overflows_horizontally(css("html"))
+  for opener in ["Try Lucerne", "Edit Top Bank"] {
+    tab.click(opener)
+    expect not tab.overflows_horizontally(css("dialog[open]"))
+    tab.press("escape")
+  }
+}
+
+test "nothing that she does at random breaks the page" {
+  set_time_limit(120s)
+  open_tab("/").run_random_steps(60)
 }

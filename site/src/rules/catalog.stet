@@ -41,7 +41,7 @@ table Entry | title: Str | family: Family | years: Years | rest: Int? | sown: Mo
   red_clover         | "Red clover"           | :legume  | 3  | 5    | :april     | 12 | 75
   lucerne            | "Lucerne"              | :legume  | 6  | 6    | :april     | 16 | 55
   sainfoin           | "Sainfoin"             | :legume  | 5  | 6    | :april     | 18 | 45
-  birdsfoot_trefoil  | "Bird's-foot trefoil"  | :legume  | 5  | 5    | :april     | 16 | 50
+  birdsfoot_trefoil  | "Bird’s-foot trefoil"  | :legume  | 5  | 5    | :april     | 16 | 50
   alsike_clover      | "Alsike clover"        | :legume  | 3  | 5    | :april     | 12 | 70
   crimson_clover     | "Crimson clover"       | :legume  | 1  | 4    | :august    | 10 | 100
   berseem_clover     | "Berseem clover"       | :legume  | 1  | 4    | :may       | 8  | 100
@@ -143,40 +143,40 @@ table soils(entry: Entry) -> List<Drainage> {
 }
 
 table note(entry: Entry) -> Str {
-  :perennial_ryegrass => "The usual choice on good ground. It's quick to recover, but it stalls in a dry summer."
-  :italian_ryegrass   => "It starts earlier than most grasses, which suits lambing, and it's spent in two years."
-  :hybrid_ryegrass    => "It has much of Italian ryegrass's early start, and lasts twice as long."
-  :westerwolds        => "An annual ryegrass for a quick flush of leaf. It runs to seed unless it's grazed often."
+  :perennial_ryegrass => "The usual choice on good ground. It’s quick to recover, but it stalls in a dry summer."
+  :italian_ryegrass   => "It starts earlier than most grasses, which suits lambing, and it’s spent in two years."
+  :hybrid_ryegrass    => "It has much of Italian ryegrass’s early start, and lasts twice as long."
+  :westerwolds        => "An annual ryegrass for a quick flush of leaf. It runs to seed unless it’s grazed often."
   :cocksfoot          => "Also called orchardgrass. Its deep roots keep it green on dry banks, but it turns coarse if left."
-  :tall_fescue        => "It's slow to start, and then puts up with both drought and standing water."
+  :tall_fescue        => "It’s slow to start, and then puts up with both drought and standing water."
   :meadow_fescue      => "A hardy, palatable grass for damp meadows that get little fertilizer."
   :timothy            => "It shrugs off cold, wet winters, but has little to give in late summer."
   :festulolium        => "A cross of ryegrass and fescue, with the speed of one and some of the roots of the other."
   :reed_canary        => "It grows where little else will. It can be invasive, so ask locally before sowing."
   :prairie_brome      => "It keeps moving in a mild winter, but dies out on wet or trampled ground."
   :smooth_meadow      => "Also called Kentucky bluegrass. It makes a tight, lasting turf with a modest yield."
-  :white_clover       => "It creeps into bare patches and stands close grazing. It's late to start in spring."
+  :white_clover       => "It creeps into bare patches and stands close grazing. It’s late to start in spring."
   :red_clover         => "It finishes lambs well. Keep ewes off it for six weeks before and after mating."
   :lucerne            => "Also called alfalfa. Its taproot finds water all summer. It needs lime, and can cause bloat."
-  :sainfoin           => "A legume for thin chalk and limestone that doesn't cause bloat."
-  :birdsfoot_trefoil  => "It copes with poor, acid soil and doesn't cause bloat, but dislikes being grazed bare."
-  :alsike_clover      => "A clover for ground that's too wet or too acid for red clover."
-  :crimson_clover     => "It's sown in late summer for an early spring bite, and dies once it has flowered."
+  :sainfoin           => "A legume for thin chalk and limestone that doesn’t cause bloat."
+  :birdsfoot_trefoil  => "It copes with poor, acid soil and doesn’t cause bloat, but dislikes being grazed bare."
+  :alsike_clover      => "A clover for ground that’s too wet or too acid for red clover."
+  :crimson_clover     => "It’s sown in late summer for an early spring bite, and dies once it has flowered."
   :berseem_clover     => "A fast summer clover that regrows several times, until the first hard frost."
   :winter_vetch       => "It covers the soil through winter, and gives a high-protein feed in spring."
-  :chicory            => "A taprooted herb that thrives in heat. It's dormant in winter, and should be left alone then."
+  :chicory            => "A taprooted herb that thrives in heat. It’s dormant in winter, and should be left alone then."
   :plantain           => "It has a longer season than chicory, and a lower summer peak."
   :ryegrass_clover    => "The standard sheep ley. The clover comes on just as the ryegrass slows down."
   :herbal_ley         => "A dozen grasses, legumes and herbs, so that something is growing in most weather."
   :stubble_turnips    => "Quick roots for early winter, which lose quality after hard frost."
-  :summer_turnips     => "They're ready about two months after sowing, just as the grass burns off."
+  :summer_turnips     => "They’re ready about two months after sowing, just as the grass burns off."
   :forage_rape        => "A leafy brassica for finishing lambs. It regrows if the stems are left."
   :kale               => "A tall, frost-hardy crop to strip-graze through the dead of winter."
   :swedes             => "Also called rutabagas. They keep in the ground until March, but ewes need sound teeth."
   :fodder_beet        => "The heaviest winter crop, and the dearest to grow. Bring sheep onto it slowly."
   :forage_rye         => "It grows in colder soil than any grass, for ewes that lamb early."
   :forage_oats        => "Quick autumn leaf, even on heavy ground. A hard winter may kill it."
-  :triticale          => "It's a little later than forage rye, and stays leafy for longer."
+  :triticale          => "It’s a little later than forage rye, and stays leafy for longer."
   :pearl_millet       => "It loves heat and light soil, and stops as soon as the nights turn cold."
-  :sudangrass         => "It makes great bulk in a hot summer. It's poisonous when it's short, wilted or frosted."
+  :sudangrass         => "It makes great bulk in a hot summer. It’s poisonous when it’s short, wilted or frosted."
 }

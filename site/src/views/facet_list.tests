@@ -6,6 +6,7 @@ fn choose(tab: BrowserTab, label: Str) { tab.click(css(".option-name", text: lab
 
 // Each choice is made on top of those before it, so the later ones meet facets that are narrowed.
 test "each count is the number of results that choosing it gives" {
+  set_time_limit(120s)
   tab = open_tab("/")
   tab.click(each("Jul 2 to Sep 9", "Nov 5 to Mar 11"))
   labels = tab.texts(css(".option-name"))

@@ -33,3 +33,8 @@ li { margin: 0; border-bottom: 1px solid var(--rule) }
   /* A farm with many paddocks mustn't push the results away from the chart. */
   ul { max-height: 24rem; overflow-y: auto }
 }
+
+@media (width < 58rem) {
+  ul { display: grid; grid-template-columns: repeat(auto-fill, minmax(9.5rem, 1fr)); column-gap: 1rem }
+  .entry { gap: 0; padding-inline: 0 }
+}

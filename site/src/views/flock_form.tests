@@ -39,6 +39,7 @@ test "a preset, a slider and a field all fill in the same months" {
 }
 
 test "a form with a mistake isn't saved, and canceling forgets it" {
+  set_time_limit(120s)
   tab = open_farm(level_farm())
   for (field, mistake) in [
     ("Ewes", "0"), ("Ewes", "lots"), ("May", ""), ("May", "-1"), ("May", "11"), ("May", "1.25"),

@@ -4,7 +4,7 @@ import icons { Icon }
 import ../charts/frame { Drawing, Gridlines, Months, Names, Weeks }
 import ../charts/placement { Wish }
 import ../charts/plot { Plot }
-import ../rules/curve { Curve, excess, greater, lesser }
+import ../rules/curve { Curve, by_week, excess, greater, lesser }
 import ../rules/search { Candidate }
 import ../rules/trial { Site }
 import ../state/browsing
@@ -73,7 +73,7 @@ fn part_names(growth: Curve, sward: Curve, needed: Curve) -> List<Wish> {
     Wish.for_band("Filled", :gain, sward, lesser(growth, needed)),
     Wish.for_band("Your gap", :gap, greater(growth, sward), needed),
     Wish.for_line("New growth", :growth, growth, growth),
-    Wish.for_line("Old sward", :old_sward, sward, sward),
+    Wish.for_band("Old sward", :old_sward, by_week(_ => 0), sward),
     Wish.for_band("Lost", :loss, growth, lesser(sward, needed)),
   ]
 }

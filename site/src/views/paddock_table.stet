@@ -32,14 +32,17 @@ fn Row.new(prospect: Prospect) -> Row {
 }
 
 pub view PaddockTable(forage: Forage, chosen: Paddock) {
-  live rows = every_pairing(browsing.sites, [forage], browsing.stretch).map(it => Row(it))
+  // The table keeps this order among rows that tie.
+  live rows = every_pairing(browsing.sites, [forage], browsing.stretch)
+    .map(it => Row(it))
+    .sorted_by(row => -row.settled)
   live columns = [
     column("name", "Paddock"),
     column("suits", "Ground"),
-    column("stretch", "{browsing.stretch.label()}, settled"),
+    column("stretch", "{browsing.stretch.label()}, settled", width: 230),
     column("sowing", "Sowing year"),
     column("settled", "Settled year"),
-    column("lifetime", if forage.is_annual() { "In all" } else { "All {forage.years} years" }),
+    column("lifetime", "All {forage.years} years", hidden: forage.is_annual()),
   ]
   live table = data_table.table(
     @rows,
@@ -52,9 +55,7 @@ pub view PaddockTable(forage: Forage, chosen: Paddock) {
   <data_table.Table
     table={@table}
     label="Grazing days gained in each paddock"
-    class="pin-first"
-    cards={false}
-    style.max-height="22rem"
+    style.max-height="max(22rem, 70dvh)"
   >
     view cell(row, field) {
       match field {

@@ -44,6 +44,12 @@ test "an annual loses its wait in a settled year too" {
   expect tab.count(css(".years span.loss", text: "48 days while it establishes")) == 2
 }
 
+test "a wait that falls in the spring flush costs no grazing" {
+  tab = open_tab("/")
+  tab.click("Try Herbal ley")
+  expect tab.has_text(css(".sowing"), "loses none while it establishes")
+}
+
 test "she's warned if the paddock's ground doesn't suit the forage" {
   tab = open_farm(level_farm())
   tab.click("Try Lucerne")
