@@ -1,7 +1,7 @@
 import test_tabs { css, open_tab }
 import ./rules/farm { Farm, Flock }
 import ./rules/helpers { level_farm, level_paddock }
-import ./views/steps { heights_at, open_farm, story }
+import ./views/steps { brush_weeks, heights_at, open_farm, story }
 
 with test_tabs
 
@@ -50,4 +50,12 @@ test "the page, a trial and a form all fit a phone" {
 test "nothing that she does at random breaks the page" {
   set_time_limit(120s)
   open_tab("/").run_random_steps(60)
+}
+
+test "the poorest of sixty paddocks is the best bet" {
+  paddocks =
+    List.filled_by(60, i => level_paddock("Strip {i}", 1.0, if i == 41 { 2.0 } else { 20.0 }))
+  tab = open_farm(Farm { flock: Flock { ewes: 1000, monthly_intake: [1.4; 12] }, paddocks })
+  for last in 31..41 { brush_weeks(tab, 30, last) }
+  expect tab.has_text(css(".best-bet strong"), "in Strip 41.")
 }
