@@ -58,6 +58,20 @@ test "every small chart is drawn to one scale, whichever weeks are chosen" {
   expect august_kg(tab, "Timothy", ".growth") == [48]
 }
 
+// Nothing for wet ground grows 150 kg a day in Bank, so these results alone would fit a smaller
+// scale.
+test "narrowing the results doesn't change their scale" {
+  tab = open_farm(level_farm())
+  tab.click(css(".option-name", text: "Heavy and wet"))
+  expect Set.of(tab.texts(css(".small-chart .gridline"))) == Set.of(["200 kg a day"])
+}
+
+test "a result gives its family, lifespan and rest" {
+  tab = open_farm(level_farm())
+  expect tab.texts(in_row("Timothy", css(".traits"))) == ["Grass · 8 years · 5 weeks’ rest"]
+  expect tab.texts(in_row("Kale", css(".traits"))) == ["Grazing crop · One season · Grazed once"]
+}
+
 test "the first small chart names its parts" {
   expect open_tab("/").texts(css(".result .chart-label"))
     == ["Filled", "Your gap", "New growth", "Old sward", "Lost"]

@@ -37,6 +37,16 @@ test "both charts take the old sward away" {
     and tab.count(css(".settled .establishing")) == 0
 }
 
+test "the sowing year's chart begins at sowing, with its wait hatched" {
+  tab = open_tab("/")
+  tab.click("Try Lucerne")
+  [chart, hatch] =
+    tab.bounding_boxes(css(".sowing :is(.plot, .establishing)")) else panic("one is missing")
+  expect (hatch.x - chart.x).abs() < 1.0 and (hatch.width / chart.width * 52.0).round() == 16.0
+  august = tab.bounding_box(css(".sowing .months > span:nth-child(8)"))
+  expect ((august.x + august.width / 2.0 - chart.x) / chart.width * 52.0).floor() == 18.0
+}
+
 // Bank is bare for kale's 24 weeks, and each of those costs two days.
 test "an annual loses its wait in a settled year too" {
   tab = open_farm(level_farm())
