@@ -52,6 +52,7 @@ path.line {
 .chart-label {
   --shift-x: -50%;
   --shift-y: -100%;
+  left: var(--across);
   translate: var(--shift-x) var(--shift-y);
   width: max-content;
   padding-block: 0.25em;
@@ -90,7 +91,10 @@ path.line {
   border-top-color: var(--foreground);
 }
 
+/* The dates stop short of the scale's unit, which is on the same line. */
 .chart-label.chosen-dates {
+  --shift-x: -50%;
+  left: clamp(7rem, var(--across), 100% - 3.5rem);
   padding-inline: 0.6em;
   background: var(--foreground);
   color: var(--paper);

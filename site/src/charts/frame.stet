@@ -50,7 +50,7 @@ pub view Label(plot: Plot, week: Week, amount: Grams, children: view(), ...span)
 
   <span
     class="chart-label from-{@anchor.name}"
-    style.left="{plot.across(week)}%"
+    style.--across="{plot.across(week)}%"
     style.top="{plot.down(amount)}%"
     ...
   >

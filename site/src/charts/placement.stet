@@ -9,7 +9,7 @@ const cost_of_crossing = 3.0
 pub type Tone = demand | growth | old_sward | gap | gain | loss
 
 // A name wants to be by the shape between two curves, in a week where `prefers` is high. It's never
-// put where that's zero.
+// put where that's too small to see, since it would seem to name something else.
 pub type Wish { text: Text, tone: Tone, lower: Curve, upper: Curve, prefers: Curve }
 
 pub fn Wish.for_line(text: Str, tone: Tone, line: Curve, prefers: Curve) -> Wish {
@@ -57,7 +57,7 @@ fn Wish.rooms(self, plot: Plot) -> List<Room> {
   var rooms = List<Room>()
   for column in reach..weeks_in_year - reach {
     week = week_after(plot.first_week, column)
-    if @prefers[week] == 0 { continue }
+    if @prefers[week] <= plot.scale.top / 100 { continue }
     (above, below) = (@upper[week], @lower[week] - height)
     for bottom in [(above + below) / 2, above, below, above + height / 2, below - height / 2] {
       if 0 <= bottom <= plot.scale.top - height {

@@ -23,7 +23,8 @@ test "a name goes under its line if another line runs just above" {
   expect spots([at_midsummer("Rape", 50)], [level(50), level(57)]) == [(26, 45)]
 }
 
-test "an area is named in its middle, unless it isn't there" {
+test "an area is named in its middle, unless it's too thin to see" {
+  expect spots([Wish.for_band("Lost", :loss, level(20), level(21))], []).is_empty()
   expect spots([Wish.for_band("Lost", :loss, level(20), level(60))], []).map(it => it.1) == [40]
   expect spots([Wish.for_band("Lost", :loss, level(60), level(20))], []).is_empty()
 }

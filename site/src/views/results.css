@@ -18,7 +18,7 @@ h2 { font-size: 1.65rem }
 
 ul {
   display: grid;
-  grid-template-columns: repeat(auto-fill, minmax(min(17rem, 100%), 1fr));
+  grid-template-columns: repeat(auto-fill, minmax(min(15.5rem, 100%), 1fr));
   gap: 0.9rem 2rem;
   margin: 0;
   padding: 0;
