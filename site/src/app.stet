@@ -10,6 +10,10 @@ import ./views/trial_dialog { TrialDialog }
 import ./views/week_picker { WeekPicker }
 import ./views/year_chart { YearChart }
 
+// Nothing that she does outside the "Your farm" panel and its forms can save anything. The limits
+// in package.stet say which part of the panel may make each change.
+claim never uses Storage.set except [FarmPanel]
+
 view Page() {
   <div class="page" on.keydown.escape={brush.cancel()}>
     <header class="masthead">

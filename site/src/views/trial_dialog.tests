@@ -86,6 +86,25 @@ test "trying forages leaves the farm as she entered it, and one trial doesn't af
   expect farm_as_shown(tab) == as_entered
 }
 
+test "the farm is as she entered it at each step of a trial, however she opens and leaves it" {
+  set_time_limit(120s)
+  tab = if each(true, false) { open_farm(level_farm()) } else { open_tab("/") }
+  as_entered = farm_as_shown(tab)
+  last_paddock = tab.texts(css(".entry strong")).last() else panic("the farm isn't listed")
+  for (opener, escapes) in [("Try it", true), ("Try Chicory", false)] {
+    tab.click(opener)
+    expect tab.count(css(".trial")) == 1 and farm_as_shown(tab) == as_entered
+    tab.click("Try it in {last_paddock}")
+    expect tab.has_text(css(".trial h2"), last_paddock) and farm_as_shown(tab) == as_entered
+    if escapes { tab.press("escape") } else { tab.click("Close") }
+    expect tab.count(css(".trial")) == 0 and farm_as_shown(tab) == as_entered
+  }
+
+  tab.click("Try it")
+  tab.reload()
+  expect farm_as_shown(tab) == as_entered
+}
+
 fn farm_as_shown(tab: BrowserTab) -> (Text?, Text, Text?) {
   (tab.stored(:local, "farm"), story(tab), tab.attribute(css(".year-chart path.growth"), "d"))
 }
