@@ -1,9 +1,9 @@
 // Which field to reseed, and with what.
 import ./budget { DayTenths }
-import ./calendar { Stretch }
+import ./calendar { Stretch, whole_year }
 import ./farm { Paddock }
 import ./forage { Forage }
-import ./trial { Site }
+import ./trial { Outcome, Site }
 
 // The net days that one forage would gain in one paddock.
 pub data Prospect {
@@ -14,7 +14,16 @@ pub data Prospect {
   settled_year: DayTenths,
 }
 
+spec fn hay_saved(year: Outcome, stretch: Stretch) -> Int {
+  year.before.hay_in(stretch) - year.after.hay_in(stretch)
+}
+
 pub fn prospect(site: Site, forage: Forage, stretch: Stretch) -> Prospect {
+  claim result.paddock == site.paddock and result.forage == forage
+  claim result.in_stretch == hay_saved(site.settled_year(forage), stretch)
+  claim result.sowing_year == hay_saved(site.sowing_year(forage), whole_year)
+  claim result.settled_year == hay_saved(site.settled_year(forage), whole_year)
+
   settled = site.settled_year(forage)
   Prospect {
     paddock: site.paddock,
@@ -29,6 +38,16 @@ pub fn prospect(site: Site, forage: Forage, stretch: Stretch) -> Prospect {
 pub fn Prospect.lifetime(self) -> DayTenths { @sowing_year + (@forage.years - 1) * @settled_year }
 
 pub fn every_pairing(sites: [Site], forages: [Forage], stretch: Stretch) -> List<Prospect> {
+  claim every site in sites {
+    every forage in forages { result.has(prospect(site, forage, stretch)) }
+  }
+
+  claim every found in result {
+    any site in sites {
+      any forage in forages { found == prospect(site, forage, stretch) }
+    }
+  }
+
   sites.flat_map(site => forages.map(forage => prospect(site, forage, stretch)))
 }
 
@@ -36,18 +55,27 @@ fn Prospect.is_sound(self) -> Bool {
   @forage.suits(@paddock) and @in_stretch > 0 and @lifetime() > 0
 }
 
-// Of the sound prospects, the one that gains most in the stretch. A tie goes to the better year.
-pub fn best_bet(prospects: [Prospect]) -> Prospect? {
-  claim (result is none) == not prospects.any(it => it.is_sound())
-  claim if result is some(best) {
-    prospects.has(best)
-      and every other in prospects { not other.is_sound() or other.in_stretch <= best.in_stretch }
-  }
+// What she expects of any advice: it isn't for the wrong ground, it helps in the weeks that she
+// asked about, and it doesn't fill that gap by opening a larger one. This shares no helper with the
+// code, so that one slip can't change both.
+spec fn is_worth_sowing(bet: Prospect) -> Bool {
+  bet.forage.soils.has(bet.paddock.drainage)
+    and bet.in_stretch > 0
+    and bet.sowing_year + (bet.forage.years - 1) * bet.settled_year > 0
+}
 
-  // She's never told to sow on the wrong ground, or to fill one gap by opening a larger one.
+// Of the sound prospects, the one that gains most in the stretch. A tie goes to the better settled
+// year.
+pub fn best_bet(prospects: [Prospect]) -> Prospect? {
+  claim (result is none) == every bet in prospects { not is_worth_sowing(bet) }
+  claim if result is some(best) { prospects.has(best) and is_worth_sowing(best) }
   claim if result is some(best) {
-    best.forage.soils.has(best.paddock.drainage)
-      and best.sowing_year + (best.forage.years - 1) * best.settled_year > 0
+    every other in prospects {
+      if is_worth_sowing(other) {
+        other.in_stretch < best.in_stretch
+          or (other.in_stretch == best.in_stretch and other.settled_year <= best.settled_year)
+      }
+    }
   }
 
   prospects.filter(it => it.is_sound()).max_by(it => (it.in_stretch, it.settled_year))

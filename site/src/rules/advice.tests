@@ -1,9 +1,12 @@
 import ./calendar { whole_year }
+import ./curve { by_week }
 import ./helpers { level_farm, level_forage }
 import ./trial { sites }
 
+const august = Stretch.spanning(30, 34)
+
 fn advice_on(forages: [Forage]) -> Text? {
-  best = try best_bet(every_pairing(sites(level_farm()), forages, Stretch.spanning(30, 34)))
+  best = try best_bet(every_pairing(sites(level_farm()), forages, august))
   "{best.forage.name} in {best.paddock.name}"
 }
 
@@ -21,4 +24,26 @@ test "the poorer sward is the one to replace, if its ground suits" {
 test "nothing is advised if it never repays its sowing year" {
   expect advice_on([level_forage("Barely better", 22)]) is none
   expect advice_on([]) is none
+}
+
+// Bank grows 20 kg a hectare now, and 40 would fill the gap.
+fn with_august(name: Str, august_kg: u8, other_kg: u8) -> Forage {
+  Forage {
+    ..level_forage(name, 0),
+    full_growth: by_week(week => Int(if august.has(week) { august_kg } else { other_kg }) * 1000),
+  }
+}
+
+test "nothing is advised if it gains nothing in her weeks, however good its year" {
+  expect advice_on([with_august("Worse", 10, 60), with_august("Same", 20, 60)]) is none
+  expect advice_on([with_august("Better", 21, 60)]) == "Better in Bank"
+}
+
+test "a tie in her weeks goes to the better settled year, in either order" {
+  (fair, good) = (with_august("Fair", 90, 30), with_august("Good", 40, 35))
+  expect advice_on([fair, good]) == "Good in Bank" and advice_on([good, fair]) == "Good in Bank"
+}
+
+test "a better year doesn't make up for less in her weeks" {
+  expect advice_on([with_august("Year", 39, 60), with_august("August", 40, 30)]) == "August in Bank"
 }

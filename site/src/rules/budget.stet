@@ -40,6 +40,12 @@ pub fn Budget.hay(self, week: Week) -> DayTenths {
   claim if @supply[week] >= @demand[week] { result == 0 }
   claim if @supply[week] == 0 and @demand[week] > 0 { result == 70 }
 
+  // It's the unfed share of the week to the nearest tenth of a day, and a half rounds up.
+  spec unfed = @demand[week] - @supply[week]
+  claim if unfed > 0 {
+    (2 * result - 1) * @demand[week] <= 2 * 70 * unfed < (2 * result + 1) * @demand[week]
+  }
+
   demand = @demand[week]
   if demand == 0 { return 0 }
   (70 * @shortfall(week) + demand / 2) / demand

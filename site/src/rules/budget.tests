@@ -40,3 +40,10 @@ test "a week is in one gap if it's hungry, and in none if it isn't" (is_hungry: 
     expect gaps.count(gap => gap.has(week)) == if is_hungry[week] { 1 } else { 0 }
   }
 }
+
+test "a week that's partly short needs its share of hay, to the nearest tenth of a day" {
+  hay = [1391, 1390, 1371, 1370, 700, 11, 10].map(
+    grown => Budget { demand: by_week(_ => 1400), supply: by_week(_ => grown) }.hay(0)
+  )
+  expect hay == [0, 1, 1, 2, 35, 69, 70]
+}

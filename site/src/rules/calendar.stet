@@ -68,6 +68,13 @@ pub fn Stretch.has(self, week: Week) -> Bool { weeks_between(@first, week) < @le
 
 pub fn Stretch.is_whole_year(self) -> Bool { @length == weeks_in_year }
 
-pub fn Stretch.weeks(self) -> List<Week> { List.filled_by(@length, i => week_after(@first, i)) }
+pub fn Stretch.weeks(self) -> List<Week> {
+  // A sum over these misses none of the stretch's weeks, and counts none twice.
+  claim result.size == @length
+  claim every week: Week { result.has(week) == @has(week) }
+  claim every i in 0..result.size { weeks_between(@first, result[i]) == i }
+
+  List.filled_by(@length, i => week_after(@first, i))
+}
 
 pub fn Stretch.label(self) -> Text { "{start_date(@first)} to {end_date(@last())}" }

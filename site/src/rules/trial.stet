@@ -56,6 +56,7 @@ spec fn is_replacement(outcome: Outcome, site: Site, each_hectare: Curve) -> Boo
 
 pub fn Site.sowing_year(self, forage: Forage) -> Outcome {
   claim is_replacement(result, self, forage.sowing_year())
+  claim result.establishing == forage.establishing
 
   // She's never promised less hay in a week when the paddock is a seedbed.
   claim every week in 0..weeks_in_year {
@@ -69,6 +70,7 @@ pub fn Site.sowing_year(self, forage: Forage) -> Outcome {
 
 pub fn Site.settled_year(self, forage: Forage) -> Outcome {
   claim is_replacement(result, self, forage.settled_year())
+  claim result.establishing == if forage.years == 1 { some(forage.establishing) } else { none }
 
   @replace_sward(forage.settled_year(), if forage.is_annual() { forage.establishing } else { none })
 }
@@ -95,16 +97,37 @@ pub data Ledger {
 
 pub fn Ledger.net(self) -> DayTenths { @gained - @lost_establishing - @lost_otherwise }
 
+spec fn Outcome.gained_in(self, weeks: [Week]) -> Int {
+  weeks.sum(week => max(@before.hay(week) - @after.hay(week), 0))
+}
+
+spec fn Outcome.lost_waiting_in(self, weeks: [Week]) -> Int {
+  weeks.sum(week => if @establishing is some(wait) and wait.has(week) {
+    max(@after.hay(week) - @before.hay(week), 0)
+  } else {
+    0
+  })
+}
+
 pub fn Outcome.ledger(self, stretch: Stretch = whole_year) -> Ledger {
   claim result.hay_before == @before.hay_in(stretch) and result.hay_after == @after.hay_in(stretch)
   claim result.net() == result.hay_before - result.hay_after
   claim result.gained >= 0 and result.lost_establishing >= 0 and result.lost_otherwise >= 0
 
+  // Each week gains or loses by itself, and only a loss during the wait is put down to
+  // establishing. With the net above, these leave just one value for the other losses.
+  claim result.gained == @gained_in(stretch.weeks())
+  claim result.lost_establishing == @lost_waiting_in(stretch.weeks())
+
   // More grass in a week that already has enough gains nothing.
   claim result.gained <= result.hay_before
 
   var ledger = Ledger {}
-  for week in stretch.weeks() {
+  weeks = stretch.weeks()
+  for at, week in weeks {
+    invariant ledger.gained == @gained_in(weeks[..at])
+    invariant ledger.lost_establishing == @lost_waiting_in(weeks[..at])
+
     (before, after) = (@before.hay(week), @after.hay(week))
     ledger.hay_before += before
     ledger.hay_after += after

@@ -39,3 +39,10 @@ test "a stretch's ledger has only its own weeks" {
   ledger = bank().sowing_year(level_forage("Ley", 60)).ledger(stretch: Stretch.spanning(22, 26))
   expect (ledger.lost_establishing, ledger.gained) == (2 * 20, 3 * 10)
 }
+
+test "the wait's first and last weeks are lost to establishing, and the weeks beside them aren't" {
+  year = bank().sowing_year(level_forage("Ley", 30))
+  ledgers = [13, 14, 23, 24].map(week => year.ledger(stretch: Stretch.spanning(week, week)))
+  expect ledgers.map(it => (it.lost_establishing, it.lost_otherwise))
+    == [(0, 5), (20, 0), (20, 0), (0, 5)]
+}

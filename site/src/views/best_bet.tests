@@ -1,4 +1,7 @@
 import test_tabs { css, open_tab }
+import ../rules/farm { Farm, Flock, Paddock }
+import ../rules/helpers { level_farm, level_paddock }
+import ./steps { open_farm }
 
 with test_tabs
 
@@ -19,4 +22,30 @@ test "there's no best bet for weeks that aren't hungry" {
   tab.type("Last week", "May 27")
   expect tab.is_visible("You need no hay then, so there are no days to gain.")
   expect tab.count(css(".best-bet")) == 0
+}
+
+// Seven pairings fill the whole gap. Kale in Top Bank is a tenth of a day behind over the year.
+test "of the pairings that fill the winter gap, the best bet has the best settled year" {
+  tab = open_tab("/")
+  tab.click("Nov 5 to Mar 11")
+  expect tab.has_text(css(".best-bet"), "Fodder beet in Top Bank. It would save 52.4 days")
+  expect tab.has_text(css(".best-bet"), "+47.9 days in a settled one")
+}
+
+// Ten forages outgrow reed canary grass in the middle of August. Of those only berseem clover suits
+// wet ground, and it loses days over a year. The grass adds 52 kg a day, and 20 kg is worth a day.
+test "the best bet can come from far down the results" {
+  marsh = Paddock { ..level_paddock("Marsh", 2.0, 20.0), drainage: :wet }
+  tab = open_farm(Farm { ..level_farm(), paddocks: [marsh] })
+  tab.type("First week", "Aug 13")
+  tab.type("Last week", "Aug 19")
+  expect tab.texts(css(".result h3"))[10] == "Reed canary grass"
+  expect tab.has_text(css(".best-bet"), "Reed canary grass in Marsh. It would save 2.6 days")
+}
+
+test "she's told when nothing would beat the sward that she has" {
+  flock = Flock { ..level_farm().flock, ewes: 1000 }
+  tab = open_farm(Farm { flock, paddocks: [level_paddock("Lush", 2.0, 150.0)] })
+  expect tab.has_text(css(".best-bet"), "None of these would help")
+  expect tab.count(css(".best-bet button")) == 0
 }
