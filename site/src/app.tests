@@ -23,6 +23,18 @@ test "the year chart shades the space between the grass and the flock's needs" {
   expect heights_at(tab, css(".year-chart path.spare"), 30, 200) == [140, 140]
 }
 
+// The flock eats 1,400 kg a day, and the farm grows 100.
+test "an overstocked flock's needs are within the year chart, and both of a trial's" {
+  tab = open_farm(Farm { ..level_farm(), flock: Flock { ewes: 1000, monthly_intake: [1.4; 12] } })
+  expect tab.texts(css(".year-chart .gridline")).last() == "2,000 kg a day"
+  expect heights_at(tab, css(".year-chart path.demand"), 30, 2000) == [1400]
+  tab.click("Try Lucerne")
+  for year in [".sowing", ".settled"] {
+    expect tab.texts(css("{year} .gridline")).last() == "1,500 kg a day"
+    expect heights_at(tab, css("{year} path.demand"), 30, 1500) == [1400]
+  }
+}
+
 test "the smallest and the largest figures that the forms allow can be tried" {
   flock = each(
     Flock { ewes: 1, monthly_intake: [0.0; 12] },

@@ -2,7 +2,7 @@
 import icons { Icon }
 import widgets/dialog
 import ../charts/plot { Plot }
-import ../charts/scale { Scale }
+import ../charts/whole_farm { trial_scale }
 import ../rules/calendar { start_date, week_after }
 import ../rules/forage { Forage }
 import ../rules/trial { Site }
@@ -41,15 +41,7 @@ pub view TrialDialog(forage: Forage, site: Site) {
 view BothYears(forage: Forage, site: Site) {
   live sowing = site.sowing_year(forage)
   live settled = site.settled_year(forage)
-  live plot = Plot {
-    scale: Scale.fitting([
-      site.budget.demand,
-      site.budget.supply,
-      @sowing.after.supply,
-      @settled.after.supply,
-    ]),
-    first_week: forage.establishing.first,
-  }
+  live plot = Plot { scale: trial_scale(@sowing, @settled), first_week: forage.establishing.first }
 
   <div class="years">
     <TrialYear class="sowing" title="The sowing year" outcome={@sowing} plot={@plot}>

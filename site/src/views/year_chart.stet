@@ -1,9 +1,7 @@
 // The main chart: a year of grass against a year of appetite.
 import ../charts/frame { Drawing, Gridlines, Label, Months, Weeks }
 import ../charts/plot { Plot }
-import ../charts/scale { Scale }
-import ../rules/budget { Budget }
-import ../rules/curve { by_week }
+import ../charts/whole_farm { year_scale }
 import ../state/browsing
 import ../state/my_farm
 import ./brush { Brush }
@@ -11,7 +9,7 @@ import ./year_notes { YearNotes }
 
 pub view YearChart() {
   live feed = my_farm.feed
-  live plot = plot_for(@feed)
+  live plot = Plot { scale: year_scale(@feed) }
 
   <figure class="year-chart">
     <div class="plot">
@@ -40,9 +38,4 @@ pub view YearChart() {
       <strong>"Drag across the chart"</strong> ", or pick a shaded gap, to find what grows then."
     </figcaption>
   </figure>
-}
-
-fn plot_for(feed: Budget) -> Plot {
-  room_for_callouts = by_week(week => feed.demand[week] * 5 / 4)
-  Plot { scale: Scale.fitting([feed.supply, room_for_callouts]) }
 }
