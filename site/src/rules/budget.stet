@@ -11,6 +11,8 @@ pub type DayTenths = Int
 pub data Budget { demand: Curve, supply: Curve }
 
 pub fn Budget.of_farm(farm: Farm) -> Budget {
+  claim result.demand == farm.flock.demand() and result.supply == total_growth(farm.paddocks)
+
   Budget { demand: farm.flock.demand(), supply: total_growth(farm.paddocks) }
 }
 

@@ -59,7 +59,11 @@ pub fn Forage.rest(self) -> Rest {
 // The sowing year is the 52 weeks from the day of sowing, so an autumn sowing's wait is all in it.
 pub fn Forage.sowing_year(self) -> Curve {
   claim every week in 0..weeks_in_year {
-    if @establishing.has(week) { result[week] == 0 }
+    if @establishing.has(week) {
+      result[week] == 0
+    } else {
+      result[week] == @full_growth[week] * @first_year_percent / 100
+    }
   }
 
   by_week(week => if @establishing.has(week) {
@@ -71,5 +75,12 @@ pub fn Forage.sowing_year(self) -> Curve {
 
 // An annual never settles. It's sown again each year, and has the same wait each time.
 pub fn Forage.settled_year(self) -> Curve {
+  claim result == if @years == 1 { @sowing_year() } else { @full_growth }
+
+  // She's never promised more in the sowing year than in a settled one.
+  claim if @sowing_year() returns sowing {
+    every week in 0..weeks_in_year { sowing[week] <= result[week] }
+  }
+
   if @is_annual() { @sowing_year() } else { @full_growth }
 }

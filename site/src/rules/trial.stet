@@ -33,7 +33,14 @@ pub fn sites(farm: Farm) -> List<Site> {
 }
 
 // What the flock needs from this paddock, once it has eaten what the others grow.
-pub fn Site.needed(self) -> Curve { excess(@budget.demand, @elsewhere) }
+pub fn Site.needed(self) -> Curve {
+  // The small charts shade from the old sward up to this, so that has to be just her gap.
+  claim every week in 0..weeks_in_year {
+    max(result[week] - @old_sward[week], 0) == max(@budget.demand[week] - @budget.supply[week], 0)
+  }
+
+  excess(@budget.demand, @elsewhere)
+}
 
 // One year of a trial. Only `Site.replace_sward` makes one, so none can count the old sward too.
 pub type Outcome {

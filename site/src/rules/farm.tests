@@ -1,0 +1,31 @@
+// The middle of each month, from last December's to next January's. January 1 is day 0.
+const middles = [-16, 15, 45, 74, 105, 135, 166, 196, 227, 258, 288, 319, 349, 380]
+
+// A plain model that doesn't round: the kilograms on a week's middle day, read off a straight line
+// between two months' middles.
+fn model_kg(months: [F64], week: Int) -> F64 {
+  day = week * 7 + 3
+  at = middles.find_last_where(middle => middle <= day) else panic("the day is too early")
+  (from, to) = (months[(at + 11) % 12], months[at % 12])
+  from + (to - from) * F64(day - middles[at]) / F64(middles[at + 1] - middles[at])
+}
+
+// Floats may be off by this many grams, on the largest farm.
+const float_error = 0.001
+
+test "a flock's demand is the model's, less at most a gram for each ewe" (flock: Flock) {
+  months = flock.monthly_intake.map(kg => F64(kg.units) / 10.0)
+  for week, grams in flock.demand() {
+    rounded_off = model_kg(months, week) * 1000.0 * F64(flock.ewes) - F64(grams)
+    expect -float_error < rounded_off < F64(flock.ewes)
+  }
+}
+
+test "a sward is the model's, less at most a gram and one for each hectare" (paddock: Paddock) {
+  months = paddock.monthly_growth.map(kg => F64(kg.units) / 10.0)
+  hectares = F64(paddock.area.units) / 10.0
+  for week, grams in paddock.sward() {
+    rounded_off = model_kg(months, week) * 1000.0 * hectares - F64(grams)
+    expect -float_error < rounded_off < 1.0 + hectares
+  }
+}
