@@ -1,5 +1,6 @@
 // Finding the forages that grow in a stretch of weeks, and narrowing them by facets.
 import ./calendar { Stretch }
+import ./curve { Curve }
 import ./farm { Drainage }
 import ./forage { Forage, Lifespan, Rest }
 import ./trial { Outcome, Site }
@@ -11,6 +12,12 @@ pub const useful_growth = 10
 pub data Candidate { forage: Forage, sowing: Outcome, settled: Outcome }
 
 pub fn candidates(site: Site, forages: [Forage]) -> List<Candidate> {
+  claim result.map(it => it.forage) == forages
+  claim every found in result {
+    found.sowing == site.sowing_year(found.forage)
+      and found.settled == site.settled_year(found.forage)
+  }
+
   forages.map(forage => Candidate {
     forage,
     sowing: site.sowing_year(forage),
@@ -44,13 +51,51 @@ fn grows_in(forage: Forage, stretch: Stretch) -> Bool {
   stretch.weeks().sum(week => growth[week]) >= useful_growth * 1000 * stretch.length
 }
 
+// What each choice's label promises. This shares no helper with the code, so that a count and its
+// results can't agree by being wrong together.
+spec fn is_as_chosen(forage: Forage, facets: Facets) -> Bool {
+  suits_ground = match facets.drainage {
+    none => true
+    some(drainage) => forage.soils.has(drainage)
+  }
+
+  lasts = match facets.lifespan {
+    none => true
+    some(:annual) => forage.years == 1
+    some(:short) => 2 <= forage.years <= 4
+    some(:long) => forage.years >= 5
+  }
+
+  rests = match facets.rest {
+    none => true
+    some(:short) => forage.rest_weeks is some(weeks) and weeks <= 3
+    some(:medium) => forage.rest_weeks is some(weeks) and 4 <= weeks <= 5
+    some(:long) => forage.rest_weeks is some(weeks) and weeks >= 6
+    some(:grazed_once) => forage.rest_weeks is none
+  }
+
+  suits_ground and lasts and rests
+}
+
+spec fn averages_ten_kg(growth: Curve, stretch: Stretch) -> Bool {
+  stretch.weeks().sum(week => growth[week]) >= 10_000 * stretch.length
+}
+
 fn Candidate.matches(self, stretch: Stretch, facets: Facets) -> Bool {
+  claim result
+    == (is_as_chosen(@forage, facets) and averages_ten_kg(@forage.settled_year(), stretch))
+
   facets.allow(@forage) and grows_in(@forage, stretch)
+}
+
+spec fn gains(candidate: Candidate, stretch: Stretch) -> (Int, Int) {
+  (candidate.settled.ledger(stretch: stretch).net(), candidate.settled.ledger().net())
 }
 
 // Those that gain most in the stretch come first. A tie goes to the better settled year.
 pub fn results(all: [Candidate], stretch: Stretch, facets: Facets) -> List<Candidate> {
   claim is_permutation(result, all.filter(it => it.matches(stretch, facets)))
+  claim every i in 1..result.size { gains(result[i - 1], stretch) >= gains(result[i], stretch) }
 
   // She's never offered a forage that would fail on the ground that she asked about.
   claim if facets.drainage is some(drainage) {
