@@ -56,6 +56,14 @@ pub fn Farm.area(self) -> Tenths { Tenths.units(@paddocks.sum(paddock => paddock
 // Replaces the paddock that has the same id. If there's none, it goes in at `position`, or at the
 // end.
 pub fn Farm.put(edit self, paddock: Paddock, position: Size? = none) {
+  claim @flock == old @flock and @paddocks.has(paddock)
+
+  // Saving one paddock never changes, drops or reorders her others.
+  claim @paddocks.filter(it => it.id != paddock.id) == (old @paddocks).filter(it => it.id != paddock.id)
+
+  // One that she has edited isn't counted twice.
+  claim @paddocks.size == (old @paddocks).size + if (old @paddocks).any(it => it.id == paddock.id) { 0 } else { 1 }
+
   if @paddocks.find_where(it => it.id == paddock.id) is some(at) {
     @paddocks[at] = paddock
   } else {

@@ -1,5 +1,6 @@
 import test_tabs { BrowserTab, css, open_blank_tab, open_tab }
 import ../rules/helpers { level_farm }
+import ../rules/presets { example_farm }
 import ./steps { open_farm, story }
 
 with test_tabs
@@ -14,6 +15,27 @@ test "a paddock's area and ground can be changed" {
   tab.click("Save")
   expect paddocks(tab) == ["Bank 3 ha · Moderate", "Bog 1.5 ha · Heavy and wet"]
   expect story(tab) == "A flock of 100 ewes on 4.5 ha needs 52 days of hay a year."
+}
+
+test "a renamed paddock takes the place of the old one" {
+  tab = open_farm(level_farm())
+  tab.click("Edit Bank")
+  tab.type("Name", "Brow")
+  tab.click("Save")
+  expect paddocks(tab) == ["Brow 2 ha · Free-draining", "Bog 1.5 ha · Heavy and wet"]
+}
+
+test "saving a form that she hasn't touched keeps every figure" {
+  var farm = example_farm()
+  farm.paddocks[0].monthly_growth[7] = 187.3
+  farm.flock.monthly_intake[7] = 9.9
+  tab = open_farm(farm)
+  as_entered = tab.stored(:local, "farm")
+  for opener in ["Edit Top Bank", "Edit the flock"] {
+    tab.click(opener)
+    tab.click("Save")
+    expect tab.count(css(".editor")) == 0 and tab.stored(:local, "farm") == as_entered
+  }
 }
 
 test "a new paddock needs an area and a name of its own" {
@@ -43,6 +65,16 @@ test "Undo puts a removed paddock back in its place" {
   expect story(tab) == "A flock of 100 ewes on 1.5 ha needs 208 days of hay a year."
   tab.click("Undo")
   expect tab.stored(:local, "farm") == as_entered
+}
+
+test "Undo puts a paddock back between its neighbors" {
+  tab = open_tab("/")
+  as_entered = paddocks(tab)
+  tab.click("Edit Long Acre")
+  tab.click("Remove")
+  expect paddocks(tab) == as_entered[..2] + as_entered[3..]
+  tab.click("Undo")
+  expect paddocks(tab) == as_entered
 }
 
 test "two tabs that edit at once keep both changes" {
