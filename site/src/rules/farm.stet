@@ -1,5 +1,6 @@
 // A farm's figures, just as the farmer entered them. All feed is counted as dry matter.
 import json { Json }
+import unicode
 import ./curve { Curve, by_week, from_months }
 
 pub type Tenths = Decimal(1)
@@ -59,14 +60,32 @@ pub fn Farm.put(edit self, paddock: Paddock, position: Size? = none) {
   claim @flock == old @flock and @paddocks.has(paddock)
 
   // Saving one paddock never changes, drops or reorders her others.
-  claim @paddocks.filter(it => it.id != paddock.id) == (old @paddocks).filter(it => it.id != paddock.id)
+  claim @paddocks.filter(it => it.id != paddock.id)
+    == (old @paddocks).filter(it => it.id != paddock.id)
 
   // One that she has edited isn't counted twice.
-  claim @paddocks.size == (old @paddocks).size + if (old @paddocks).any(it => it.id == paddock.id) { 0 } else { 1 }
+  claim @paddocks.size
+    == (old @paddocks).size + if (old @paddocks).any(it => it.id == paddock.id) { 0 } else { 1 }
 
   if @paddocks.find_where(it => it.id == paddock.id) is some(at) {
     @paddocks[at] = paddock
   } else {
     @paddocks.insert(min(position else @paddocks.size, @paddocks.size), paddock)
   }
+}
+
+// Paddocks are picked and recommended by name, so each needs its own.
+pub fn Farm.has_other_named(self, name: Str, id: Str) -> Bool {
+  @paddocks.any(other => other.id != id and unicode.name_key(other.name) == unicode.name_key(name))
+}
+
+// Undoes a removal. If another paddock has taken the name since, this one gets a number after it.
+pub fn Farm.put_back(edit self, paddock: Paddock, position: Size) {
+  var name = paddock.name, number = 1
+  while @has_other_named(name, paddock.id) {
+    number += 1
+    name = "{paddock.name} {number}"
+  }
+
+  @put(Paddock { ..paddock, name }, position: position)
 }

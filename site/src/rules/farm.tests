@@ -1,3 +1,5 @@
+import ./helpers { level_farm, level_paddock }
+
 // The middle of each month, from last December's to next January's. January 1 is day 0.
 const middles = [-16, 15, 45, 74, 105, 135, 166, 196, 227, 258, 288, 319, 349, 380]
 
@@ -28,4 +30,11 @@ test "a sward is the model's, less at most a gram and one for each hectare" (pad
     rounded_off = model_kg(months, week) * 1000.0 * hectares - F64(grams)
     expect -float_error < rounded_off < 1.0 + hectares
   }
+}
+
+test "a paddock that's put back takes the first number that's free" {
+  var farm = level_farm()
+  farm.paddocks[1].name = "BANK 2"
+  farm.put_back(Paddock { ..level_paddock("Bank", 1.0, 5.0), id: "removed" }, 1)
+  expect farm.paddocks.map(it => it.name) == ["Bank", "Bank 3", "BANK 2"]
 }

@@ -26,7 +26,7 @@ pub action remove_paddock(id: Text) {
   paddock = @figures.paddocks[position]
   @saved.change(it => it.paddocks.retain(other => other.id != id))
   if await toasts.show_with_button("Removed {paddock.name}.", "Undo") {
-    @saved.change(it => it.put(paddock, position: position))
+    @saved.change(it => it.put_back(paddock, position))
   }
 }
 

@@ -101,11 +101,7 @@ fn draft_of(growth: [GrowthRate]) -> List<Tenths?> {
   growth.map(kg => some(Tenths.units(kg.units)))
 }
 
-// Paddocks are picked by name, so each needs its own.
 fn problem_with(name: Str, id: Str) -> Text? {
   if unicode.trim(name).is_empty() { return "Give the paddock a name." }
-  is_taken = my_farm.figures.paddocks.any(
-    other => other.id != id and unicode.name_key(other.name) == unicode.name_key(name)
-  )
-  if is_taken { "Another paddock has that name." } else { none }
+  if my_farm.figures.has_other_named(name, id) { "Another paddock has that name." } else { none }
 }

@@ -77,6 +77,17 @@ test "Undo puts a paddock back between its neighbors" {
   expect paddocks(tab) == as_entered
 }
 
+test "Undo doesn't leave two paddocks with one name" {
+  tab = open_farm(level_farm())
+  tab.click("Edit Bank")
+  tab.click("Remove")
+  tab.click("Edit Bog")
+  tab.type("Name", "Bank")
+  tab.click("Save")
+  tab.click("Undo")
+  expect paddocks(tab) == ["Bank 2 2 ha · Free-draining", "Bank 1.5 ha · Heavy and wet"]
+}
+
 test "two tabs that edit at once keep both changes" {
   (first, second) = (open_farm(level_farm()), open_tab("/"))
   first.click("Edit Bank")
