@@ -1,6 +1,6 @@
 import test_tabs { css, open_tab }
 import ./rules/farm { Farm, Flock }
-import ./rules/helpers { level_farm, level_paddock }
+import ./rules/helpers { level_farm, level_paddock, stocked_with }
 import ./views/steps { brush_weeks, heights_at, open_farm, story }
 
 with test_tabs
@@ -14,6 +14,15 @@ test "the first visit tells the story of an example farm" {
   expect tab.texts(css(".year-chart .gridline")) == ["500", "1,000", "1,500 kg a day"]
 }
 
+test "a farm that has enough in August opens on its worst gap" {
+  var paddock = level_paddock("Ley", 2.0, 100.0)
+  paddock.monthly_growth[1] = 60.0
+  paddock.monthly_growth[10] = 0.0
+  tab = open_farm(Farm { ..level_farm(), paddocks: [paddock] })
+  expect tab.is_visible("The grass runs short twice a year")
+  expect tab.texts(css(".chosen-dates")) == ["Oct 29 to Dec 9"]
+}
+
 test "the year chart shades the space between the grass and the flock's needs" {
   tab = open_farm(level_farm())
   expect tab.texts(css(".year-chart .gridline")).last() == "200 kg a day"
@@ -25,7 +34,7 @@ test "the year chart shades the space between the grass and the flock's needs" {
 
 // The flock eats 1,400 kg a day, and the farm grows 100.
 test "an overstocked flock's needs are within the year chart, and both of a trial's" {
-  tab = open_farm(Farm { ..level_farm(), flock: Flock { ewes: 1000, monthly_intake: [1.4; 12] } })
+  tab = open_farm(stocked_with(1000))
   expect tab.texts(css(".year-chart .gridline")).last() == "2,000 kg a day"
   expect heights_at(tab, css(".year-chart path.demand"), 30, 2000) == [1400]
   tab.click("Try Lucerne")

@@ -1,12 +1,10 @@
 import ../rules/farm { Ewes }
-import ../rules/helpers { level_farm, level_forage }
+import ../rules/helpers { level_forage, stocked_with }
 import ../rules/trial { sites }
 
 // The farm grows 100 kg a day now. Reseeded, it grows 60 and twice the forage's kilograms.
 fn trial_top_kg(ewes: Ewes, kg_a_hectare: u8) -> Int {
-  var farm = level_farm()
-  farm.flock.ewes = ewes
-  (bank, ley) = (sites(farm)[0], level_forage("Ley", kg_a_hectare))
+  (bank, ley) = (sites(stocked_with(ewes))[0], level_forage("Ley", kg_a_hectare))
   trial_scale(bank.sowing_year(ley), bank.settled_year(ley)).top / 1000
 }
 

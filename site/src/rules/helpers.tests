@@ -1,7 +1,7 @@
 // Farms and forages that are the same all year, so that their sums can be done by hand.
 import ./calendar { Stretch }
 import ./curve { by_week }
-import ./farm { Farm, Flock, GrowthRate, Hectares, Paddock }
+import ./farm { Ewes, Farm, Flock, GrowthRate, Hectares, Paddock }
 import ./forage { Forage }
 
 pub fn level_paddock(name: Str, area: Hectares, growth: GrowthRate) -> Paddock {
@@ -18,6 +18,10 @@ pub fn level_farm() -> Farm {
       Paddock { ..level_paddock("Bog", 1.5, 40.0), drainage: :wet },
     ],
   }
+}
+
+pub fn stocked_with(ewes: Ewes) -> Farm {
+  Farm { ..level_farm(), flock: Flock { ..level_farm().flock, ewes } }
 }
 
 // It's sown on April 9, can be grazed ten weeks later, and gives half as much in its first year.

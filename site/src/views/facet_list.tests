@@ -31,3 +31,20 @@ test "facets narrow together, and can be cleared when they leave nothing" {
   expect tab.texts(css(".option:has(:checked)"))
     == ["Any ground 27", "Any lifespan 27", "Any rest 27"]
 }
+
+test "each choice of lifespan and of rest gives results that say what its label does" {
+  (label, traits) = each(
+    ("One season", "One season"),
+    ("2 to 4 years", "2 years|3 years|4 years"),
+    ("5 years or more", "5 years|6 years|8 years|10 years|12 years|15 years"),
+    ("Up to 3 weeks", "3 weeks’ rest"),
+    ("4 to 5 weeks", "4 weeks’ rest|5 weeks’ rest"),
+    ("6 weeks or more", "6 weeks’ rest"),
+    ("Grazed only once", "Grazed once"),
+  )
+  tab = open_tab("/")
+  choose(tab, label)
+  shown = tab.texts(css(".result .traits"))
+  expect not shown.is_empty()
+  expect shown.all(line => traits.split('|').list().any(it => line.contains("· {it}")))
+}

@@ -21,3 +21,11 @@ test "picking a row moves the trial there" {
   expect tab.texts(css(".years h3 span"))
     == tab.texts(css("tr:has([aria-current]) :is(.gain, .loss)"))[1..3]
 }
+
+test "the table's first figure is for the chosen weeks" {
+  tab = open_tab("/")
+  tab.click("Nov 5 to Mar 11")
+  tab.click("Try Kale")
+  expect tab.texts(css("tbody tr:has(.row-link)"))[0]
+    == "Top Bank Suits it +52.4 days +47.8 days +47.8 days"
+}

@@ -1,5 +1,5 @@
 import test_tabs { BrowserTab, css, in_row, open_tab }
-import ../rules/helpers { level_farm }
+import ../rules/helpers { level_farm, level_paddock, stocked_with }
 import ./steps { brush_weeks, heights_at, open_farm }
 
 with test_tabs
@@ -45,6 +45,29 @@ test "a small chart stacks the gap on the old sward, under the forage's curve" {
   expect august_kg(tab, "Timothy", ".gain") == [48, 40]
   expect august_kg(tab, "Lucerne", ".gain") == [80, 40]
   expect august_kg(tab, "Kale", ".loss") == [40, 0]
+}
+
+// Fifty ewes eat 70 kg a day, and Bog grows 60 of that.
+test "a small chart shades as lost only the grass that the flock would have eaten" {
+  expect august_kg(open_farm(stocked_with(50)), "Kale", ".loss") == [10, 0]
+}
+
+test "a small chart marks the chosen weeks" {
+  tab = open_farm(level_farm())
+  brush_weeks(tab, 26, 38)
+  chart = tab.bounding_box(in_row("Lucerne", css(".small-chart")))
+  band = tab.bounding_box(in_row("Lucerne", css(".chosen")))
+  expect (band.x - chart.x - chart.width / 2.0).abs() < 1.0
+  expect (band.width - chart.width / 4.0).abs() < 1.0
+}
+
+test "the scale holds the chosen paddock's old sward, even if that outgrows every forage" {
+  var farm = level_farm()
+  farm.put(level_paddock("Lush", 2.0, 150.0))
+  tab = open_farm(farm)
+  tab.type("Sown in", "Lush")
+  expect Set.of(tab.texts(css(".small-chart .gridline"))) == Set.of(["400 kg a day"])
+  expect heights_at(tab, in_row("Kale", css("path.old")), 32, 400) == [300]
 }
 
 test "every small chart is drawn to one scale, whichever weeks are chosen" {

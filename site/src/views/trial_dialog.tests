@@ -1,5 +1,5 @@
 import test_tabs { BrowserTab, css, open_tab }
-import ../rules/helpers { level_farm }
+import ../rules/helpers { level_farm, stocked_with }
 import ./steps { heights_at, open_farm, story }
 
 with test_tabs
@@ -31,6 +31,7 @@ test "both charts take the old sward away" {
   expect kg(tab, ".sowing path.loss", 0) == [100, 60]
     and kg(tab, ".sowing path.gap", 0) == [140, 100]
   expect kg(tab, ".sowing path.growth", 18) == [60 + 75]
+  expect kg(tab, ".sowing path.gap", 18) == [140, 60 + 75]
   expect kg(tab, ".settled path.growth", 18) == [60 + 136]
   expect kg(tab, ".settled path.gain", 18) == [140, 100]
   expect tab.count(css(".sowing .establishing")) == 1
@@ -52,6 +53,22 @@ test "an annual loses its wait in a settled year too" {
   tab = open_farm(level_farm())
   tab.click("Try Kale")
   expect tab.count(css(".years span.loss", text: "48 days while it establishes")) == 2
+}
+
+// Fifty ewes eat 70 kg a day. Bog alone grows 60, so each of lucerne's 16 bare weeks costs a day.
+test "a farm with grass to spare loses only what the flock would have eaten" {
+  tab = open_farm(stocked_with(50))
+  tab.click("Try Lucerne")
+  expect kg(tab, ".sowing path.loss", 0) == [70, 60]
+  caption = css(".sowing .caption")
+  expect tab.has_text(caption, "gains 0 days of grazing, and loses 16 days while it establishes")
+  expect tab.has_text(caption, "Hay rises from 0 to")
+}
+
+test "a trial that changes nothing says so" {
+  tab = open_farm(stocked_with(1))
+  tab.click("Try Lucerne")
+  expect tab.texts(css(".settled .caption")) == ["It gains 0 days of grazing. Hay stays at 0 days."]
 }
 
 test "a wait that falls in the spring flush costs no grazing" {
