@@ -18,20 +18,23 @@ tried in Chromium.
 
 ## The rules that it keeps
 
-The proofs are about the sums, for calls that return. That the page passes them the right values,
-and draws what they give, is only tested.
+The proofs are about the sums, for calls that return. They start from weekly curves. That the page
+passes them the right values, draws what they give and doesn't panic is only tested.
 
 | Rule | Proved | Only tested |
 |-|-|-|
-| The old sward is always subtracted. | In each week of both years, the farm grows its paddocks' total, less the old sward, plus the new sowing. | Turning her monthly figures into weekly growth and demand. |
-| The sowing year is shown apart from a settled year. | While it establishes, the paddock grows nothing and saves no hay. | The thinner first yield, an annual's yearly wait, and showing both years. |
-| The days add up. | Days gained less days lost is the fall in hay, and no more is gained than was fed as hay. A week with enough grass needs no hay, and a hungry one with none needs seven days. | The hay for a week in between, and which losses count as establishing. |
-| All the small charts share one scale. | The scale holds the old sward, the gap and every forage that it's made for. | That every chart uses it, and that narrowing doesn't change it. |
-| A facet's count matches what choosing it returns. | The count is the number of results, for any weeks and any other choices. Every result suits the chosen drainage. | Matching by weeks, lifespan and rest, and the order of the results. |
-| Trying a forage leaves her figures alone. | No claim covers this. | What's saved, the headline and the growth line are the same after several trials. |
-| The best bet is worth sowing. | It suits its paddock's ground, its days over its life add up to a gain, and no such pairing that it's compared with gains more in her weeks. | Listing the pairings, and their figures. |
+| The old sward is always subtracted. | In each week of both years, the farm grows its paddocks' total, less the old sward, plus the new sowing. | Turning her monthly figures into weekly growth and demand, which is compared with a plain model. |
+| The sowing year is shown apart from a settled year. | While it establishes, the paddock grows nothing and saves no hay. It then grows its first year's share, which is never more than in a settled year. A settled perennial is at full yield, and an annual waits every year. | Showing both years. |
+| The days add up. | A week's hay is its unfed share of seven days, to the nearest tenth. The days gained are the hay saved in the weeks that need less. The days lost establishing are the extra hay in the weeks of the wait, and no others. Days gained less all days lost is the fall in hay. | The captions' words, the shading and the tonnes. |
+| All the small charts share one scale. | The scale holds the old sward, her gap stacked on it, and a settled year of every forage that it's made for. | That every chart uses it, that narrowing doesn't change it, and that it isn't needlessly tall. |
+| No line runs off a chart of the whole farm. | The year chart's scale holds the growth and the flock's needs. A trial's holds both, before and after reseeding, in both years. | That the charts use those scales. |
+| A facet's count matches what choosing it returns. | The count is the number of results, for any weeks and any other choices. The results are just the forages that grow in her weeks and fit the chosen drainage, lifespan and rest. They go by their gain in her weeks, and then in a settled year. | That a choice sets its own facet alone, and has the right label. |
+| Trying a forage leaves her figures alone. | No code outside the **Your farm** panel and its forms can save to the browser's storage. The compiler checks that, by a claim in site/src/app.stet and the limits in package.stet. | That the panel saves only what she asks it to. What's saved, the headline and the growth line stay the same through a trial, whether a result or the best bet opened it. |
+| Saving a paddock leaves the rest of the farm alone. | Putting a paddock in the farm keeps the flock and the other paddocks, in order, and adds no second copy of one that's there. | The forms, removing a paddock, Undo, and that each paddock has its own name. |
+| The best bet is worth sowing. | It suits its paddock's ground, gains days in her weeks, and gains over its life. There's one whenever any pairing does all three. No such pairing gains more in her weeks, or as much with a better settled year. Each paddock is paired with each forage that's given, and their figures are the hay saved. | That it's given all her paddocks and all the results. |
 
-The brush, the forms, saving and the placing of labels are only tested.
+Finding the gaps, the brush, the catalog's numbers and the placing of labels are only tested. The
+limits on her figures are checked at run time, as she enters them and as a saved farm is read.
 
 ## Where the brief was silent
 
@@ -46,6 +49,8 @@ The brush, the forms, saving and the placing of labels are only tested.
 - The small charts are the results, and their scale follows the chosen paddock. A trial's two charts
   show the whole farm, and share a scale of their own.
 - A forage on the wrong ground is flagged, and is never the best bet, but its figures aren't reduced.
+- A tie for the best bet goes to the better settled year.
+- If Undo brings back a paddock whose name she has reused, it gets a number, as in "Top Bank 2".
 - Units are metric, and the catalog's seasons are northern.
 
 ## The code
