@@ -49,3 +49,29 @@ test "she's told when nothing would beat the sward that she has" {
   expect tab.has_text(css(".best-bet"), "None of these would help")
   expect tab.count(css(".best-bet button")) == 0
 }
+
+// The flock is away all winter, and short only in August. Many forages would fill that gap from
+// either paddock, but the flock can't do without Big while it's a seedbed.
+fn summer_grazing() -> Farm {
+  var paddocks: List<Paddock> = [level_paddock("Big", 8.0, 0.0), level_paddock("Small", 2.0, 0.0)]
+  for edit it in paddocks {
+    it.monthly_growth = [0, 0, 10, 30, 40, 30, 20, 10, 25, 15, 0, 0]
+  }
+
+  flock = Flock { ewes: 120, monthly_intake: [0, 0, 0, 1.4, 1.4, 1.4, 1.4, 1.4, 1.4, 0, 0, 0] }
+  Farm { flock, paddocks }
+}
+
+test "of the pairings that end her hay, the best bet costs least to establish" {
+  tab = open_farm(summer_grazing())
+  expect tab.texts(css("mark")) == ["7.1 days of hay"]
+  expect tab.texts(css(".best-bet small")) == [
+    "Counting every week, it’s +7.1 days of grazing in the sowing year, and +7.1 days in a settled one.",
+  ]
+}
+
+test "of two fields that would end her hay, a trial lists the cheaper to reseed first" {
+  tab = open_farm(summer_grazing())
+  tab.click("Try Cocksfoot")
+  expect tab.texts(css(".row-link")) == ["Small", "Big"]
+}
