@@ -78,5 +78,16 @@ pub fn best_bet(prospects: [Prospect]) -> Prospect? {
     }
   }
 
+  // She's never advised to lose days while establishing that another choice would have spared her.
+  claim if result is some(best) {
+    every other in prospects {
+      if is_worth_sowing(other)
+          and other.in_stretch >= best.in_stretch
+          and other.settled_year >= best.settled_year {
+        other.sowing_year <= best.sowing_year
+      }
+    }
+  }
+
   prospects.filter(it => it.is_sound()).max_by(it => (it.in_stretch, it.settled_year))
 }

@@ -47,3 +47,18 @@ test "a tie in her weeks goes to the better settled year, in either order" {
 test "a better year doesn't make up for less in her weeks" {
   expect advice_on([with_august("Year", 39, 60), with_august("August", 40, 30)]) == "August in Bank"
 }
+
+// With so few values, most pairings tie on something.
+type Few = Int where 1 <= it <= 2
+
+// The results' order follows the paddock that she's looking at, and that mustn't change the advice.
+test "the best bet doesn't depend on the order of the forages" (figures: List<[Few; 4]>) {
+  var prospects = List<Prospect>()
+  for i, [in_stretch, sowing_year, settled_year, years] in figures {
+    forage = Forage { ..level_forage("Ley {i}", 0), years }
+    paddock = level_farm().paddocks[0]
+    prospects.push(Prospect { paddock, forage, in_stretch, sowing_year, settled_year })
+  }
+
+  expect best_bet(prospects)?.forage.name == best_bet(prospects.reversed())?.forage.name
+}

@@ -88,8 +88,8 @@ fn Candidate.matches(self, stretch: Stretch, facets: Facets) -> Bool {
   facets.allow(@forage) and grows_in(@forage, stretch)
 }
 
-spec fn gains(candidate: Candidate, stretch: Stretch) -> (Int, Int) {
-  (candidate.settled.ledger(stretch: stretch).net(), candidate.settled.ledger().net())
+spec fn gains(candidate: Candidate, stretch: Stretch) -> (Int, Int, Int) {
+  (candidate.settled.ledger(stretch: stretch).net(), candidate.settled.ledger().net(), candidate.sowing.ledger().net())
 }
 
 // Those that gain most in the stretch come first. A tie goes to the better settled year.
