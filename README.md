@@ -28,10 +28,10 @@ passes them the right values, draws what they give and doesn't panic is only tes
 | The days add up. | A week's hay is its unfed share of seven days, to the nearest tenth. The days gained are the hay saved in the weeks that need less. The days lost establishing are the extra hay in the weeks of the wait, and no others. Days gained less all days lost is the fall in hay. | The captions' words, the shading and the tonnes. |
 | All the small charts share one scale. | The scale holds the old sward, her gap stacked on it, and a settled year of every forage that it's made for. | That every chart uses it, that narrowing doesn't change it, and that it isn't needlessly tall. |
 | No line runs off a chart of the whole farm. | The year chart's scale holds the growth and the flock's needs. A trial's holds both, before and after reseeding, in both years. | That the charts use those scales. |
-| A facet's count matches what choosing it returns. | The count is the number of results, for any weeks and any other choices. The results are just the forages that grow in her weeks and fit the chosen drainage, lifespan and rest. They go by their gain in her weeks, and then in a settled year. | That a choice sets its own facet alone, and has the right label. |
+| A facet's count matches what choosing it returns. | The count is the number of results, for any weeks and any other choices. The results are just the forages that grow in her weeks and fit the chosen drainage, lifespan and rest. They go by their gain in her weeks, then in a settled year, and then in the sowing year. | That a choice sets its own facet alone, and has the right label. |
 | Trying a forage leaves her figures alone. | No code outside the **Your farm** panel and its forms can save to the browser's storage. The compiler checks that, by a claim in site/src/app.stet and the limits in package.stet. | That the panel saves only what she asks it to. What's saved, the headline and the growth line stay the same through a trial, whether a result or the best bet opened it. |
 | Saving a paddock leaves the rest of the farm alone. | Putting a paddock in the farm keeps the flock and the other paddocks, in order, and adds no second copy of one that's there. | The forms, removing a paddock, Undo, and that each paddock has its own name. |
-| The best bet is worth sowing. | It suits its paddock's ground, gains days in her weeks, and gains over its life. There's one whenever any pairing does all three. No such pairing gains more in her weeks, or as much with a better settled year. Each paddock is paired with each forage that's given, and their figures are the hay saved. | That it's given all her paddocks and all the results. |
+| The best bet is worth sowing. | It suits its paddock's ground, gains days in her weeks, and gains over its life. There's one whenever any pairing does all three. No such pairing gains more in her weeks, or as much with a better settled year, or as much in both with a better sowing year. Each paddock is paired with each forage that's given, and their figures are the hay saved. | That it's given all her paddocks and all the results, and that the results' order doesn't change it. |
 
 Finding the gaps, the brush, the catalog's numbers and the placing of labels are only tested. The
 limits on her figures are checked at run time, as she enters them and as a saved farm is read.
@@ -49,7 +49,8 @@ limits on her figures are checked at run time, as she enters them and as a saved
 - The small charts are the results, and their scale follows the chosen paddock. A trial's two charts
   show the whole farm, and share a scale of their own.
 - A forage on the wrong ground is flagged, and is never the best bet, but its figures aren't reduced.
-- A tie for the best bet goes to the better settled year.
+- A tie for the best bet goes to the better settled year, then the better sowing year, and then the
+  longer life.
 - If Undo brings back a paddock whose name she has reused, it gets a number, as in "Top Bank 2".
 - Units are metric, and the catalog's seasons are northern.
 

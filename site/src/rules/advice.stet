@@ -64,8 +64,14 @@ spec fn is_worth_sowing(bet: Prospect) -> Bool {
     and bet.sowing_year + (bet.forage.years - 1) * bet.settled_year > 0
 }
 
+// The better prospect has the lower rank. Ties are common, since none can save more than all her
+// hay. The name comes last, so that no tie depends on the order of the results.
+pub fn Prospect.rank(self) -> (Int, Int, Int, Int, Text) {
+  (-@in_stretch, -@settled_year, -@sowing_year, -@lifetime(), @forage.name)
+}
+
 // Of the sound prospects, the one that gains most in the stretch. A tie goes to the better settled
-// year.
+// year, and then to the better sowing year.
 pub fn best_bet(prospects: [Prospect]) -> Prospect? {
   claim (result is none) == every bet in prospects { not is_worth_sowing(bet) }
   claim if result is some(best) { prospects.has(best) and is_worth_sowing(best) }
@@ -89,5 +95,5 @@ pub fn best_bet(prospects: [Prospect]) -> Prospect? {
     }
   }
 
-  prospects.filter(it => it.is_sound()).max_by(it => (it.in_stretch, it.settled_year))
+  prospects.filter(it => it.is_sound()).min_by(it => it.rank())
 }

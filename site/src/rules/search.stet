@@ -89,10 +89,15 @@ fn Candidate.matches(self, stretch: Stretch, facets: Facets) -> Bool {
 }
 
 spec fn gains(candidate: Candidate, stretch: Stretch) -> (Int, Int, Int) {
-  (candidate.settled.ledger(stretch: stretch).net(), candidate.settled.ledger().net(), candidate.sowing.ledger().net())
+  (
+    candidate.settled.ledger(stretch: stretch).net(),
+    candidate.settled.ledger().net(),
+    candidate.sowing.ledger().net(),
+  )
 }
 
-// Those that gain most in the stretch come first. A tie goes to the better settled year.
+// Those that gain most in the stretch come first. A tie goes to the better settled year, and then
+// to the better sowing year.
 pub fn results(all: [Candidate], stretch: Stretch, facets: Facets) -> List<Candidate> {
   claim is_permutation(result, all.filter(it => it.matches(stretch, facets)))
   claim every i in 1..result.size { gains(result[i - 1], stretch) >= gains(result[i], stretch) }
@@ -104,7 +109,13 @@ pub fn results(all: [Candidate], stretch: Stretch, facets: Facets) -> List<Candi
 
   all
     .filter(it => it.matches(stretch, facets))
-    .sorted_by(it => (-it.settled.ledger(stretch: stretch).net(), -it.settled.ledger().net()))
+    .sorted_by(
+      it => (
+        -it.settled.ledger(stretch: stretch).net(),
+        -it.settled.ledger().net(),
+        -it.sowing.ledger().net(),
+      )
+    )
 }
 
 // The number that's shown beside a choice.

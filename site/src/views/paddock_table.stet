@@ -34,8 +34,8 @@ fn Row.new(prospect: Prospect) -> Row {
 pub view PaddockTable(forage: Forage, chosen: Paddock) {
   // The table keeps this order among rows that tie.
   live rows = every_pairing(browsing.sites, [forage], browsing.stretch)
+    .sorted_by(it => it.rank())
     .map(it => Row(it))
-    .sorted_by(row => -row.settled)
   live columns = [
     column("name", "Paddock"),
     column("suits", "Ground"),
