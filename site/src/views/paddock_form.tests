@@ -99,6 +99,17 @@ test "two tabs that edit at once keep both changes" {
   expect paddocks(second) == ["Bank 7 ha · Free-draining", "Bog 8 ha · Heavy and wet"]
 }
 
+test "a form that was left open doesn't undo what she has saved in another tab" {
+  (first, second) = (open_farm(level_farm()), open_tab("/"))
+  first.click("Edit Bank")
+  second.click("Edit Bank")
+  second.type("Hectares", "8")
+  second.click("Save")
+  first.type("Name", "Brow")
+  first.click("Save")
+  expect paddocks(second) == ["Brow 8 ha · Free-draining", "Bog 1.5 ha · Heavy and wet"]
+}
+
 test "the example can be cleared, and comes back only if she agrees" {
   tab = open_tab("/")
   tab.click("Clear the example")
