@@ -52,6 +52,8 @@ limits on her figures are checked at run time, as she enters them and as a saved
 - A tie for the best bet goes to the better settled year, then the better sowing year, and then the
   longer life.
 - If Undo brings back a paddock whose name she has reused, it gets a number, as in "Top Bank 2".
+- A form saves only the figures that she changed in it. If two tabs change the same one, the later
+  save stands.
 - Units are metric, and the catalog's seasons are northern.
 
 ## The code

@@ -4,6 +4,7 @@ import storage
 import widgets/dialog
 import widgets/toasts
 import ../rules/budget { Budget }
+import ../rules/edits { edited_flock, edited_paddock }
 import ../rules/farm { Farm, Flock, Paddock }
 import ../rules/presets { example_farm }
 
@@ -15,9 +16,22 @@ pub live is_unreadable = @saved.is_unreadable
 pub live feed = Budget.of_farm(@figures)
 pub live gaps = @feed.gaps()
 
-pub fn save_flock(flock: Flock) { @saved.change(it => it.flock = flock) }
+pub fn save_flock(opened: Flock, entered: Flock) {
+  @saved.change(it => it.flock = edited_flock(it.flock, opened, entered))
+}
 
-pub fn save_paddock(paddock: Paddock) { @saved.change(it => it.put(paddock)) }
+// One that's new, or that another tab has removed, goes in just as she entered it.
+pub fn save_paddock(opened: Paddock?, entered: Paddock) {
+  @saved.change(it => {
+    var paddock = entered
+    if opened is some(before)
+        and it.paddocks.first_where(other => other.id == entered.id) is some(stored) {
+      paddock = edited_paddock(stored, before, entered)
+    }
+
+    it.put(paddock)
+  })
+}
 
 pub action remove_paddock(id: Text) {
   overlap if running

@@ -1,13 +1,14 @@
 // The farm's figures in brief, each of which opens its form.
 import icons { Icon }
 import ../rules/curve
-import ../rules/farm { Paddock }
+import ../rules/farm { Flock, Paddock }
 import ../state/my_farm
 import ../words
 import ./flock_form { FlockForm }
 import ./paddock_form { PaddockForm }
 
-type Form = closed | flock | paddock(Paddock?)
+// An open form holds the figures as they were when she opened it.
+type Form = closed | flock(Flock) | paddock(Paddock?)
 
 pub view FarmPanel() {
   var form = Form.closed
@@ -27,7 +28,7 @@ pub view FarmPanel() {
       <Entry
         title={@flock.ewes.with_noun("ewe", "ewes")}
         aria-label="Edit the flock"
-        on.click={@form = :flock}
+        on.click={@form = :flock(@flock)}
       >
         "Eating up to {words.kg(curve.peak(my_farm.feed.demand))} kg a day"
       </Entry>
@@ -52,7 +53,7 @@ pub view FarmPanel() {
   </aside>
   match @form {
     :closed => {}
-    :flock => <FlockForm flock={@flock} on.close={@form = :closed}/>
+    :flock(opened) => <FlockForm flock={opened} on.close={@form = :closed}/>
     :paddock(paddock) => <PaddockForm
       key={paddock?.id else ""}
       paddock={paddock}

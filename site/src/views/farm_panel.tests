@@ -30,7 +30,7 @@ test "two tabs that edit different figures in one form keep them all" {
     }
 
     first.click("Save")
-    second.click(opener)
+    second.click(opener.replace("Bank", "Brow"))
     expect entries.map(it => second.value(it.0)) == entries.map(it => it.1)
     first.close()
     second.close()

@@ -18,7 +18,7 @@ pub view FlockForm(flock: Flock, on.close) {
       entered.monthly_intake[i] = Intake.of(figure else return) else return
     }
 
-    my_farm.save_flock(entered)
+    my_farm.save_flock(flock, entered)
     on.close()
   }
 

@@ -26,7 +26,7 @@ pub view PaddockForm(paddock: Paddock?, on.close) {
       monthly_growth[i] = GrowthRate.of(figure else return) else return
     }
 
-    my_farm.save_paddock(Paddock {
+    my_farm.save_paddock(paddock, Paddock {
       id: @id,
       name: unicode.trim(@name),
       area: @area else return,
