@@ -1,3 +1,4 @@
+import json
 import test_tabs { BrowserTab, css, open_blank_tab, open_tab }
 import ../rules/helpers { level_farm }
 import ../rules/presets { example_farm }
@@ -86,6 +87,28 @@ test "Undo doesn't leave two paddocks with one name" {
   tab.click("Save")
   tab.click("Undo")
   expect paddocks(tab) == ["Bank 2 2 ha · Free-draining", "Bank 1.5 ha · Heavy and wet"]
+}
+
+test "Undo doesn't overwrite a paddock that she has saved since" {
+  (first, second) = (open_farm(level_farm()), open_tab("/"))
+  second.click("Edit Bank")
+  second.type("Hectares", "8")
+  first.click("Edit Bank")
+  first.click("Remove")
+  second.click("Save")
+  first.click("Undo")
+  expect paddocks(first) == ["Bog 1.5 ha · Heavy and wet", "Bank 8 ha · Free-draining"]
+}
+
+test "Undo brings back what was removed, even if this tab hadn't heard of its last save" {
+  tab = open_farm(level_farm())
+  tab.click("Edit Bank")
+  var newer = level_farm()
+  newer.paddocks[0].area = 8.0
+  tab.store(:local, "farm", json.encode(newer), is_heard: false)
+  tab.click("Remove")
+  tab.click("Undo")
+  expect paddocks(tab) == ["Bank 8 ha · Free-draining", "Bog 1.5 ha · Heavy and wet"]
 }
 
 test "two tabs that edit at once keep both changes" {
