@@ -81,6 +81,11 @@ pub fn Farm.has_other_named(self, name: Str, id: Str) -> Bool {
 
 // Undoes a removal. If another paddock has taken the name since, this one gets a number after it.
 pub fn Farm.put_back(edit self, paddock: Paddock, position: Size) {
+  claim @flock == old @flock and @paddocks.any(it => it.id == paddock.id)
+
+  // Undo never costs her anything that's in the farm.
+  claim every kept in old @paddocks { @paddocks.has(kept) }
+
   var name = paddock.name, number = 1
   while @has_other_named(name, paddock.id) {
     number += 1
