@@ -30,7 +30,7 @@ passes them the right values, draws what they give and doesn't panic is only tes
 | No line runs off a chart of the whole farm. | The year chart's scale holds the growth and the flock's needs. A trial's holds both, before and after reseeding, in both years. | That the charts use those scales. |
 | A facet's count matches what choosing it returns. | The count is the number of results, for any weeks and any other choices. The results are just the forages that grow in her weeks and fit the chosen drainage, lifespan and rest. They go by their gain in her weeks, then in a settled year, and then in the sowing year. | That a choice sets its own facet alone, and has the right label. |
 | Trying a forage leaves her figures alone. | No code outside the **Your farm** panel and its forms can save to the browser's storage. The compiler checks that, by a claim in site/src/app.stet and the limits in package.stet. | That the panel saves only what she asks it to. What's saved, the headline and the growth line stay the same through a trial, whether a result or the best bet opened it. |
-| Saving a paddock leaves the rest of the farm alone. | Putting a paddock in the farm keeps the flock and the other paddocks, in order, and adds no second copy of one that's there. | The forms, removing a paddock, Undo, and that each paddock has its own name. |
+| Changing a paddock leaves the rest of the farm alone. | Putting a paddock in the farm keeps the flock and the other paddocks, in order, and adds no second copy of one that's there. Removing one keeps the flock and the others, and Undo loses nothing that's in the farm. | The forms, that the right paddock goes and comes back, that two tabs keep each other's figures, and that each paddock has its own name. |
 | The best bet is worth sowing. | It suits its paddock's ground, gains days in her weeks, and gains over its life. There's one whenever any pairing does all three. No such pairing gains more in her weeks, or as much with a better settled year, or as much in both with a better sowing year. Each paddock is paired with each forage that's given, and their figures are the hay saved. | That it's given all her paddocks and all the results, and that the results' order doesn't change it. |
 
 Finding the gaps, the brush, the catalog's numbers and the placing of labels are only tested. The

@@ -79,6 +79,15 @@ pub fn Farm.has_other_named(self, name: Str, id: Str) -> Bool {
   @paddocks.any(other => other.id != id and unicode.name_key(other.name) == unicode.name_key(name))
 }
 
+// Gives what `put_back` needs to undo it, or none if the paddock has already gone.
+pub fn Farm.remove(edit self, id: Str) -> (Paddock, Size)? {
+  claim @flock == old @flock
+  claim @paddocks.filter(it => it.id != id) == (old @paddocks).filter(it => it.id != id)
+
+  position = try @paddocks.find_where(it => it.id == id)
+  (@paddocks.remove(position), position)
+}
+
 // Undoes a removal. If another paddock has taken the name since, this one gets a number after it.
 pub fn Farm.put_back(edit self, paddock: Paddock, position: Size) {
   claim @flock == old @flock and @paddocks.any(it => it.id == paddock.id)
@@ -86,6 +95,7 @@ pub fn Farm.put_back(edit self, paddock: Paddock, position: Size) {
   // Undo never costs her anything that's in the farm.
   claim every kept in old @paddocks { @paddocks.has(kept) }
 
+  if @paddocks.any(it => it.id == paddock.id) { return }
   var name = paddock.name, number = 1
   while @has_other_named(name, paddock.id) {
     number += 1

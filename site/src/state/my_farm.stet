@@ -36,9 +36,7 @@ pub fn save_paddock(opened: Paddock?, entered: Paddock) {
 pub action remove_paddock(id: Text) {
   overlap if running
 
-  position = @figures.paddocks.find_where(it => it.id == id) else return
-  paddock = @figures.paddocks[position]
-  @saved.change(it => it.paddocks.retain(other => other.id != id))
+  (paddock, position) = @saved.change(it => it.remove(id)) else return
   if await toasts.show_with_button("Removed {paddock.name}.", "Undo") {
     @saved.change(it => it.put_back(paddock, position))
   }
