@@ -151,3 +151,13 @@ test "she's told if her saved farm can't be read" {
   tab.visit("/")
   expect tab.is_visible("Your saved figures couldn’t be read, so this is the example farm.")
 }
+
+test "Escape doesn't throw away a paddock that she has typed in" {
+  tab = open_farm(level_farm())
+  tab.click("Add a paddock")
+  tab.type("Name", "Brow")
+  tab.press("escape")
+  expect tab.count(css(".editor")) == 1
+  tab.click("Keep editing")
+  expect tab.value("Name") == "Brow"
+}
