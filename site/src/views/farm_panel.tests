@@ -1,4 +1,4 @@
-import test_tabs { open_tab }
+import test_tabs { css, open_tab }
 import ../rules/helpers { level_farm }
 import ./steps { open_farm }
 
@@ -34,5 +34,55 @@ test "two tabs that edit different figures in one form keep them all" {
     expect entries.map(it => second.value(it.0)) == entries.map(it => it.1)
     first.close()
     second.close()
+  }
+}
+
+test "whatever she has changed, Escape asks before it's lost" {
+  set_time_limit(120s)
+  tab = open_farm(level_farm())
+  as_entered = tab.stored(:local, "farm")
+  for (opener, entries) in forms {
+    for (field, text) in entries {
+      tab.click(opener)
+      tab.type(field, text)
+      tab.press("escape")
+      tab.click("Keep editing")
+      expect tab.value(field) == text
+      tab.press("escape")
+      tab.click("Discard")
+      expect tab.count(css(".editor")) == 0 and tab.stored(:local, "farm") == as_entered
+    }
+  }
+}
+
+test "a reload asks while a form has changes" {
+  (opener, preset) = each(("Edit the flock", "Lambing in May"), ("Add a paddock", "Dry bank"))
+  tab = open_farm(level_farm())
+  tab.click(opener)
+  tab.click(preset)
+  tab.reload()
+  expect tab.browser_messages() == ["Leave site?"]
+}
+
+test "a reload after Save asks only if the browser couldn't store it" {
+  is_full = each(true, false)
+  tab = open_farm(level_farm())
+  tab.set_storage_full(is_full)
+  tab.click("Edit Bank")
+  tab.type("Name", "Long Bank")
+  tab.click("Save")
+  tab.reload()
+  expect tab.browser_messages().size == if is_full { 1 } else { 0 }
+}
+
+test "nothing is asked about a form that she hasn't changed" {
+  tab = open_farm(level_farm())
+  for opener in ["Edit the flock", "Edit Bank", "Add a paddock"] {
+    tab.click(opener)
+    tab.press("escape")
+    expect tab.count(css("dialog[open]")) == 0
+    tab.click(opener)
+    tab.reload()
+    expect tab.browser_messages().is_empty()
   }
 }
