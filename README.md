@@ -54,6 +54,7 @@ limits on her figures are checked at run time, as she enters them and as a saved
 - If Undo brings back a paddock whose name she has reused, it gets a number, as in "Top Bank 2".
 - A form saves only the figures that she changed in it. If two tabs change the same one, the later
   save stands.
+- Escape, a reload and closing the tab all ask before unsaved figures are lost. Cancel doesn't.
 - Units are metric, and the catalog's seasons are northern.
 
 ## The code

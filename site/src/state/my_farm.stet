@@ -1,5 +1,6 @@
 // The farmer's own figures, which are saved in her browser. Only the functions here can change
 // them.
+import router
 import storage
 import widgets/dialog
 import widgets/toasts
@@ -15,6 +16,13 @@ pub live is_example = @figures == example_farm()
 pub live is_unreadable = @saved.is_unreadable
 pub live feed = Budget.of_farm(@figures)
 pub live gaps = @feed.gaps()
+
+// If the browser has refused a save, her figures are only in this tab.
+task guard_unsaved {
+  run while @saved.has_failed
+
+  await router.ask_before_leaving("Leave without saving?")
+}
 
 pub fn save_flock(opened: Flock, entered: Flock) {
   @saved.change(it => it.flock = edited_flock(it.flock, opened, entered))

@@ -1,9 +1,9 @@
 // The form works on a draft, so the farm doesn't change until it's saved.
-import widgets/dialog
 import ../rules/calendar { Month }
 import ../rules/farm { Ewes, Flock, Intake, Tenths, max_intake }
 import ../rules/presets { typical_intake }
 import ../state/my_farm
+import ./editor { Editor }
 import ./monthly_figures { MonthlyFigures }
 
 const lambing_months: List<Month> = [:january, :february, :march, :april, :may]
@@ -11,6 +11,8 @@ const lambing_months: List<Month> = [:january, :february, :march, :april, :may]
 pub view FlockForm(flock: Flock, on.close) {
   var ewes: Ewes? = flock.ewes
   var figures = draft_of(flock.monthly_intake)
+
+  live is_changed = @ewes != flock.ewes or @figures != draft_of(flock.monthly_intake)
 
   fn save() {
     var entered = Flock { ..flock, ewes: @ewes else return }
@@ -22,7 +24,7 @@ pub view FlockForm(flock: Flock, on.close) {
     on.close()
   }
 
-  <dialog.AlertDialog class="editor" aria-label="Your flock" on.close={on.close()}>
+  <Editor title="Your flock" is_changed={@is_changed} on.close={on.close()}>
     <form on.submit={save()}>
       <h2>"Your flock"</h2>
       <div class="fields">
@@ -55,7 +57,7 @@ pub view FlockForm(flock: Flock, on.close) {
         <button class="primary">"Save"</button>
       </footer>
     </form>
-  </dialog.AlertDialog>
+  </Editor>
 }
 
 fn draft_of(intake: [Intake]) -> List<Tenths?> { intake.map(kg => some(Tenths.units(kg.units))) }

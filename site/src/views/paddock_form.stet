@@ -1,10 +1,10 @@
 // The form works on a draft, so the farm doesn't change until it's saved.
 import page
 import unicode
-import widgets/dialog
 import ../rules/farm { Drainage, GrowthRate, Hectares, Paddock, Tenths, max_growth }
 import ../rules/presets { Sward, typical_growth }
 import ../state/my_farm
+import ./editor { Editor }
 import ./monthly_figures { MonthlyFigures }
 
 // With no paddock, it adds a new one.
@@ -14,9 +14,11 @@ pub view PaddockForm(paddock: Paddock?, on.close) {
   var area: Hectares? = paddock?.area
   var drainage = paddock?.drainage else Drainage.moderate
   var figures = draft_of(paddock?.monthly_growth else typical_growth(:old_pasture))
+  var as_opened = (@name, @area, @drainage, @figures)
   var name_problem: Text? = none
 
   live title = if paddock is none { "Add a paddock" } else { "Edit a paddock" }
+  live is_changed = (@name, @area, @drainage, @figures) != @as_opened
 
   fn save() {
     @name_problem = problem_with(@name, @id)
@@ -42,7 +44,7 @@ pub view PaddockForm(paddock: Paddock?, on.close) {
     on.close()
   }
 
-  <dialog.AlertDialog class="editor" aria-label={@title} on.close={on.close()}>
+  <Editor title={@title} is_changed={@is_changed} on.close={on.close()}>
     <form on.submit={save()}>
       <h2>{@title}</h2>
       <div class="fields">
@@ -94,7 +96,7 @@ pub view PaddockForm(paddock: Paddock?, on.close) {
         <button class="primary">"Save"</button>
       </footer>
     </form>
-  </dialog.AlertDialog>
+  </Editor>
 }
 
 fn draft_of(growth: [GrowthRate]) -> List<Tenths?> {

@@ -1,0 +1,30 @@
+// The dialog round a form. Its Cancel button is the only way to lose her changes without being
+// asked.
+import router
+import widgets/dialog
+
+pub view Editor(title: Str, is_changed: Bool, on.close, children: view()) {
+  task guard_changes {
+    run while is_changed
+
+    await router.ask_before_leaving("Leave without saving?")
+  }
+
+  action escape() {
+    skip if running
+
+    if not is_changed
+        or await dialog.confirm(
+          "Discard your changes?",
+          accept: "Discard",
+          decline: "Keep editing",
+          is_destructive: true,
+        ) {
+      await on.close()
+    }
+  }
+
+  <dialog.AlertDialog class="editor" aria-label={title} on.close={escape()}>
+    children()
+  </dialog.AlertDialog>
+}
