@@ -21,3 +21,27 @@ test "a swipe that begins on a month's bar scrolls the form" {
   expect tab.value("March") == "15.0"
   expect tab.bounding_box("Save").y < save_at - 100.0
 }
+
+test "no swipe up or down a form changes her farm, wherever it begins" {
+  set_time_limit(120s)
+  tab = form_on_phone(each("Edit Top Bank", "Edit the flock"))
+  months = css(".monthly")
+  for y in 5..270 by 15 {
+    tab.finger_down(months, 70.0, F64(y))
+    tab.finger_move(months, 75.0, F64(if y % 2 == 0 { y + 40 } else { y - 60 }))
+    tab.finger_up()
+  }
+
+  tab.tap("Save")
+  expect tab.count(css(".editor")) == 0 and tab.is_visible("Clear the example")
+}
+
+test "a tap on a bar still sets its month" {
+  tab = form_on_phone("Edit Top Bank")
+  bar = css(".monthly > :nth-child(3) > :first-child")
+  tab.finger_down(bar, 20.0, 1.0)
+  tab.finger_up()
+  expect ["February", "March", "April"].map(it => tab.value(it)) == ["5.0", "90.0", "32.0"]
+  tab.tap(bar)
+  expect tab.value("March") == "45.0"
+}
