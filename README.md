@@ -55,6 +55,7 @@ limits on her figures are checked at run time, as she enters them and as a saved
 - A form saves only the figures that she changed in it. If two tabs change the same one, the later
   save stands.
 - Escape, a reload and closing the tab all ask before unsaved figures are lost. Cancel doesn't.
+- On a phone or a tablet, a tap sets a month's bar, and a swipe scrolls the form.
 - Units are metric, and the catalog's seasons are northern.
 
 ## The code

@@ -8,7 +8,10 @@
 .monthly > div { display: grid; justify-items: center; gap: 0.25rem }
 
 /* Each slider is drawn as a bar, so together they make a chart of the year. */
+.bar { width: 100% }
+
 input[type="range"] {
+  display: block;
   width: 100%;
   height: 7.5rem;
   border-radius: 0;
@@ -32,6 +35,11 @@ input::-webkit-slider-thumb {
 
 input[type="number"] { width: 100%; padding-inline: 0; text-align: center; appearance: textfield }
 input::-webkit-inner-spin-button { display: none }
+
+/* A finger has to be able to scroll the form from anywhere, without moving a slider. */
+@media (pointer: coarse) {
+  input[type="range"] { pointer-events: none }
+}
 
 @media (width < 40rem) {
   .monthly { grid-template-columns: repeat(6, minmax(0, 1fr)) }
