@@ -161,3 +161,13 @@ test "Escape doesn't throw away a paddock that she has typed in" {
   tab.click("Keep editing")
   expect tab.value("Name") == "Brow"
 }
+
+test "a name is judged by how it looks on the page" {
+  (name, problem) =
+    each(("Top  Bank", "Another paddock has that name."), ("\u{200b}", "Give the paddock a name."))
+  tab = open_tab("/")
+  tab.click("Edit Long Acre")
+  tab.type("Name", name)
+  tab.click("Save")
+  expect tab.is_visible(problem)
+}
