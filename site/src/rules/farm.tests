@@ -38,3 +38,19 @@ test "a paddock that's put back takes the first number that's free" {
   farm.put_back(Paddock { ..level_paddock("Bank", 1.0, 5.0), id: "removed" }, 1)
   expect farm.paddocks.map(it => it.name) == ["Bank", "Bank 3", "BANK 2"]
 }
+
+table Unseen       | text: Str {
+  space            | " "
+  no_break_space   | "\u{a0}"
+  zero_width_space | "\u{200b}"
+  soft_hyphen      | "\u{ad}"
+  direction_mark   | "\u{200e}"
+}
+
+test "only what she can see makes a name different" (padding: [List<Unseen>; 3]) {
+  [before, between, after] =
+    padding.map(run => run.map(it => it.text).join("")) else panic("three runs")
+  farm = Farm { ..level_farm(), paddocks: [level_paddock("Top Bank", 1.0, 5.0)] }
+  expect farm.has_other_named("{before}Top {between}Bank{after}", "new")
+  expect not farm.has_other_named("{before}Top {between}Banks{after}", "new")
+}
