@@ -76,7 +76,14 @@ pub fn Farm.put(edit self, paddock: Paddock, position: Size? = none) {
 
 // Paddocks are picked and recommended by name, so each needs its own.
 pub fn Farm.has_other_named(self, name: Str, id: Str) -> Bool {
-  @paddocks.any(other => other.id != id and unicode.name_key(other.name) == unicode.name_key(name))
+  @paddocks.any(other => other.id != id and name_key(other.name) == name_key(name))
+}
+
+// Only what she can see counts. The page draws a run of spaces as one, and some characters not at
+// all.
+pub fn name_key(name: Str) -> Text {
+  visible = unicode.split_where(name, unicode.is_default_ignorable).join("")
+  unicode.name_key(unicode.words(visible).join(" "))
 }
 
 // Gives what `put_back` needs to undo it, or none if the paddock has already gone.

@@ -1,7 +1,7 @@
 // The form works on a draft, so the farm doesn't change until it's saved.
 import page
 import unicode
-import ../rules/farm { Drainage, GrowthRate, Hectares, Paddock, Tenths, max_growth }
+import ../rules/farm { Drainage, GrowthRate, Hectares, Paddock, Tenths, max_growth, name_key }
 import ../rules/presets { Sward, typical_growth }
 import ../state/my_farm
 import ./editor { Editor }
@@ -104,6 +104,6 @@ fn draft_of(growth: [GrowthRate]) -> List<Tenths?> {
 }
 
 fn problem_with(name: Str, id: Str) -> Text? {
-  if unicode.trim(name).is_empty() { return "Give the paddock a name." }
+  if name_key(name).is_empty() { return "Give the paddock a name." }
   if my_farm.figures.has_other_named(name, id) { "Another paddock has that name." } else { none }
 }
