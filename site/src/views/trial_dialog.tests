@@ -122,6 +122,18 @@ test "the farm is as she entered it at each step of a trial, however she opens a
   expect farm_as_shown(tab) == as_entered
 }
 
+test "a trial that lost its last paddock doesn't open again by itself" {
+  set_time_limit(120s)
+  (first, second) = (open_tab("/"), open_tab("/"))
+  first.click("Try Lucerne")
+  second.click("Clear the example")
+  first.click("Add a paddock")
+  first.type("Name", "Brow")
+  first.type("Hectares", "9")
+  first.click("Save")
+  expect first.is_visible("Edit Brow") and first.count(css(".trial")) == 0
+}
+
 fn farm_as_shown(tab: BrowserTab) -> (Text?, Text, Text?) {
   (tab.stored(:local, "farm"), story(tab), tab.attribute(css(".year-chart path.growth"), "d"))
 }
