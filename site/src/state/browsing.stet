@@ -26,6 +26,9 @@ pub live sites = trial.sites(my_farm.figures)
 // It's the first paddock until she picks one, or if hers is removed.
 pub live site = @sites.first_where(it => it.paddock.id == @chosen_paddock) else @sites.first()
 
+// A trial is either on the screen or over, so none is waiting to spring open.
+tested claim @on_trial is none or @site is not none
+
 pub live candidates: List<Candidate> =
   @site.map(it => search.candidates(it, catalog.forages)) else []
 
