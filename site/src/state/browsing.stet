@@ -29,6 +29,12 @@ pub live site = @sites.first_where(it => it.paddock.id == @chosen_paddock) else 
 // A trial is either on the screen or over, so none is waiting to spring open.
 tested claim @on_trial is none or @site is not none
 
+task end_stranded_trial {
+  run while @site is none
+
+  close_trial()
+}
+
 pub live candidates: List<Candidate> =
   @site.map(it => search.candidates(it, catalog.forages)) else []
 
