@@ -1,0 +1,43 @@
+import ../charts/placement { Placed, place }
+import ../charts/whole_farm { trial_scale }
+import ../rules/calendar { week_after }
+import ../rules/catalog
+import ../rules/forage { Forage }
+import ../rules/presets { example_farm }
+import ../rules/trial { Site, sites }
+
+// The lines, in either year, whose name is missing, or is written across another line and not their
+// own.
+fn misnamed_lines(site: Site, forage: Forage) -> List<Text> {
+  (sowing, settled) = (site.sowing_year(forage), site.settled_year(forage))
+  chart = Plot { scale: trial_scale(sowing, settled), first_week: forage.establishing.first }
+  var misnamed = List<Text>()
+  for year in [sowing, settled] {
+    lines = [year.before.demand, year.before.supply, year.after.supply]
+    placed = place(chart, part_names(year), lines)
+    for i, text in ["Needs", "Now", "Reseeded"] {
+      is_clear = placed.any(
+        name => name.text == text
+          and (runs_through(chart, lines[i], name)
+            or not lines.any(line => runs_through(chart, line, name)))
+      )
+      if not is_clear {
+        misnamed.push("{text}, for {forage.name} in {site.paddock.name}")
+      }
+    }
+  }
+
+  misnamed
+}
+
+// A letter is about a week wide, and a tenth of the chart high.
+fn runs_through(chart: Plot, line: Curve, name: Placed) -> Bool {
+  reach = name.text.size / 2
+  above = List.filled_by(2 * reach + 1, i => line[week_after(name.week, i - reach)] - name.amount)
+  above.any(it => it > -chart.scale.top / 20) and above.any(it => it < chart.scale.top / 20)
+}
+
+test "the example's best bet has each line's name by that line" {
+  lucerne = catalog.forages.first_where(it => it.name == "Lucerne") else panic("it isn't listed")
+  expect misnamed_lines(sites(example_farm())[0], lucerne) == []
+}
