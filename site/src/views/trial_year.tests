@@ -41,3 +41,10 @@ test "the example's best bet has each line's name by that line" {
   lucerne = catalog.forages.first_where(it => it.name == "Lucerne") else panic("it isn't listed")
   expect misnamed_lines(sites(example_farm())[0], lucerne) == []
 }
+
+test "every trial on the example farm has each line's name by that line" {
+  set_time_limit(120s)
+  misnamed =
+    sites(example_farm()).flat_map(site => catalog.forages.flat_map(it => misnamed_lines(site, it)))
+  expect misnamed == []
+}
