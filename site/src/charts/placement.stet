@@ -30,7 +30,10 @@ data Room { left: Int, right: Int, bottom: Int, top: Int }
 pub fn place(plot: Plot, wishes: [Wish], lines: [Curve]) -> List<Placed> {
   var placed = List<Placed>(), taken = List<Room>()
   for wish in wishes {
-    free = wish.rooms(plot).filter(room => not taken.any(other => room.overlaps(other)))
+    free = wish.rooms(plot).filter(
+      room => not taken.any(other => room.overlaps(other))
+        and not wish.is_misleading_in(plot, room, lines)
+    )
     most_preferred = peak(wish.prefers)
     best = free.min_by(room => {
       dislike = 1.0 - F64(wish.prefers[room.week(plot)]) / F64(most_preferred)
@@ -72,6 +75,14 @@ fn Wish.rooms(self, plot: Plot) -> List<Room> {
   }
 
   rooms
+}
+
+// A line's name that's written across only other lines seems to be theirs.
+fn Wish.is_misleading_in(self, plot: Plot, room: Room, lines: [Curve]) -> Bool {
+  is_line = @lower == @upper
+  is_line
+    and not room.is_crossed_by(plot, @upper)
+    and lines.any(line => room.is_crossed_by(plot, line))
 }
 
 // How far the middle of a room is outside the shape, in heights of that room.
