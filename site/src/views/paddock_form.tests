@@ -145,6 +145,13 @@ test "the example can be cleared, and comes back only if she agrees" {
   expect paddocks(tab).size == 6
 }
 
+test "clearing the example spares a farm that another tab has just saved" {
+  tab = open_tab("/")
+  tab.store(:local, "farm", json.encode(level_farm()), is_heard: false)
+  tab.click("Clear the example")
+  expect tab.stored(:local, "farm") == json.encode(level_farm()) and paddocks(tab).size == 2
+}
+
 test "she's told if her saved farm can't be read" {
   tab = open_blank_tab()
   tab.store(:local, "farm", "not a farm")
