@@ -12,6 +12,7 @@ pub view Method() {
     <p>
       <strong>"A day is a day’s feed for the whole flock. "</strong>
       "A week that grows half of what they eat needs 3.5 days of hay. "
+      "Each of your figures is for the middle of its month, and blends into the next. "
       "Spare grass isn’t carried into later weeks, and all weights are dry matter."
     </p>
     <p>
