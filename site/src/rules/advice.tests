@@ -48,6 +48,11 @@ test "a better year doesn't make up for less in her weeks" {
   expect advice_on([with_august("Year", 39, 60), with_august("August", 40, 30)]) == "August in Bank"
 }
 
+test "of two forages whose years are alike, the one that lasts longer is advised" {
+  (brief, lasting) = (level_forage("Brief", 60), Forage { ..level_forage("Lasting", 60), years: 8 })
+  expect advice_on([brief, lasting]) == "Lasting in Bank"
+}
+
 // With so few values, most pairings tie on something.
 type Few = Int where 1 <= it <= 2
 

@@ -1,5 +1,4 @@
-// The dialog round a form. Its Cancel button is the only way to lose her changes without being
-// asked.
+// The dialog round a form. It asks before Escape, or leaving the page, loses her changes.
 import router
 import widgets/dialog
 

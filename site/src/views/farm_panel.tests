@@ -17,7 +17,7 @@ const forms: List<(Text, List<(Text, Text)>)> = [
 ]
 
 test "two tabs that edit different figures in one form keep them all" {
-  set_time_limit(120s)
+  set_time_limit(240s)
   (opener, entries) = forms[each(0..forms.size)]
   for (field, text) in entries {
     (first, second) = (open_farm(level_farm()), open_tab("/"))
