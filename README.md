@@ -16,6 +16,19 @@ tried in Chromium.
     stet prove --thorough             # proves its claims
     stet test --thorough --scripts    # runs its tests
 
+## Questions for the owner
+
+1. **Should a month's figure hold for the whole month?** It's taken to be for the month's middle, and
+   blends into the next, which softens a sudden change. An August with no growth, between months
+   that grow twice what's eaten, needs 16 days of hay and not 31. A flock that's away from December
+   to February, when nothing grows, is charged 21 days then. Level months would mend both, and would
+   turn the curves into steps.
+2. **Should the best bet weigh the sowing year more?** It takes the most days in her weeks, at any
+   cost that's repaid over its life. On the example that's lucerne (+16.7 days in her weeks, −4.5 in
+   the sowing year, +8.8 in a settled one), ahead of a herbal ley (+15, +11.6, +17.8).
+3. **Is 10 kg a day too high a bar in winter?** On the example, January finds nothing that lasts five
+   years, though tall fescue in Water Meadow would save 2.3 days. It could list whatever gains days.
+
 ## The rules that it keeps
 
 The proofs are about the sums, for calls that return. They start from weekly curves. That the page
@@ -33,8 +46,9 @@ passes them the right values, draws what they give and doesn't panic is only tes
 | Changing a paddock leaves the rest of the farm alone. | Putting a paddock in the farm keeps the flock and the other paddocks, in order, and adds no second copy of one that's there. Removing one keeps the flock and the others, and Undo loses nothing that's in the farm. | The forms, that the right paddock goes and comes back, that two tabs keep each other's figures, and that each paddock has its own name. |
 | The best bet is worth sowing. | It suits its paddock's ground, gains days in her weeks, and gains over its life. There's one whenever any pairing does all three. No such pairing gains more in her weeks, or as much with a better settled year, or as much in both with a better sowing year. Each paddock is paired with each forage that's given, and their figures are the hay saved. | That it's given all her paddocks and all the results, and that the results' order doesn't change it. |
 
-Finding the gaps, the brush, the catalog's numbers and the placing of labels are only tested. The
-limits on her figures are checked at run time, as she enters them and as a saved farm is read.
+Finding the gaps, the brush, the catalog's numbers, the placing of labels and asking about unsaved
+figures are only tested. The limits on her figures are checked at run time, as she enters them and as
+a saved farm is read.
 
 ## Where the brief was silent
 
@@ -54,7 +68,8 @@ limits on her figures are checked at run time, as she enters them and as a saved
 - If Undo brings back a paddock whose name she has reused, it gets a number, as in "Top Bank 2".
 - A form saves only the figures that she changed in it. If two tabs change the same one, the later
   save stands.
-- Escape, a reload and closing the tab all ask before unsaved figures are lost. Cancel doesn't.
+- Escape, a reload and closing the tab ask before unsaved figures are lost, though a phone's browser
+  may not. Cancel doesn't ask, and nor does a button that fills in the months.
 - On a phone or a tablet, a tap sets a month's bar, and a swipe scrolls the form.
 - Units are metric, and the catalog's seasons are northern.
 
