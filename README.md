@@ -16,19 +16,6 @@ tried in Chromium.
     stet prove --thorough             # proves its claims
     stet test --thorough --scripts    # runs its tests
 
-## Questions for the owner
-
-1. **Should a month's figure hold for the whole month?** It's taken to be for the month's middle, and
-   blends into the next, which softens a sudden change. An August with no growth, between months
-   that grow twice what's eaten, needs 16 days of hay and not 31. A flock that's away from December
-   to February, when nothing grows, is charged 21 days then. Level months would mend both, and would
-   turn the curves into steps.
-2. **Should the best bet weigh the sowing year more?** It takes the most days in her weeks, at any
-   cost that's repaid over its life. On the example that's lucerne (+16.7 days in her weeks, −4.5 in
-   the sowing year, +8.8 in a settled one), ahead of a herbal ley (+15, +11.6, +17.8).
-3. **Is 10 kg a day too high a bar in winter?** On the example, January finds nothing that lasts five
-   years, though tall fescue in Water Meadow would save 2.3 days. It could list whatever gains days.
-
 ## The rules that it keeps
 
 The proofs are about the sums, for calls that return. They start from weekly curves. That the page
@@ -53,18 +40,30 @@ a saved farm is read.
 ## Where the brief was silent
 
 - A day of grazing or hay is a day's feed for the whole flock, rounded to a tenth in each of 52 weeks.
+- A month's figure is its average, for the flock, the paddocks and the catalog. If it's strictly
+  between its neighbors', the month slopes evenly through it, by half the difference between them,
+  but by no more than twice its smaller step to them. Any other month is level. A day is read at
+  noon, and a week is the average of its seven days. December 31 is in no week.
 - Spare grass isn't carried into later weeks, so a farm that saves standing grass will have smaller
   gaps than these. It also means that a sowing in the spring flush may lose no days, so each trial
   says what happens to the spare grass too.
 - The sowing year is the 52 weeks from the day of sowing, and a trial's charts begin there.
 - An annual is sown again each year, so its two years are alike. Its paddock is bare between crops.
-- A forage grows in a stretch if it averages 10 kg of dry matter a hectare a day. A standing crop,
-  such as kale, counts when it's grazed.
+- A forage grows in a stretch if, in a settled year, it averages 10 kg of dry matter a hectare a day,
+  or a hectare of it grows strictly more then than a hectare of at least one of her paddocks. "Sown
+  in" doesn't affect that. A standing crop, such as kale, counts when it's grazed.
 - The small charts are the results, and their scale follows the chosen paddock. A trial's two charts
   show the whole farm, and share a scale of their own.
 - A forage on the wrong ground is flagged, and is never the best bet, but its figures aren't reduced.
-- A tie for the best bet goes to the better settled year, then the better sowing year, and then the
-  longer life.
+- The best bet saves the most days a year, of the pairings that are worth sowing and gain at least
+  three quarters of the most that any of those does in her weeks. Days a year are its whole life's,
+  divided by its years, and are rounded only to be shown. A tie goes to more in her weeks, then the
+  better settled year, the better sowing year, and the longer life.
+- If a pairing that's worth sowing gains more in her weeks than the best bet, the one that gains most
+  is named too, with ties settled in the same way.
+- "Clear the example" removes the example's paddocks that are just as they came, and is offered while
+  there are any.
+- Hectares go from 0.1 to 10,000, with up to two decimals.
 - If Undo brings back a paddock whose name she has reused, it gets a number, as in "Top Bank 2".
 - A form saves only the figures that she changed in it. If two tabs change the same one, the later
   save stands.
