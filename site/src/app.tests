@@ -14,6 +14,31 @@ test "the first visit tells the story of an example farm" {
   expect tab.texts(css(".year-chart .gridline")) == ["500", "1,000", "1,500 kg a day"]
 }
 
+test "an August with no growth is fed on hay" {
+  var paddock = level_paddock("Ley", 10.0, 40.0)
+  paddock.monthly_growth[7] = 0.0
+  tab = open_farm(Farm {
+    flock: Flock { ewes: 100, monthly_intake: [2.0; 12] },
+    paddocks: [paddock],
+  })
+
+  expect tab.texts(css("mark")) == ["27 days of hay"]
+  expect tab.texts(css(".callout")) == ["27 days of hay Jul 30 to Sep 2"]
+}
+
+test "a flock that's away all winter needs no hay while it's gone" {
+  var paddock = level_paddock("Ley", 10.0, 0.0)
+  paddock.monthly_growth = [0, 0, 10, 40, 40, 40, 40, 40, 40, 40, 10, 0]
+  flock = Flock { ewes: 100, monthly_intake: [0, 0, 2, 2, 2, 2, 2, 2, 2, 2, 2, 0] }
+  tab = open_farm(Farm { flock, paddocks: [paddock] })
+  tab.type("First week", "Dec 3")
+  tab.type("Last week", "Feb 25")
+  expect tab.texts(css(".shortfall")) == ["You need no hay then, so there are no days to gain."]
+  expect tab.texts(css("mark")) == ["34.2 days of hay"]
+  expect tab.texts(css(".callout"))
+    == ["17.6 days of hay Feb 26 to Mar 25", "16.6 days of hay Nov 5 to Dec 2"]
+}
+
 test "a farm that has enough in August opens on its worst gap" {
   var paddock = level_paddock("Ley", 2.0, 100.0)
   paddock.monthly_growth[1] = 60.0
