@@ -17,7 +17,21 @@ pub fn by_week(amount: pure fn(Week) -> Grams) -> Curve {
 pub fn from_months(months: [Grams]) -> Curve {
   require months.size == 12
 
-  by_week(week => on_day(months, week * 7 + 3))
+  days = Month.all.flat_map(month => days_of(month, months))
+  by_week(week => days[week * 7 + 3])
+}
+
+fn days_of(month: Month, months: [Grams]) -> List<Int> {
+  require months.size == 12
+
+  // The month comes to what she entered.
+  claim result.size == month.days and result.sum() == months[Int(month)] * month.days
+
+  // No day is outside the range of its month's figure and its neighbors'.
+  spec near = [months[(Int(month) + 11) % 12], months[Int(month)], months[(Int(month) + 1) % 12]]
+  claim every day in result { any it in near { it <= day } and any it in near { day <= it } }
+
+  List.filled_by(month.days, day => on_day(months, month.first_day + day))
 }
 
 fn on_day(months: [Grams], day: Int) -> Grams {

@@ -1,15 +1,25 @@
 import ./helpers { level_farm, level_paddock }
 
-// The middle of each month, from last December's to next January's. January 1 is day 0.
-const middles = [-16, 15, 45, 74, 105, 135, 166, 196, 227, 258, 288, 319, 349, 380]
+const month_lengths = [31, 28, 31, 30, 31, 30, 31, 31, 30, 31, 30, 31]
 
-// A plain model that doesn't round: the kilograms on a week's middle day, read off a straight line
-// between two months' middles.
+// A plain model that doesn't round: the kilograms at noon on a day. January 1 is day 0.
+fn model_day(months: [F64], day: Int) -> F64 {
+  var at = 0, date = day
+  while date >= month_lengths[at] {
+    date -= month_lengths[at]
+    at += 1
+  }
+
+  (before, kg, after) = (months[(at + 11) % 12], months[at], months[(at + 1) % 12])
+  if not (before < kg < after or before > kg > after) { return kg }
+  smaller_step = min((kg - before).abs(), (after - kg).abs())
+  change = min((after - before).abs() / 2.0, 2.0 * smaller_step)
+  past_middle = (F64(date) + 0.5) / F64(month_lengths[at]) - 0.5
+  kg + past_middle * if after > before { change } else { -change }
+}
+
 fn model_kg(months: [F64], week: Int) -> F64 {
-  day = week * 7 + 3
-  at = middles.find_last_where(middle => middle <= day) else panic("the day is too early")
-  (from, to) = (months[(at + 11) % 12], months[at % 12])
-  from + (to - from) * F64(day - middles[at]) / F64(middles[at + 1] - middles[at])
+  List.filled_by(7, i => model_day(months, week * 7 + i)).sum() / 7.0
 }
 
 // Floats may be off by this many grams, on the largest farm.
