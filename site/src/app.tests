@@ -9,8 +9,8 @@ test "the first visit tells the story of an example farm" {
   tab = open_tab("/")
   expect tab.is_visible("The grass runs short twice a year")
   expect tab.texts(css(".callout"))
-    == ["52.4 days of hay Nov 5 to Mar 11", "17.2 days of hay Jul 2 to Sep 9"]
-  expect tab.texts(css("mark")) == ["69.6 days of hay"]
+    == ["57.6 days of hay Nov 5 to Mar 11", "20.1 days of hay Jul 2 to Sep 9"]
+  expect tab.texts(css("mark")) == ["77.7 days of hay"]
   expect tab.texts(css(".year-chart .gridline")) == ["500", "1,000", "1,500 kg a day"]
 }
 
@@ -45,7 +45,7 @@ test "a farm that has enough in August opens on its worst gap" {
   paddock.monthly_growth[10] = 0.0
   tab = open_farm(Farm { ..level_farm(), paddocks: [paddock] })
   expect tab.is_visible("The grass runs short twice a year")
-  expect tab.texts(css(".chosen-dates")) == ["Oct 29 to Dec 9"]
+  expect tab.texts(css(".chosen-dates")) == ["Oct 29 to Dec 2"]
 }
 
 test "the year chart shades the space between the grass and the flock's needs" {

@@ -1,5 +1,5 @@
 // Amounts of feed through the year. People think in months, and the sums are done in weeks.
-import ./calendar { Month, Week, days_in_year, weeks_in_year }
+import ./calendar { Month, Week, weeks_in_year }
 
 // Grams of dry matter a day. Whole grams keep every sum exact.
 pub type Grams = Int where it >= 0
@@ -13,38 +13,47 @@ pub fn by_week(amount: pure fn(Week) -> Grams) -> Curve {
   List.filled_by(weeks_in_year, week => amount(week))
 }
 
-// Puts each month's figure at the middle of that month, and joins them with straight lines.
+// A day's amount is counted in these parts, which any month's half days divide. So only a week is
+// rounded.
+const parts_in_gram = 2 * 28 * 30 * 31
+
+// Each month's figure is its average. A week is the average of its seven days, to the nearest gram.
 pub fn from_months(months: [Grams]) -> Curve {
   require months.size == 12
 
   days = Month.all.flat_map(month => days_of(month, months))
-  by_week(week => days[week * 7 + 3])
+  divisor = 7 * parts_in_gram
+  by_week(week => (days[week * 7..week * 7 + 7].sum() + divisor / 2) / divisor)
 }
 
+// The amount at each noon, in parts of a gram.
 fn days_of(month: Month, months: [Grams]) -> List<Int> {
   require months.size == 12
 
   // The month comes to what she entered.
-  claim result.size == month.days and result.sum() == months[Int(month)] * month.days
+  claim result.size == month.days
+  claim result.sum() == months[Int(month)] * parts_in_gram * month.days
 
   // No day is outside the range of its month's figure and its neighbors'.
   spec near = [months[(Int(month) + 11) % 12], months[Int(month)], months[(Int(month) + 1) % 12]]
-  claim every day in result { any it in near { it <= day } and any it in near { day <= it } }
+  claim every day in result {
+    any it in near { it * parts_in_gram <= day } and any it in near { day <= it * parts_in_gram }
+  }
 
-  List.filled_by(month.days, day => on_day(months, month.first_day + day))
+  at = Int(month)
+  change = change_through(months[(at + 11) % 12], months[at], months[(at + 1) % 12])
+  each_half_day = change * (parts_in_gram / (2 * month.days))
+  List.filled_by(
+    month.days,
+    day => months[at] * parts_in_gram + each_half_day * (2 * day + 1 - month.days),
+  )
 }
 
-fn on_day(months: [Grams], day: Int) -> Grams {
-  next = Month.all.count(month => middle_day(Int(month)) <= day)
-  (from, to) = (middle_day(next - 1), middle_day(next))
-  (earlier, later) = (months[(next + 11) % 12], months[next % 12])
-  (earlier * (to - day) + later * (day - from)) / (to - from)
-}
-
-// Month -1 is last December, and month 12 is next January.
-fn middle_day(index: Int) -> Int {
-  month = Month.all[index.floor_mod(12)]
-  index.floor_div(12) * days_in_year + month.first_day + month.days / 2
+// How much a month changes from its start to its end.
+fn change_through(before: Grams, figure: Grams, after: Grams) -> Int {
+  if not (before < figure < after or before > figure > after) { return 0 }
+  limit = 2 * min((figure - before).abs(), (after - figure).abs())
+  ((after - before) / 2).clamp(-limit, limit)
 }
 
 pub fn peak(curve: [Grams]) -> Grams {

@@ -38,8 +38,7 @@ pub data Farm { flock: Flock, paddocks: List<Paddock> }
 pub Farm is Json
 
 pub fn Flock.demand(self) -> Curve {
-  each_ewe = from_months(@monthly_intake.map(kg => kg.units * 100))
-  by_week(week => each_ewe[week] * @ewes)
+  from_months(@monthly_intake.map(kg => kg.units * 100 * @ewes))
 }
 
 // What the whole paddock grows now.

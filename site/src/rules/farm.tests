@@ -25,20 +25,22 @@ fn model_kg(months: [F64], week: Int) -> F64 {
 // Floats may be off by this many grams, on the largest farm.
 const float_error = 0.001
 
-test "a flock's demand is the model's, less at most a gram for each ewe" (flock: Flock) {
+test "a flock's demand is the model's, to the nearest gram" (flock: Flock) {
   months = flock.monthly_intake.map(kg => F64(kg.units) / 10.0)
   for week, grams in flock.demand() {
     rounded_off = model_kg(months, week) * 1000.0 * F64(flock.ewes) - F64(grams)
-    expect -float_error < rounded_off < F64(flock.ewes)
+    expect rounded_off.abs() < 0.5 + float_error
   }
 }
 
-test "a sward is the model's, less at most a gram and one for each hectare" (paddock: Paddock) {
+test "a sward is the model's, to the nearest gram a hectare, less at most a gram" (
+  paddock: Paddock,
+) {
   months = paddock.monthly_growth.map(kg => F64(kg.units) / 10.0)
   hectares = F64(paddock.area.units) / 10.0
   for week, grams in paddock.sward() {
     rounded_off = model_kg(months, week) * 1000.0 * hectares - F64(grams)
-    expect -float_error < rounded_off < 1.0 + hectares
+    expect -hectares / 2.0 - float_error < rounded_off < 1.0 + hectares / 2.0
   }
 }
 

@@ -9,7 +9,7 @@ test "the best bet follows the facets, and opens in its own paddock" {
   tab = open_tab("/")
   tab.type("Sown in", "Long Acre")
   expect tab.texts(css(".best-bet p")) == [
-    "Best bet: Lucerne in Top Bank. It would save 16.7 days of that hay in a settled year. Counting every week, it’s −4.5 days of grazing in the sowing year, and +8.8 days in a settled one.",
+    "Best bet: Lucerne in Top Bank. It would save 18.7 days of that hay in a settled year. Counting every week, it’s −4.5 days of grazing in the sowing year, and +9.9 days in a settled one.",
   ]
   tab.click(css(".option-name", text: "2 to 4 years"))
   tab.click("Try it")
@@ -24,12 +24,12 @@ test "there's no best bet for weeks that aren't hungry" {
   expect tab.count(css(".best-bet")) == 0
 }
 
-// Seven pairings fill the whole gap. Kale in Top Bank is a tenth of a day behind over the year.
+// Six pairings fill the whole gap. Kale in Top Bank ties over the year too, and loses by its name.
 test "of the pairings that fill the winter gap, the best bet has the best settled year" {
   tab = open_tab("/")
   tab.click("Nov 5 to Mar 11")
-  expect tab.has_text(css(".best-bet"), "Fodder beet in Top Bank. It would save 52.4 days")
-  expect tab.has_text(css(".best-bet"), "+47.9 days in a settled one")
+  expect tab.has_text(css(".best-bet"), "Fodder beet in Top Bank. It would save 57.6 days")
+  expect tab.has_text(css(".best-bet"), "+54.1 days in a settled one")
 }
 
 // Ten forages outgrow reed canary grass in the middle of August. Of those only berseem clover suits
@@ -64,14 +64,14 @@ fn summer_grazing() -> Farm {
 
 test "of the pairings that end her hay, the best bet costs least to establish" {
   tab = open_farm(summer_grazing())
-  expect tab.texts(css("mark")) == ["7.1 days of hay"]
+  expect tab.texts(css("mark")) == ["11.6 days of hay"]
   expect tab.texts(css(".best-bet small")) == [
-    "Counting every week, it’s +7.1 days of grazing in the sowing year, and +7.1 days in a settled one.",
+    "Counting every week, it’s +11.6 days of grazing in the sowing year, and +11.6 days in a settled one.",
   ]
 }
 
 test "of two fields that would end her hay, a trial lists the cheaper to reseed first" {
   tab = open_farm(summer_grazing())
-  tab.click("Try Cocksfoot")
+  tab.click("Try Tall fescue")
   expect tab.texts(css(".row-link")) == ["Small", "Big"]
 }

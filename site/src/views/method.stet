@@ -12,7 +12,8 @@ pub view Method() {
     <p>
       <strong>"A day is a day’s feed for the whole flock. "</strong>
       "A week that grows half of what they eat needs 3.5 days of hay. "
-      "Each of your figures is for the middle of its month, and blends into the next. "
+      "Each month’s figure is its average. A month whose figure is between its neighbors’ slopes "
+      "evenly through it, and any other is level. A week is the average of its seven days. "
       "Spare grass isn’t carried into later weeks, and all weights are dry matter."
     </p>
     <p>

@@ -4,10 +4,10 @@ with test_tabs
 
 test "the paddocks that suit a forage come first, with the same figures as its result" {
   tab = open_tab("/")
-  expect tab.texts(in_row("Lucerne", css("dd"))) == ["+16.7 days", "−4.5 days", "+8.8 days"]
+  expect tab.texts(in_row("Lucerne", css("dd"))) == ["+18.7 days", "−4.5 days", "+9.9 days"]
   tab.click("Try Lucerne")
   expect tab.texts(css("tbody tr:has(.row-link)"))[0]
-    == "Top Bank Suits it +16.7 days −4.5 days +8.8 days +39.5 days"
+    == "Top Bank Suits it +18.7 days −4.5 days +9.9 days +45 days"
   expect tab.texts(css(".row-link"))[..3] == ["Top Bank", "Quarry Piece", "Home Close"]
   expect tab.count(css("td", text: "Doesn’t suit it")) == 3
 }
@@ -27,5 +27,5 @@ test "the table's first figure is for the chosen weeks" {
   tab.click("Nov 5 to Mar 11")
   tab.click("Try Kale")
   expect tab.texts(css("tbody tr:has(.row-link)"))[0]
-    == "Top Bank Suits it +52.4 days +47.8 days +47.8 days"
+    == "Top Bank Suits it +57.6 days +54.1 days +54.1 days"
 }

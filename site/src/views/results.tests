@@ -12,8 +12,9 @@ test "summer and winter find different forages" {
   brush_weeks(tab, 0, 3)
 
   // The first three fill the whole gap, and oats tie with rye, so those go by their settled years.
+  // Kale and beet tie in those too, and stay in the catalog's order.
   expect names(tab) == [
-    "Fodder beet", "Kale", "Swedes", "Stubble turnips", "Prairie brome", "Forage oats",
+    "Kale", "Fodder beet", "Swedes", "Stubble turnips", "Prairie brome", "Forage oats",
     "Forage rye", "Winter triticale",
   ]
   expect tab.is_visible("8 forages grow from Jan 1 to Jan 28")

@@ -10,14 +10,14 @@ test "the sowing year and a settled year are captioned separately" {
   tab.click("Try Lucerne")
   expect tab.texts(css(".trial h2")) == ["Lucerne in Top Bank"]
   expect tab.is_visible("Sown Apr 9 and first grazed Jul 30, at 55% of its full yield.")
-  expect tab.texts(css(".years h3")) == ["The sowing year −4.5 days", "A settled year +8.8 days"]
+  expect tab.texts(css(".years h3")) == ["The sowing year −4.5 days", "A settled year +9.9 days"]
   expect tab.texts(css(".years .caption")) == [
-    "It gains 6.6 days of grazing, and loses 1.5 days while it establishes. It loses 9.6 days in other weeks, when the old sward would have grown more. Hay rises from 69.6 to 74.1 days.",
-    "It gains 16.7 days of grazing. It loses 7.9 days in other weeks, when the old sward would have grown more. Hay falls from 69.6 to 60.8 days.",
+    "It gains 6.4 days of grazing, and loses 1.2 days while it establishes. It loses 9.7 days in other weeks, when the old sward would have grown more. Hay rises from 77.7 to 82.2 days.",
+    "It gains 18.7 days of grazing. It loses 8.8 days in other weeks, when the old sward would have grown more. Hay falls from 77.7 to 67.8 days.",
   ]
   expect tab.texts(css(".years .spare")) == [
-    "That leaves 28.7 tonnes to spare in the good weeks, against 41.2 tonnes now.",
-    "That leaves 62.4 tonnes to spare in the good weeks, against 41.2 tonnes now.",
+    "That leaves 32.1 tonnes to spare in the good weeks, against 45.1 tonnes now.",
+    "That leaves 64.9 tonnes to spare in the good weeks, against 45.1 tonnes now.",
   ]
 }
 
