@@ -1,6 +1,8 @@
-import test_tabs { BrowserTab, css, open_blank_tab }
+import test_tabs { BrowserTab, css, open_blank_tab, open_tab }
 
 with test_tabs
+
+const march_bar = css(".monthly > :nth-child(3) > :first-child")
 
 // The form is taller than this screen, so she has to scroll to reach Save.
 fn form_on_phone(opener: Str) -> BrowserTab {
@@ -38,10 +40,21 @@ test "no swipe up or down a form changes her farm, wherever it begins" {
 
 test "a tap on a bar still sets its month" {
   tab = form_on_phone("Edit Top Bank")
-  bar = css(".monthly > :nth-child(3) > :first-child")
-  tab.finger_down(bar, 20.0, 1.0)
+  tab.finger_down(march_bar, 20.0, 1.0)
   tab.finger_up()
   expect ["February", "March", "April"].map(it => tab.value(it)) == ["5.0", "90.0", "32.0"]
-  tab.tap(bar)
+  tab.tap(march_bar)
+  expect tab.value("March") == "45.0"
+}
+
+test "on a laptop with a touch screen, a swipe leaves a month alone and a click sets it" {
+  tab = open_tab("/")
+  tab.click("Edit Top Bank")
+  height = tab.bounding_box(march_bar).height
+  tab.finger_down(march_bar, 20.0, height - 20.0)
+  tab.finger_move(march_bar, 20.0, -50.0)
+  tab.finger_up()
+  expect tab.value("March") == "15.0"
+  tab.click(march_bar)
   expect tab.value("March") == "45.0"
 }
