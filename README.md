@@ -69,7 +69,8 @@ a saved farm is read.
   save stands.
 - Escape, a reload and closing the tab ask before unsaved figures are lost, though a phone's browser
   may not. Cancel doesn't ask, and nor does a button that fills in the months.
-- On a phone or a tablet, a tap sets a month's bar, and a swipe scrolls the form.
+- On any device, a finger's tap sets a month's bar, and its swipe scrolls the form. A pen counts as a
+  finger. A mouse can drag a bar too.
 - Units are metric, and the catalog's seasons are northern.
 
 ## The code

@@ -8,7 +8,7 @@
 .monthly > div { display: grid; justify-items: center; gap: 0.25rem }
 
 /* Each slider is drawn as a bar, so together they make a chart of the year. */
-.bar { width: 100% }
+.bar { display: block; width: 100%; cursor: ns-resize; user-select: none }
 
 input[type="range"] {
   display: block;
@@ -18,7 +18,7 @@ input[type="range"] {
   background: linear-gradient(to top, var(--spare-fill) var(--level), var(--eaten-fill) 0);
   writing-mode: vertical-lr;
   direction: rtl;
-  cursor: ns-resize;
+  pointer-events: none;
 }
 
 input::-webkit-slider-runnable-track { width: 100%; height: 100%; background: none }
@@ -35,11 +35,6 @@ input::-webkit-slider-thumb {
 
 input[type="number"] { width: 100%; padding-inline: 0; text-align: center; appearance: textfield }
 input::-webkit-inner-spin-button { display: none }
-
-/* A finger has to be able to scroll the form from anywhere, without moving a slider. */
-@media (pointer: coarse) {
-  input[type="range"] { pointer-events: none }
-}
 
 @media (width < 40rem) {
   .monthly { grid-template-columns: repeat(6, minmax(0, 1fr)) }

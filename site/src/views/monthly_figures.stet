@@ -16,24 +16,7 @@ pub view MonthlyFigures(
   <div class="monthly">
     for i, month in Month.all key i {
       <div>
-        <div
-          class="bar"
-          on.click={
-            if event.target_is_self { @figures[i] = tapped(event, usual_most, slider_step) }
-          }
-        >
-          <input
-            type="range"
-            aria-label="{month.label} slider"
-            tabindex="-1"
-            style.--level="{100.0 * F64(@figures[i]?.units else 0) / F64(usual_most.units)}%"
-            min="0"
-            max={usual_most.units}
-            step={slider_step.units}
-            value={@figures[i]?.units else 0}
-            on.input={@figures[i] = Tenths.units(value)}
-          />
-        </div>
+        <Bar month={month} figure={edit @figures[i]} most={usual_most} step={slider_step}/>
         <input
           type="number"
           aria-label={month.label}
@@ -49,8 +32,42 @@ pub view MonthlyFigures(
   </div>
 }
 
-// On a touch screen the bar takes taps in place of its slider, which would take swipes too.
-fn tapped(event: PointerEvent, most: Tenths, step: Tenths) -> Tenths {
+// A slider would take a finger's swipe, so the label round it takes every pointer in its place. A
+// mouse drags the bar. A finger or a pen may be about to scroll, so only its tap counts.
+view Bar(month: Month, edit figure: Tenths?, most: Tenths, step: Tenths) {
+  var is_dragging = false
+
+  fn follow(event: PointerEvent) {
+    if @is_dragging { @figure = figure_under(event, most, step) }
+  }
+
+  <label
+    class="bar"
+    role="presentation"
+    on.pointerdown={
+      @is_dragging = event.button == 0 and not event.touch and not event.pen
+      follow(event)
+    }
+    on.pointermove={follow(event)}
+    on.pointerup={@is_dragging = false}
+    on.pointercancel={@is_dragging = false}
+    on.click={if event.target_is_self { @figure = figure_under(event, most, step) }}
+  >
+    <input
+      type="range"
+      aria-label="{month.label} slider"
+      tabindex="-1"
+      style.--level="{100.0 * F64(@figure?.units else 0) / F64(most.units)}%"
+      min="0"
+      max={most.units}
+      step={step.units}
+      value={@figure?.units else 0}
+      on.input={@figure = Tenths.units(value)}
+    />
+  </label>
+}
+
+fn figure_under(event: PointerEvent, most: Tenths, step: Tenths) -> Tenths {
   steps = most.units / step.units
   level = 1.0 - (event.y - thumb_pixels / 2.0) / (event.height - thumb_pixels)
   step * (level * F64(steps)).round().to_int_clamped(0, steps)
