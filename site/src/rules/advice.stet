@@ -37,6 +37,14 @@ pub fn prospect(site: Site, forage: Forage, stretch: Stretch) -> Prospect {
 // The sowing year and all the settled years that follow it, until the forage is spent.
 pub fn Prospect.lifetime(self) -> DayTenths { @sowing_year + (@forage.years - 1) * @settled_year }
 
+// This is only for showing. Prospects are compared unrounded.
+pub fn Prospect.days_a_year(self) -> DayTenths {
+  // It's the nearest tenth of a day, and a half rounds up.
+  claim (2 * result - 1) * @forage.years <= 2 * whole_life(self) < (2 * result + 1) * @forage.years
+
+  (2 * @lifetime() + @forage.years).floor_div(2 * @forage.years)
+}
+
 pub fn every_pairing(sites: [Site], forages: [Forage], stretch: Stretch) -> List<Prospect> {
   claim every site in sites {
     every forage in forages { result.has(prospect(site, forage, stretch)) }
@@ -59,9 +67,11 @@ fn Prospect.is_sound(self) -> Bool {
 // asked about, and it doesn't fill that gap by opening a larger one. This shares no helper with the
 // code, so that one slip can't change both.
 spec fn is_worth_sowing(bet: Prospect) -> Bool {
-  bet.forage.soils.has(bet.paddock.drainage)
-    and bet.in_stretch > 0
-    and bet.sowing_year + (bet.forage.years - 1) * bet.settled_year > 0
+  bet.forage.soils.has(bet.paddock.drainage) and bet.in_stretch > 0 and whole_life(bet) > 0
+}
+
+spec fn whole_life(bet: Prospect) -> Int {
+  bet.sowing_year + (bet.forage.years - 1) * bet.settled_year
 }
 
 // The better prospect has the lower rank. Ties are common, since none can save more than all her
@@ -72,7 +82,7 @@ pub fn Prospect.rank(self) -> (Int, Int, Int, Int, Text) {
 
 // Of the sound prospects, the one that gains most in the stretch. A tie goes to the better settled
 // year, and then to the better sowing year.
-pub fn best_bet(prospects: [Prospect]) -> Prospect? {
+pub fn best_in_stretch(prospects: [Prospect]) -> Prospect? {
   claim (result is none) == every bet in prospects { not is_worth_sowing(bet) }
   claim if result is some(best) { prospects.has(best) and is_worth_sowing(best) }
   claim if result is some(best) {
@@ -96,4 +106,76 @@ pub fn best_bet(prospects: [Prospect]) -> Prospect? {
   }
 
   prospects.filter(it => it.is_sound()).min_by(it => it.rank())
+}
+
+spec fn is_contender(bet: Prospect, prospects: [Prospect]) -> Bool {
+  is_worth_sowing(bet) and every other in prospects {
+    if is_worth_sowing(other) { 4 * bet.in_stretch >= 3 * other.in_stretch }
+  }
+}
+
+// It's above zero if `bet` saves more days a year than `other`, and zero if they save the same.
+spec fn yearly_lead(bet: Prospect, other: Prospect) -> Int {
+  whole_life(bet) * other.forage.years - whole_life(other) * bet.forage.years
+}
+
+spec fn tie_breaks(bet: Prospect) -> (Int, Int, Int, Int) {
+  (bet.in_stretch, bet.settled_year, bet.sowing_year, whole_life(bet))
+}
+
+spec fn is_as_good(bet: Prospect, other: Prospect) -> Bool {
+  yearly_lead(bet, other) > 0
+    or (yearly_lead(bet, other) == 0 and tie_breaks(bet) >= tie_breaks(other))
+}
+
+proof fn leads_add_up(a: Prospect, b: Prospect, c: Prospect) {
+  claim if is_as_good(a, b) and is_as_good(b, c) { is_as_good(a, c) }
+
+  prove yearly_lead(a, c) * b.forage.years
+    == yearly_lead(a, b) * c.forage.years + yearly_lead(b, c) * a.forage.years
+}
+
+// Of the sound prospects that gain at least three quarters of the most in the stretch, the one that
+// saves most days a year.
+pub fn best_bet(prospects: [Prospect]) -> Prospect? {
+  claim (result is none) == every bet in prospects { not is_worth_sowing(bet) }
+  claim if result is some(best) { prospects.has(best) and is_contender(best, prospects) }
+  claim if result is some(best) {
+    every other in prospects {
+      if is_contender(other, prospects) { is_as_good(best, other) }
+    }
+  }
+
+  // She never gives up days in her weeks without getting more days a year for them.
+  claim if result is some(best) {
+    every other in prospects {
+      if is_worth_sowing(other) and other.in_stretch > best.in_stretch {
+        yearly_lead(best, other) > 0
+      }
+    }
+  }
+
+  var best = try best_in_stretch(prospects)
+  most = best.in_stretch
+  contenders = prospects.filter(it => it.is_sound() and 4 * it.in_stretch >= 3 * most)
+  for at, other in contenders {
+    invariant every seen in contenders[..at] { is_as_good(best, seen) }
+
+    if other.beats(best) {
+      prove every seen in contenders[..at] { is_as_good(other, seen) } by {
+        leads_add_up(other, best, seen)
+      }
+
+      best = other
+    }
+  }
+
+  best
+}
+
+fn Prospect.beats(self, other: Prospect) -> Bool {
+  claim if result { is_as_good(self, other) } else { is_as_good(other, self) }
+
+  (mine, theirs) = (@lifetime() * other.forage.years, other.lifetime() * @forage.years)
+  if mine == theirs { @rank() < other.rank() } else { mine > theirs }
 }

@@ -1,5 +1,6 @@
 import ./calendar { whole_year }
 import ./curve { by_week }
+import ./forage { Years }
 import ./helpers { level_farm, level_forage }
 import ./trial { sites }
 
@@ -44,8 +45,42 @@ test "a tie in her weeks goes to the better settled year, in either order" {
   expect advice_on([fair, good]) == "Good in Bank" and advice_on([good, fair]) == "Good in Bank"
 }
 
-test "a better year doesn't make up for less in her weeks" {
-  expect advice_on([with_august("Year", 39, 60), with_august("August", 40, 30)]) == "August in Bank"
+// In August, 40 kg gains 10 days, 35 gains 7.5 and 34 gains 7.
+test "a better year makes up for less in her weeks, down to three quarters of the most" {
+  most = with_august("August", 40, 30)
+  expect advice_on([with_august("Year", 35, 60), most]) == "Year in Bank"
+  expect advice_on([with_august("Year", 34, 60), most]) == "August in Bank"
+}
+
+fn in_bank(
+  name: Str,
+  in_stretch: Int,
+  sowing_year: Int,
+  settled_year: Int,
+  years: Years,
+) -> Prospect {
+  forage = Forage { ..level_forage(name, 0), years }
+  Prospect { paddock: level_farm().paddocks[0], forage, in_stretch, sowing_year, settled_year }
+}
+
+test "a pairing that isn't worth sowing doesn't set the bar" {
+  prospects = [
+    in_bank("Costly", 100, -50, 10, 3), in_bank("Most", 40, 10, 10, 3),
+    in_bank("Year", 30, 20, 20, 3),
+  ]
+  expect best_bet(prospects)?.forage.name == "Year"
+  expect best_in_stretch(prospects)?.forage.name == "Most"
+}
+
+test "days a year are compared unrounded" {
+  prospects = [in_bank("Most", 40, 20, 20, 12), in_bank("Year", 39, 21, 20, 3)]
+  expect prospects.map(it => it.days_a_year()) == [20, 20]
+  expect best_bet(prospects)?.forage.name == "Year"
+}
+
+test "a tie in days a year goes to more in her weeks" {
+  prospects = [in_bank("Settled", 39, 0, 30, 3), in_bank("Weeks", 40, 20, 20, 2)]
+  expect best_bet(prospects)?.forage.name == "Weeks"
 }
 
 test "of two forages whose years are alike, the one that lasts longer is advised" {
@@ -60,9 +95,7 @@ type Few = Int where 1 <= it <= 2
 test "the best bet doesn't depend on the order of the forages" (figures: List<[Few; 4]>) {
   var prospects = List<Prospect>()
   for i, [in_stretch, sowing_year, settled_year, years] in figures {
-    forage = Forage { ..level_forage("Ley {i}", 0), years }
-    paddock = level_farm().paddocks[0]
-    prospects.push(Prospect { paddock, forage, in_stretch, sowing_year, settled_year })
+    prospects.push(in_bank("Ley {i}", in_stretch, sowing_year, settled_year, years))
   }
 
   expect best_bet(prospects)?.forage.name == best_bet(prospects.reversed())?.forage.name

@@ -1,11 +1,13 @@
 // The page's answer to "which field, and with what?", out of every paddock and every result.
-import ../rules/advice { Prospect, best_bet, every_pairing }
+import ../rules/advice { Prospect, best_bet, best_in_stretch, every_pairing }
 import ../state/browsing
 import ../words
 
 pub view BestBet() {
-  live best =
-    best_bet(every_pairing(browsing.sites, browsing.results.map(it => it.forage), browsing.stretch))
+  live pairings =
+    every_pairing(browsing.sites, browsing.results.map(it => it.forage), browsing.stretch)
+  live best = best_bet(@pairings)
+  live rival = best_in_stretch(@pairings)
 
   <div class="best-bet">
     if @best is some(best) {
@@ -14,8 +16,15 @@ pub view BestBet() {
         " It would save {words.days(best.in_stretch)} of that hay in a settled year."
         <small>
           "Counting every week, it’s {words.change(best.sowing_year)} of grazing in the sowing year, "
-          "and {words.change(best.settled_year)} in a settled one."
+          "and {words.change(best.settled_year)} in a settled one. "
+          "Over its whole life, it saves {words.days(best.days_a_year())} a year."
         </small>
+        if @rival is some(rival) and rival.in_stretch > best.in_stretch {
+          <small class="rival">
+            "{rival.forage.name} in {rival.paddock.name} would save more in these weeks, "
+            "{words.days(rival.in_stretch)}, but {words.days(rival.days_a_year())} a year over its life."
+          </small>
+        }
       </p>
       <button class="primary" on.click={open(best)}>"Try it"</button>
     } else {

@@ -5,15 +5,31 @@ import ./steps { open_farm }
 
 with test_tabs
 
+test "the best bet saves most a year, and the one that gains most in her weeks is named too" {
+  tab = open_tab("/")
+  expect tab.texts(css(".result h3"))[0] == "Lucerne"
+  tab.type("Sown in", each("Top Bank", "Long Acre"))
+  expect tab.texts(css(".best-bet p")) == [
+    "Best bet: Herbal ley in Top Bank. It would save 16 days of that hay in a settled year. Counting every week, it’s +11.6 days of grazing in the sowing year, and +18.5 days in a settled one. Over its whole life, it saves 16.8 days a year. Lucerne in Top Bank would save more in these weeks, 18.7 days, but 7.5 days a year over its life.",
+  ]
+}
+
+// Tall fescue saves 21 days a year, but its 13 in her weeks are under three quarters of 18.7.
+test "no other is named if the best bet gains most in her weeks too" {
+  tab = open_tab("/")
+  tab.click(css(".option-name", text: "5 years or more"))
+  expect tab.texts(css(".best-bet p")) == [
+    "Best bet: Lucerne in Top Bank. It would save 18.7 days of that hay in a settled year. Counting every week, it’s −4.5 days of grazing in the sowing year, and +9.9 days in a settled one. Over its whole life, it saves 7.5 days a year.",
+  ]
+}
+
+// Without lucerne the most is chicory's 18.3 days, and plantain's 14 are three quarters of that.
 test "the best bet follows the facets, and opens in its own paddock" {
   tab = open_tab("/")
   tab.type("Sown in", "Long Acre")
-  expect tab.texts(css(".best-bet p")) == [
-    "Best bet: Lucerne in Top Bank. It would save 18.7 days of that hay in a settled year. Counting every week, it’s −4.5 days of grazing in the sowing year, and +9.9 days in a settled one.",
-  ]
   tab.click(css(".option-name", text: "2 to 4 years"))
   tab.click("Try it")
-  expect tab.texts(css(".trial h2")) == ["Chicory in Top Bank"]
+  expect tab.texts(css(".trial h2")) == ["Ribwort plantain in Top Bank"]
 }
 
 test "there's no best bet for weeks that aren't hungry" {
@@ -25,7 +41,7 @@ test "there's no best bet for weeks that aren't hungry" {
 }
 
 // Six pairings fill the whole gap. Kale in Top Bank ties over the year too, and loses by its name.
-test "of the pairings that fill the winter gap, the best bet has the best settled year" {
+test "of the pairings that fill the winter gap, the best bet saves most a year" {
   tab = open_tab("/")
   tab.click("Nov 5 to Mar 11")
   expect tab.has_text(css(".best-bet"), "Fodder beet in Top Bank. It would save 57.6 days")
@@ -34,13 +50,17 @@ test "of the pairings that fill the winter gap, the best bet has the best settle
 
 // Ten forages outgrow reed canary grass in the middle of August. Of those only berseem clover suits
 // wet ground, and it loses days over a year. The grass adds 52 kg a day, and 20 kg is worth a day.
+// Tall fescue adds 50 kg, and has much the better winter.
 test "the best bet can come from far down the results" {
   marsh = Paddock { ..level_paddock("Marsh", 2.0, 20.0), drainage: :wet }
   tab = open_farm(Farm { ..level_farm(), paddocks: [marsh] })
   tab.type("First week", "Aug 13")
   tab.type("Last week", "Aug 19")
-  expect tab.texts(css(".result h3"))[10] == "Reed canary grass"
-  expect tab.has_text(css(".best-bet"), "Reed canary grass in Marsh. It would save 2.6 days")
+  expect tab.texts(css(".result h3"))[10..12] == ["Reed canary grass", "Tall fescue"]
+  expect tab.has_text(css(".best-bet"), "Tall fescue in Marsh. It would save 2.5 days")
+  expect tab.texts(css(".rival")) == [
+    "Reed canary grass in Marsh would save more in these weeks, 2.6 days, but 34 days a year over its life.",
+  ]
 }
 
 test "she's told when nothing would beat the sward that she has" {
@@ -66,7 +86,7 @@ test "of the pairings that end her hay, the best bet costs least to establish" {
   tab = open_farm(summer_grazing())
   expect tab.texts(css("mark")) == ["11.6 days of hay"]
   expect tab.texts(css(".best-bet small")) == [
-    "Counting every week, it’s +11.6 days of grazing in the sowing year, and +11.6 days in a settled one.",
+    "Counting every week, it’s +11.6 days of grazing in the sowing year, and +11.6 days in a settled one. Over its whole life, it saves 11.6 days a year.",
   ]
 }
 

@@ -26,5 +26,10 @@ pub view Method() {
       "That means an average of at least {useful_growth} kg a hectare a day. "
       "A crop that stands until it’s eaten, such as kale, counts in the months when it’s grazed."
     </p>
+    <p>
+      <strong>"The best bet weighs the whole life. "</strong>
+      "It has to suit its paddock, repay its sowing, and gain at least three quarters as much in your "
+      "weeks as any other that does. Of those, it saves the most days a year, sowing year included."
+    </p>
   </footer>
 }
