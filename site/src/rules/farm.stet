@@ -41,10 +41,13 @@ pub fn Flock.demand(self) -> Curve {
   from_months(@monthly_intake.map(kg => kg.units * 100 * @ewes))
 }
 
-// What the whole paddock grows now.
-pub fn Paddock.sward(self) -> Curve {
-  @yield_at(from_months(@monthly_growth.map(kg => kg.units * 100)))
+// What a hectare of the paddock grows now.
+pub fn Paddock.each_hectare(self) -> Curve {
+  from_months(@monthly_growth.map(kg => kg.units * 100))
 }
+
+// What the whole paddock grows now.
+pub fn Paddock.sward(self) -> Curve { @yield_at(@each_hectare()) }
 
 // What the whole paddock would grow, if each hectare grew this much.
 pub fn Paddock.yield_at(self, each_hectare: Curve) -> Curve {

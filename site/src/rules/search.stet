@@ -5,7 +5,7 @@ import ./farm { Drainage }
 import ./forage { Forage, Lifespan, Rest }
 import ./trial { Outcome, Site }
 
-// A forage grows in a stretch if a hectare of it averages this many kilograms a day.
+// On any farm, a forage grows in a stretch if a hectare of it averages this many kilograms a day.
 pub const useful_growth = 10
 
 // A forage, with how its two kinds of year would go in one paddock.
@@ -46,9 +46,13 @@ fn Facets.allow(self, forage: Forage) -> Bool {
   true
 }
 
-fn grows_in(forage: Forage, stretch: Stretch) -> Bool {
-  growth = forage.settled_year()
-  stretch.weeks().sum(week => growth[week]) >= useful_growth * 1000 * stretch.length
+// `swards` has what a hectare of each of her paddocks grows. In winter, little reaches the useful
+// growth, so it's enough to outgrow one of them.
+fn grows_in(forage: Forage, stretch: Stretch, swards: [Curve]) -> Bool {
+  (growth, weeks) = (forage.settled_year(), stretch.weeks())
+  grown = weeks.sum(week => growth[week])
+  grown >= useful_growth * 1000 * stretch.length
+    or swards.any(sward => grown > weeks.sum(week => sward[week]))
 }
 
 // What each choice's label promises. This shares no helper with the code, so that a count and its
@@ -81,11 +85,19 @@ spec fn averages_ten_kg(growth: Curve, stretch: Stretch) -> Bool {
   stretch.weeks().sum(week => growth[week]) >= 10_000 * stretch.length
 }
 
-fn Candidate.matches(self, stretch: Stretch, facets: Facets) -> Bool {
-  claim result
-    == (is_as_chosen(@forage, facets) and averages_ten_kg(@forage.settled_year(), stretch))
+spec fn outgrows_a_paddock(growth: Curve, stretch: Stretch, swards: [Curve]) -> Bool {
+  any sward in swards {
+    stretch.weeks().sum(week => growth[week]) > stretch.weeks().sum(week => sward[week])
+  }
+}
 
-  facets.allow(@forage) and grows_in(@forage, stretch)
+fn Candidate.matches(self, swards: [Curve], stretch: Stretch, facets: Facets) -> Bool {
+  claim result
+    == (is_as_chosen(@forage, facets)
+      and (averages_ten_kg(@forage.settled_year(), stretch)
+        or outgrows_a_paddock(@forage.settled_year(), stretch, swards)))
+
+  facets.allow(@forage) and grows_in(@forage, stretch, swards)
 }
 
 spec fn gains(candidate: Candidate, stretch: Stretch) -> (Int, Int, Int) {
@@ -98,8 +110,13 @@ spec fn gains(candidate: Candidate, stretch: Stretch) -> (Int, Int, Int) {
 
 // Those that gain most in the stretch come first. A tie goes to the better settled year, and then
 // to the better sowing year.
-pub fn results(all: [Candidate], stretch: Stretch, facets: Facets) -> List<Candidate> {
-  claim is_permutation(result, all.filter(it => it.matches(stretch, facets)))
+pub fn results(
+  all: [Candidate],
+  swards: [Curve],
+  stretch: Stretch,
+  facets: Facets,
+) -> List<Candidate> {
+  claim is_permutation(result, all.filter(it => it.matches(swards, stretch, facets)))
   claim every i in 1..result.size { gains(result[i - 1], stretch) >= gains(result[i], stretch) }
 
   // She's never offered a forage that would fail on the ground that she asked about.
@@ -108,7 +125,7 @@ pub fn results(all: [Candidate], stretch: Stretch, facets: Facets) -> List<Candi
   }
 
   all
-    .filter(it => it.matches(stretch, facets))
+    .filter(it => it.matches(swards, stretch, facets))
     .sorted_by(
       it => (
         -it.settled.ledger(stretch: stretch).net(),
@@ -119,9 +136,15 @@ pub fn results(all: [Candidate], stretch: Stretch, facets: Facets) -> List<Candi
 }
 
 // The number that's shown beside a choice.
-pub fn count_for(all: [Candidate], stretch: Stretch, facets: Facets, choice: Choice) -> Int {
-  claim result == results(all, stretch, facets.choosing(choice)).size
+pub fn count_for(
+  all: [Candidate],
+  swards: [Curve],
+  stretch: Stretch,
+  facets: Facets,
+  choice: Choice,
+) -> Int {
+  claim result == results(all, swards, stretch, facets.choosing(choice)).size
 
   chosen = facets.choosing(choice)
-  all.count(it => it.matches(stretch, chosen))
+  all.count(it => it.matches(swards, stretch, chosen))
 }

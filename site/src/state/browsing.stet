@@ -38,8 +38,11 @@ task end_stranded_trial {
 pub live candidates: List<Candidate> =
   @site.map(it => search.candidates(it, catalog.forages)) else []
 
+// These are of all her paddocks, so what's listed doesn't depend on the one that she has picked.
+pub live swards = my_farm.figures.paddocks.map(it => it.each_hectare())
+
 pub live is_narrowed = @facets != Facets {}
-pub live results = search.results(@candidates, @stretch, @facets)
+pub live results = search.results(@candidates, @swards, @stretch, @facets)
 
 pub fn choose(choice: Choice) { @facets = @facets.choosing(choice) }
 

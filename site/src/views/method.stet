@@ -23,7 +23,8 @@ pub view Method() {
     </p>
     <p>
       <strong>"A forage is listed if it grows in your weeks. "</strong>
-      "That means an average of at least {useful_growth} kg a hectare a day. "
+      "That means an average of at least {useful_growth} kg a hectare a day in a settled year, "
+      "or more than a hectare of at least one of your paddocks grows then. "
       "A crop that stands until it’s eaten, such as kale, counts in the months when it’s grazed."
     </p>
     <p>

@@ -1,5 +1,6 @@
 import test_tabs { BrowserTab, css, in_row, open_tab }
 import ../rules/helpers { level_farm, level_paddock, stocked_with }
+import ../rules/presets { example_farm }
 import ./steps { brush_weeks, heights_at, open_farm }
 
 with test_tabs
@@ -15,9 +16,27 @@ test "summer and winter find different forages" {
   // Kale and beet tie in those too, and stay in the catalog's order.
   expect names(tab) == [
     "Kale", "Fodder beet", "Swedes", "Stubble turnips", "Prairie brome", "Forage oats",
-    "Forage rye", "Winter triticale",
+    "Forage rye", "Winter triticale", "Italian ryegrass", "Tall fescue", "Festulolium",
+    "Hybrid ryegrass", "Crimson clover", "Ribwort plantain", "Perennial ryegrass", "Herbal ley",
+    "Cocksfoot", "Ryegrass and clover",
   ]
-  expect tab.is_visible("8 forages grow from Jan 1 to Jan 28")
+  expect tab.is_visible("18 forages grow from Jan 1 to Jan 28")
+}
+
+// Timothy's 2 kg only equals Water Meadow's.
+test "January lists what outgrows a paddock, whichever paddock it's sown in" {
+  set_time_limit(120s)
+  tab = open_tab("/")
+  tab.type("First week", "Jan 1")
+  tab.type("Last week", "Jan 28")
+  for paddock in example_farm().paddocks.reversed() {
+    tab.type("Sown in", paddock.name)
+    expect names(tab).size == 18 and not names(tab).has("Timothy")
+  }
+
+  expect tab.texts(css(".option")).has("5 years or more 4")
+  tab.click(css(".option-name", text: "5 years or more"))
+  expect names(tab) == ["Tall fescue", "Perennial ryegrass", "Cocksfoot", "Ryegrass and clover"]
 }
 
 test "the shortfall is that of the chosen weeks" {
