@@ -46,3 +46,13 @@ pub fn example_farm() -> Farm {
 fn paddock(name: Str, area: Hectares, drainage: Drainage, sward: Sward) -> Paddock {
   Paddock { id: name, name, area, drainage, monthly_growth: typical_growth(sward) }
 }
+
+pub fn is_as_it_came(candidate: Paddock) -> Bool { example_farm().paddocks.has(candidate) }
+
+pub fn remove_example_paddocks(edit farm: Farm) {
+  // Just the example's own paddocks go. She keeps her flock, and the rest stay in order.
+  claim farm.flock == old farm.flock
+  claim farm.paddocks == (old farm.paddocks).filter(it => not example_farm().paddocks.has(it))
+
+  farm.paddocks.retain(it => not is_as_it_came(it))
+}

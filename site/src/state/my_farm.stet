@@ -7,12 +7,13 @@ import widgets/toasts
 import ../rules/budget { Budget }
 import ../rules/edits { edited_flock, edited_paddock }
 import ../rules/farm { Farm, Flock, Paddock }
-import ../rules/presets { example_farm }
+import ../rules/presets { example_farm, is_as_it_came, remove_example_paddocks }
 
 live saved = storage.slot("farm", example_farm())
 
 pub live figures = @saved.value
 pub live is_example = @figures == example_farm()
+pub live has_example_paddocks = @figures.paddocks.any(is_as_it_came)
 pub live is_unreadable = @saved.is_unreadable
 pub live feed = Budget.of_farm(@figures)
 pub live gaps = @feed.gaps()
@@ -50,9 +51,9 @@ pub action remove_paddock(id: Text) {
   }
 }
 
-// The example can always be brought back, so this doesn't ask first.
+// None of her own figures are lost, so this doesn't ask first.
 pub fn clear_example() {
-  @saved.change(it => if it == example_farm() { it.paddocks.clear() })
+  @saved.change(it => remove_example_paddocks(edit it))
 }
 
 pub action restore_example() {

@@ -44,9 +44,10 @@ pub view FarmPanel() {
     </ul>
     <div class="row">
       <button class="small" on.click={@form = :paddock(none)}>"Add a paddock"</button>
-      if my_farm.is_example {
+      if my_farm.has_example_paddocks {
         <button class="link" on.click={my_farm.clear_example()}>"Clear the example"</button>
-      } else {
+      }
+      if not my_farm.is_example {
         <button class="link" on.click={my_farm.restore_example()}>"Back to the example"</button>
       }
     </div>

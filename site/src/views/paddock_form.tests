@@ -145,6 +145,40 @@ test "the example can be cleared, and comes back only if she agrees" {
   expect paddocks(tab).size == 6
 }
 
+fn offers(tab: BrowserTab) -> List<Text> { tab.texts(css("aside .link")) }
+
+test "clearing the example keeps her flock, and the paddocks that she has added or changed" {
+  set_time_limit(120s)
+  tab = open_tab("/")
+  expect offers(tab) == ["Clear the example"]
+  tab.click("Edit the flock")
+  tab.type("Ewes", "300")
+  tab.click("Save")
+  tab.click("Edit Long Acre")
+  tab.type("Hectares", "7")
+  tab.click("Save")
+  tab.click("Add a paddock")
+  tab.type("Name", "Orchard")
+  tab.type("Hectares", "1")
+  tab.click("Save")
+  expect offers(tab) == ["Clear the example", "Back to the example"]
+  tab.click("Clear the example")
+  expect tab.is_visible("300 ewes")
+  expect paddocks(tab) == ["Long Acre 7 ha · Moderate", "Orchard 1 ha · Moderate"]
+  expect offers(tab) == ["Back to the example"]
+}
+
+test "any change makes a paddock hers, even one that this tab hasn't heard of" {
+  tab = open_tab("/")
+  var farm = example_farm()
+  farm.paddocks[0].name = "Brow"
+  farm.paddocks[2].drainage = :wet
+  farm.paddocks[5].monthly_growth[11] = 2.1
+  tab.store(:local, "farm", json.encode(farm), is_heard: false)
+  tab.click("Clear the example")
+  expect tab.texts(css(".entry strong"))[1..] == ["Brow", "Long Acre", "Water Meadow"]
+}
+
 test "clearing the example spares a farm that another tab has just saved" {
   tab = open_tab("/")
   tab.store(:local, "farm", json.encode(level_farm()), is_heard: false)
