@@ -4,13 +4,14 @@ import unicode
 import ./curve { Curve, by_week, from_months }
 
 pub type Tenths = Decimal(1)
+pub type Hundredths = Decimal(2)
 
 // The limits are far beyond any real farm's. They catch a figure that's in the wrong unit.
 pub const max_growth: Tenths = 200.0
 pub const max_intake: Tenths = 10.0
 
 pub type Ewes = Int where 1 <= it <= 100_000, "Enter a whole number from 1 to 100,000."
-pub type Hectares = Tenths where 0.1 <= it <= 10_000.0, "Enter from 0.1 to 10,000 hectares."
+pub type Hectares = Hundredths where 0.1 <= it <= 10_000.0, "Enter from 0.1 to 10,000 hectares."
 
 // Kilograms that a hectare grows in a day.
 pub type GrowthRate = Tenths where 0.0 <= it <= max_growth, "Enter from 0 to 200 kg."
@@ -34,8 +35,33 @@ pub data Paddock {
   monthly_growth: [GrowthRate; 12],
 }
 
+pub Paddock is Json {
+  version = 2
+  fn upgrade(take old: PaddockV1) -> Paddock {
+    Paddock {
+      id: old.id,
+      name: old.name,
+      area: Hundredths.units(old.area.units * 10),
+      drainage: old.drainage,
+      monthly_growth: old.monthly_growth,
+    }
+  }
+}
+
+// A paddock as it was saved when its area had one decimal.
+data PaddockV1 {
+  key id: Text,
+  name: Text,
+  area: HectaresV1,
+  drainage: Drainage,
+  monthly_growth: [GrowthRate; 12],
+}
+
+pub PaddockV1 is Json
+type HectaresV1 = Tenths where 0.1 <= it <= 10_000.0
+
 pub data Farm { flock: Flock, paddocks: List<Paddock> }
-pub Farm is Json
+pub Farm is Json { is_saved = true }
 
 pub fn Flock.demand(self) -> Curve {
   from_months(@monthly_intake.map(kg => kg.units * 100 * @ewes))
@@ -51,10 +77,12 @@ pub fn Paddock.sward(self) -> Curve { @yield_at(@each_hectare()) }
 
 // What the whole paddock would grow, if each hectare grew this much.
 pub fn Paddock.yield_at(self, each_hectare: Curve) -> Curve {
-  by_week(week => each_hectare[week] * @area.units / 10)
+  by_week(week => each_hectare[week] * @area.units / 100)
 }
 
-pub fn Farm.area(self) -> Tenths { Tenths.units(@paddocks.sum(paddock => paddock.area.units)) }
+pub fn Farm.area(self) -> Hundredths {
+  Hundredths.units(@paddocks.sum(paddock => paddock.area.units))
+}
 
 // Replaces the paddock that has the same id. If there's none, it goes in at `position`, or at the
 // end.

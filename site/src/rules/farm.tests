@@ -37,7 +37,7 @@ test "a sward is the model's, to the nearest gram a hectare, less at most a gram
   paddock: Paddock,
 ) {
   months = paddock.monthly_growth.map(kg => F64(kg.units) / 10.0)
-  hectares = F64(paddock.area.units) / 10.0
+  hectares = F64(paddock.area.units) / 100.0
   for week, grams in paddock.sward() {
     rounded_off = model_kg(months, week) * 1000.0 * hectares - F64(grams)
     expect -hectares / 2.0 - float_error < rounded_off < 1.0 + hectares / 2.0

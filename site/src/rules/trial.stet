@@ -56,7 +56,7 @@ spec fn is_replacement(outcome: Outcome, site: Site, each_hectare: Curve) -> Boo
   outcome.before == site.budget
     and outcome.after.demand == site.budget.demand
     and every week in 0..weeks_in_year {
-      outcome.new_growth[week] == each_hectare[week] * site.paddock.area.units / 10
+      outcome.new_growth[week] == each_hectare[week] * site.paddock.area.units / 100
         and outcome.after.supply[week] == site.elsewhere[week] + outcome.new_growth[week]
     }
 }

@@ -52,9 +52,7 @@ pub action remove_paddock(id: Text) {
 }
 
 // None of her own figures are lost, so this doesn't ask first.
-pub fn clear_example() {
-  @saved.change(it => remove_example_paddocks(edit it))
-}
+pub fn clear_example() { @saved.change(it => remove_example_paddocks(edit it)) }
 
 pub action restore_example() {
   skip if running

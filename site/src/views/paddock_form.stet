@@ -1,9 +1,11 @@
 // The form works on a draft, so the farm doesn't change until it's saved.
+import browser
 import page
 import unicode
 import ../rules/farm { Drainage, GrowthRate, Hectares, Paddock, Tenths, max_growth, name_key }
 import ../rules/presets { Sward, typical_growth }
 import ../state/my_farm
+import ../words
 import ./editor { Editor }
 import ./monthly_figures { MonthlyFigures }
 
@@ -16,6 +18,7 @@ pub view PaddockForm(paddock: Paddock?, on.close) {
   var figures = draft_of(paddock?.monthly_growth else typical_growth(:old_pasture))
   var as_opened = (@name, @area, @drainage, @figures)
   var name_problem: Text? = none
+  var is_area_refused = false
 
   live title = if paddock is none { "Add a paddock" } else { "Edit a paddock" }
   live is_changed = (@name, @area, @drainage, @figures) != @as_opened
@@ -39,6 +42,12 @@ pub view PaddockForm(paddock: Paddock?, on.close) {
     on.close()
   }
 
+  // The field's own message for a third decimal doesn't say what's wrong.
+  fn refuse_area() {
+    @is_area_refused = true
+    Window.focus("paddock-area")
+  }
+
   fn remove() {
     my_farm.remove_paddock(@id)
     on.close()
@@ -58,7 +67,22 @@ pub view PaddockForm(paddock: Paddock?, on.close) {
             on.input={@name_problem = none}
           />
         </label>
-        <label>"Hectares" <input inputmode="decimal" required value={edit @area}/></label>
+        <label>
+          "Hectares"
+          // Left to itself, the field would open with 2.20 for her 2.2.
+          <input
+            id="paddock-area"
+            inputmode="decimal"
+            required
+            value={edit @area}
+            on.mount={if @area is some(area) { element.value = words.typed_area(area) }}
+            on.input={@is_area_refused = false}
+            on.invalid={
+              event.prevent_default()
+              refuse_area()
+            }
+          />
+        </label>
         <label>
           "Ground"
           <select value={edit @drainage}>
@@ -67,6 +91,11 @@ pub view PaddockForm(paddock: Paddock?, on.close) {
         </label>
       </div>
       if @name_problem is some(problem) { <p class="danger" role="alert">{problem}</p> }
+      if @is_area_refused {
+        <p class="danger" role="alert">
+          "Enter from 0.1 to 10,000 hectares, with no more than two decimals."
+        </p>
+      }
       <fieldset>
         <legend>"Roughly what a hectare grows, in kg of dry matter a day"</legend>
         <div class="row presets">

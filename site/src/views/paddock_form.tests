@@ -18,6 +18,58 @@ test "a paddock's area and ground can be changed" {
   expect story(tab) == "A flock of 100 ewes on 4.5 ha needs 52 days of hay a year."
 }
 
+// This is just as the page saved it when an area had one decimal.
+const saved_in_tenths = `{"flock":{"ewes":100,"monthly_intake":[1.0,1.0,1.0,1.0,1.0,1.0,1.0,1.0,1.0,1.0,1.0,1.0]},"paddocks":[{"id":"a","name":"Ley","area":2.2,"drainage":"free","monthly_growth":[40.0,40.0,40.0,40.0,40.0,40.0,40.0,40.0,40.0,40.0,40.0,40.0]}]}`
+
+fn open_earlier_farm(language: Str = "en-US") -> BrowserTab {
+  tab = open_blank_tab()
+  tab.set_language(language)
+  tab.store(:local, "farm", saved_in_tenths)
+  tab.visit("/")
+  tab
+}
+
+test "a farm that was saved with one decimal opens as it was" {
+  tab = open_earlier_farm()
+  expect paddocks(tab) == ["Ley 2.2 ha · Free-draining"]
+  expect story(tab) == "A flock of 100 ewes on 2.2 ha needs 41.6 days of hay a year."
+  tab.click("Edit Ley")
+  tab.click("Dry bank")
+  expect tab.value("Hectares") == "2.2"
+}
+
+test "an area may have two decimals, and keeps them after a reload" {
+  (language, typed) = each(("en-US", "2.25"), ("de", "2,25"))
+  tab = open_earlier_farm(language: language)
+  tab.click("Edit Ley")
+  tab.type("Hectares", typed)
+  tab.click("Save")
+  for _ in 0..2 {
+    expect paddocks(tab) == ["Ley 2.25 ha · Free-draining"]
+    expect story(tab) == "A flock of 100 ewes on 2.25 ha needs 36.4 days of hay a year."
+    tab.reload()
+  }
+}
+
+test "a third decimal, or an area past the limits, is refused in words that say why" {
+  set_time_limit(120s)
+  tab = open_earlier_farm()
+  tab.click("Edit Ley")
+  for mistake in ["2.255", "0.09", "10000.01"] {
+    tab.type("Hectares", mistake)
+    expect tab.count(css(".editor p.danger")) == 0
+    tab.click("Save")
+    expect tab.texts(css(".editor p.danger"))
+      == ["Enter from 0.1 to 10,000 hectares, with no more than two decimals."]
+    expect tab.value("Hectares") == mistake and tab.is_focused("Hectares")
+    expect tab.stored(:local, "farm") == saved_in_tenths
+  }
+
+  tab.type("Hectares", "10,000")
+  tab.click("Save")
+  expect paddocks(tab) == ["Ley 10,000 ha · Free-draining"]
+}
+
 test "a renamed paddock takes the place of the old one" {
   tab = open_farm(level_farm())
   tab.click("Edit Bank")
