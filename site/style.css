@@ -27,6 +27,9 @@
 html, body, dialog { background: var(--paper) }
 dialog.trial { --background: var(--paper); --card: var(--paper); --popover: var(--paper) }
 
+/* The data table numbers the columns that it's sorted by, which reads as part of their headings. */
+dialog.trial th button small { display: none }
+
 :root:has(:modal) { overflow: hidden; scrollbar-gutter: stable }
 
 h1, h2, h3, p, figure { margin: 0 }

@@ -29,3 +29,16 @@ test "the table's first figure is for the chosen weeks" {
   expect tab.texts(css("tbody tr:has(.row-link)"))[0]
     == "Top Bank Suits it +57.6 days +54.1 days +54.1 days"
 }
+
+test "the headings have no sort ranks" {
+  tab = open_tab("/")
+  tab.click("Try Lucerne")
+  expect tab.texts(css("thead th")) == [
+    "Paddock",
+    "Ground",
+    "Jul 2 to Sep 9, settled",
+    "Sowing year",
+    "Settled year",
+    "All 6 years",
+  ]
+}
