@@ -75,6 +75,7 @@ test "a wait that falls in the spring flush costs no grazing" {
   tab = open_tab("/")
   tab.click("Try Herbal ley")
   expect tab.has_text(css(".sowing"), "loses none while it establishes")
+  expect tab.count(css(".sowing .caption .loss", showing: "establishes")) == 0
 }
 
 test "she's warned if the paddock's ground doesn't suit the forage" {

@@ -61,13 +61,12 @@ fn apart(a: Curve, b: Curve) -> Curve { excess(greater(a, b), lesser(a, b)) }
 view Caption(ledger: Ledger, has_wait: Bool) {
   "It gains " <span class="gain">"{words.days(ledger.gained)} of grazing"</span>
   if has_wait {
-    lost: Text = if ledger.lost_establishing == 0 {
-      "none"
-    } else {
-      words.days(ledger.lost_establishing)
-    }
     ", and loses "
-    <span class="loss">"{lost} while it establishes"</span>
+    if ledger.lost_establishing == 0 {
+      <span>"none while it establishes"</span>
+    } else {
+      <span class="loss">"{words.days(ledger.lost_establishing)} while it establishes"</span>
+    }
   }
   ". "
   if ledger.lost_otherwise > 0 {
