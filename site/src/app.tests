@@ -14,6 +14,11 @@ test "the first visit tells the story of an example farm" {
   expect tab.texts(css(".year-chart .gridline")) == ["500", "1,000", "1,500 kg a day"]
 }
 
+test "the example's year chart names both its lines, and its spare grass" {
+  expect open_tab("/").texts(css(".year-chart .chart-label:not(.callout, .chosen-dates)"))
+    == ["Grass grown", "Flock’s needs", "Grass to spare"]
+}
+
 test "an August with no growth is fed on hay" {
   var paddock = level_paddock("Ley", 10.0, 40.0)
   paddock.monthly_growth[7] = 0.0
