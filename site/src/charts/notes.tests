@@ -22,3 +22,11 @@ test "any farm's callouts point at its gaps, and leave room to name the lines" (
   expect placed.all(it => it.gap.has(it.week))
   expect is_clear_of(placed, naming_week(feed, placed))
 }
+
+type Ripple = Int where 0 <= it <= 5
+
+test "a ripple along the floor of a gap doesn't move its callout" (ripples: [Ripple; 9]) {
+  var supply: [u8; 52] = [150; 52]
+  for i, ripple in ripples { supply[20 + i] = u8(40 + ripple) }
+  expect callouts(growing(supply)).map(it => it.week) == [24]
+}
