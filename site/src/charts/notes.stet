@@ -1,25 +1,34 @@
 // Decides where the year chart's words go, so that they keep clear of each other for any farm.
 import ../rules/budget { Budget }
-import ../rules/calendar { Stretch, Week, weeks_in_year, whole_year }
+import ../rules/calendar { Stretch, Week, weeks_between, weeks_in_year, whole_year }
 import ../rules/curve { Grams }
 
 // A label is about this many weeks wide on a phone, which is where room is tightest.
 const label_weeks = 12
 
-// A note that points down at the worst week of a gap, from a height that clears both lines.
+// A note that points down at the depth of a gap, from a height that clears both lines.
 pub data Callout { gap: Stretch, key week: Week, height: Grams }
 
 // The worst gaps go first. One is left out if it would crowd another, or the lines' names.
 pub fn callouts(feed: Budget) -> List<Callout> {
   var placed = List<Callout>()
   for gap in feed.gaps().sorted_by(it => -feed.hay_in(it)) {
-    week = middle_best(gap.weeks(), it => feed.shortfall(it))
+    week = deep_week(feed, gap)
     if not is_clear_of(placed, week) { continue }
     placed.push(Callout { gap, week, height: highest_line_under(feed, week) })
     if free_weeks(placed).is_empty() { _ = placed.pop() }
   }
 
   placed
+}
+
+// A gap's floor is often almost level. So of the weeks within a tenth of its worst, this is the one
+// nearest its middle.
+fn deep_week(feed: Budget, gap: Stretch) -> Week {
+  worst = curve.peak(gap.weeks().map(week => feed.shortfall(week)))
+  deep = gap.weeks().filter(week => 10 * feed.shortfall(week) >= 9 * worst)
+  deep.min_by(week => (weeks_between(gap.first, week) - gap.length / 2).abs())
+    else panic("the worst week is among them")
 }
 
 // The lines are named where they're farthest apart.
