@@ -1,6 +1,6 @@
 footer {
   display: grid;
-  grid-template-columns: repeat(auto-fit, minmax(min(15rem, 100%), 1fr));
+  grid-template-columns: repeat(auto-fit, minmax(min(20rem, 100%), 1fr));
   gap: 0.6rem 2rem;
   margin-top: 2.5rem;
   padding-top: 0.9rem;

@@ -10,10 +10,13 @@ pub view Method() {
       "Seed, fertilizer and feed quality are left out. Check local trials before you sow."
     </p>
     <p>
+      <strong>"A month’s figure is its average. "</strong>
+      "If the figure is between its two neighbors’, the month slopes evenly through it. "
+      "Any other month is level. A week is the average of its seven days."
+    </p>
+    <p>
       <strong>"A day is a day’s feed for the whole flock. "</strong>
       "A week that grows half of what they eat needs 3.5 days of hay. "
-      "Each month’s figure is its average. A month whose figure is between its neighbors’ slopes "
-      "evenly through it, and any other is level. A week is the average of its seven days. "
       "Spare grass isn’t carried into later weeks, and all weights are dry matter."
     </p>
     <p>

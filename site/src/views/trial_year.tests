@@ -37,7 +37,7 @@ fn runs_through(chart: Plot, line: Curve, name: Placed) -> Bool {
   above.any(it => it > -chart.scale.top / 20) and above.any(it => it < chart.scale.top / 20)
 }
 
-test "the example's best bet has each line's name by that line" {
+test "the example's first result has each line's name by that line" {
   lucerne = catalog.forages.first_where(it => it.name == "Lucerne") else panic("it isn't listed")
   expect misnamed_lines(sites(example_farm())[0], lucerne) == []
 }
