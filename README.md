@@ -18,20 +18,22 @@ tried in Chromium.
 
 ## The rules that it keeps
 
-The proofs are about the sums, for calls that return. They start from weekly curves. That the page
-passes them the right values, draws what they give and doesn't panic is only tested.
+The proofs are about the sums, for calls that return. Apart from the months' own, they start from
+weekly curves. That the page passes them the right values, draws what they give and doesn't panic is
+only tested.
 
 | Rule | Proved | Only tested |
 |-|-|-|
+| A month comes to what she entered. | Each month's days average its figure exactly, and none is outside the range of that figure and its neighbors'. | The slope of a month, and averaging the days into weeks. Both are compared with a plain model. |
 | The old sward is always subtracted. | In each week of both years, the farm grows its paddocks' total, less the old sward, plus the new sowing. | Turning her monthly figures into weekly growth and demand, which is compared with a plain model. |
 | The sowing year is shown apart from a settled year. | While it establishes, the paddock grows nothing and saves no hay. It then grows its first year's share, which is never more than in a settled year. A settled perennial is at full yield, and an annual waits every year. | Showing both years. |
 | The days add up. | A week's hay is its unfed share of seven days, to the nearest tenth. The days gained are the hay saved in the weeks that need less. The days lost establishing are the extra hay in the weeks of the wait, and no others. Days gained less all days lost is the fall in hay. | The captions' words, the shading and the tonnes. |
 | All the small charts share one scale. | The scale holds the old sward, her gap stacked on it, and a settled year of every forage that it's made for. | That every chart uses it, that narrowing doesn't change it, and that it isn't needlessly tall. |
 | No line runs off a chart of the whole farm. | The year chart's scale holds the growth and the flock's needs. A trial's holds both, before and after reseeding, in both years. | That the charts use those scales. |
-| A facet's count matches what choosing it returns. | The count is the number of results, for any weeks and any other choices. The results are just the forages that grow in her weeks and fit the chosen drainage, lifespan and rest. They go by their gain in her weeks, then in a settled year, and then in the sowing year. | That a choice sets its own facet alone, and has the right label. |
+| A facet's count matches what choosing it returns. | The count is the number of results, for any weeks and any other choices. The results are just the forages that grow in her weeks and fit the chosen drainage, lifespan and rest. They go by their gain in her weeks, then in a settled year, and then in the sowing year. | That a choice sets its own facet alone and has the right label, and that a forage is compared with all her paddocks. |
 | Trying a forage leaves her figures alone. | No code outside the **Your farm** panel and its forms can save to the browser's storage. The compiler checks that, by a claim in site/src/app.stet and the limits in package.stet. | That the panel saves only what she asks it to. What's saved, the headline and the growth line stay the same through a trial, whether a result or the best bet opened it. |
-| Changing a paddock leaves the rest of the farm alone. | Putting a paddock in the farm keeps the flock and the other paddocks, in order, and adds no second copy of one that's there. Removing one keeps the flock and the others, and Undo loses nothing that's in the farm. | The forms, that the right paddock goes and comes back, that two tabs keep each other's figures, and that each paddock has its own name. |
-| The best bet is worth sowing. | It suits its paddock's ground, gains days in her weeks, and gains over its life. There's one whenever any pairing does all three. No such pairing gains more in her weeks, or as much with a better settled year, or as much in both with a better sowing year. Each paddock is paired with each forage that's given, and their figures are the hay saved. | That it's given all her paddocks and all the results, and that the results' order doesn't change it. |
+| Changing a paddock leaves the rest of the farm alone. | Putting a paddock in the farm keeps the flock and the other paddocks, in order, and adds no second copy of one that's there. Removing one keeps the flock and the others, and Undo loses nothing that's in the farm. Clearing the example removes just the paddocks that are the same as one of the example's, and keeps the flock. | The forms, opening a farm that was saved with one decimal, that the right paddock goes and comes back, that two tabs keep each other's figures, and that each paddock has its own name. |
+| The best bet is worth sowing. | It suits its paddock's ground, gains days in her weeks, and gains over its life. There's one whenever any pairing does all three. It gains at least three quarters as much in her weeks as any such pairing, and no other that does saves more days a year, or as many and wins the tie. No such pairing gains more in her weeks than the one that may be named beside it. Each paddock is paired with each forage that's given, and their figures are the hay saved. | That it's given all her paddocks and all the results, that the results' order doesn't change it, and when the other is named. |
 
 Finding the gaps, the brush, the catalog's numbers, the placing of labels and asking about unsaved
 figures are only tested. The limits on her figures are checked at run time, as she enters them and as
@@ -43,7 +45,7 @@ a saved farm is read.
 - A month's figure is its average, for the flock, the paddocks and the catalog. If it's strictly
   between its neighbors', the month slopes evenly through it, by half the difference between them,
   but by no more than twice its smaller step to them. Any other month is level. A day is read at
-  noon, and a week is the average of its seven days. December 31 is in no week.
+  noon, and a week is the average of its seven days, to the nearest gram. December 31 is in no week.
 - Spare grass isn't carried into later weeks, so a farm that saves standing grass will have smaller
   gaps than these. It also means that a sowing in the spring flush may lose no days, so each trial
   says what happens to the spare grass too.
