@@ -39,6 +39,33 @@ Finding the gaps, the brush, the catalog's numbers, the placing of labels and as
 figures are only tested. The limits on her figures are checked at run time, as she enters them and as
 a saved farm is read.
 
+## The plan
+
+- A paddock has one sowing at most, in any of years 1 to 5. A new one starts in year 1, and one that
+  replaces another keeps its year. They're listed by year and date, and then in her paddocks' order.
+- Each year is 52 weeks from January. A paddock grows its old sward until the week of sowing, then
+  the forage's sowing year, across New Year, and then its settled years. When those are up it's sown
+  again, with the same wait. The old sward never returns.
+- Each year, and a settled year, is set against her farm as entered. A loss is put down to
+  establishing in any week when any sowing is waiting, which an annual does in a settled year too.
+- A forage is tried against the farm with every other paddock's sowing settled, and this paddock's
+  old sward, whatever is planned for it. A trial's days lost establishing are its own wait's.
+- The best bet, and the pairing named beside it, come from unplanned paddocks. They go by the hay that
+  the settled plan leaves, so there can be one for weeks that only the plan makes hungry.
+- The headline, the year chart, the gaps, what's listed and the facets' counts ignore the plan.
+- The plan is saved apart from her farm. If it can't be read, she's told, and her farm opens without
+  it. If two tabs change the same sowing, the later save stands.
+- A sowing goes when its paddock is removed or cleared. Undo brings it back, unless that paddock has
+  been given another since. "Back to the example" empties the plan.
+
+It must always hold that:
+
+- In every week of the plan, each paddock counts exactly once: its old sward before it's sown, and
+  only the new forage from then on.
+- A trial's settled gain in an unplanned paddock is exactly what adding it takes off the plan's
+  settled hay.
+- Planning never changes her farm's figures, and merely trying a forage saves nothing.
+
 ## Where the brief was silent
 
 - A day of grazing or hay is a day's feed for the whole flock, rounded to a tenth in each of 52 weeks.
