@@ -1,14 +1,21 @@
 // The catalog. Every number is illustrative: the shapes are plausible for a mild northern farm with
 // dry summers, but none was measured. A crop that stands until it's eaten, such as kale, is counted
 // in the months when it's grazed.
+import json { Json }
 import ./calendar { Month, Stretch, WeekCount }
 import ./curve { from_months }
 import ./farm { Drainage }
 import ./forage { Family, Forage, Percent, Years }
 
-pub const forages: List<Forage> = Entry.all.map(entry => entry.forage())
+pub const forages: List<Forage> = Entry.all.map(entry => entry.build())
 
-fn Entry.forage(self) -> Forage {
+pub fn Entry.forage(self) -> read Forage { forages[Int(self)] }
+
+pub fn Entry.of_forage(forage: Forage) -> Entry {
+  Entry.all.first_where(it => it.title == forage.name) else panic("it isn't from the catalog")
+}
+
+fn Entry.build(self) -> Forage {
   Forage {
     name: @title,
     family: @family,
@@ -23,7 +30,7 @@ fn Entry.forage(self) -> Forage {
 }
 
 // The rest between grazings and the wait for the first one are both in weeks.
-table Entry | title: Str | family: Family | years: Years | rest: Int? | sown: Month
+pub table Entry | title: Str | family: Family | years: Years | rest: Int? | sown: Month
     | wait: WeekCount | first_year: Percent {
   perennial_ryegrass | "Perennial ryegrass"   | :grass   | 8  | 3    | :august    | 10 | 90
   italian_ryegrass   | "Italian ryegrass"     | :grass   | 2  | 3    | :august    | 8  | 100
@@ -62,6 +69,9 @@ table Entry | title: Str | family: Family | years: Years | rest: Int? | sown: Mo
   pearl_millet       | "Pearl millet"         | :crop    | 1  | 4    | :june      | 6  | 100
   sudangrass         | "Sudangrass"           | :crop    | 1  | 5    | :june      | 7  | 100
 }
+
+// A saved plan names its forages by their entries, so check refuses a change that would lose one.
+pub Entry is Json
 
 // Kilograms of dry matter a hectare a day, from January to December.
 table monthly_growth(entry: Entry) -> [Int; 12] {

@@ -21,3 +21,8 @@ test "an annual is all but finished by the time that it's sown again" {
     expect annual.settled_year()[week_after(annual.establishing.first, -1)] <= 25_000
   }
 }
+
+test "each forage leads back to its own entry" {
+  expect forages.map(it => Entry.of_forage(it)) == Entry.all
+  expect Entry.all.map(it => it.forage().name) == forages.map(it => it.name)
+}

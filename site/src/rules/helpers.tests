@@ -1,8 +1,10 @@
 // Farms and forages that are the same all year, so that their sums can be done by hand.
 import ./calendar { Stretch }
+import ./catalog { Entry }
 import ./curve { by_week }
 import ./farm { Ewes, Farm, Flock, GrowthRate, Hectares, Paddock }
 import ./forage { Forage }
+import ./plan { Plan, Sowing, Year }
 
 pub fn level_paddock(name: Str, area: Hectares, growth: GrowthRate) -> Paddock {
   Paddock { id: name, name, area, drainage: :free, monthly_growth: [growth; 12] }
@@ -37,4 +39,8 @@ pub fn level_forage(name: Str, kg_a_hectare: u8) -> Forage {
     full_growth: by_week(_ => Int(kg_a_hectare) * 1000),
     note: "",
   }
+}
+
+pub fn plan_of(sowings: [(Text, Entry, Year)]) -> Plan {
+  Plan { sowings: Map.of(sowings, ((id, entry, year)) => (id, Sowing { entry, year })) }
 }
