@@ -1,4 +1,5 @@
 import ./calendar { whole_year }
+import ./curve { by_week }
 import ./helpers { level_farm }
 
 fn hungry_in(weeks: [Week]) -> Budget {

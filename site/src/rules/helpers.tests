@@ -22,6 +22,14 @@ pub fn level_farm() -> Farm {
   }
 }
 
+// The flock eats twice what its one paddock grows, so each week needs 3.5 days of hay.
+pub fn half_fed_farm() -> Farm {
+  Farm {
+    flock: Flock { ewes: 100, monthly_intake: [2.0; 12] },
+    paddocks: [Paddock { ..level_paddock("Ley", 10.0, 10.0), drainage: :moderate }],
+  }
+}
+
 pub fn stocked_with(ewes: Ewes) -> Farm {
   Farm { ..level_farm(), flock: Flock { ..level_farm().flock, ewes } }
 }

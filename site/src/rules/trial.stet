@@ -1,10 +1,11 @@
 // Trying a forage in a paddock. A trial only reads the farm, and gives back nothing that could be
 // saved in its place.
-import ./budget { Budget, DayTenths }
+import ./budget { Budget }
 import ./calendar { Stretch, Week, weeks_in_year, whole_year }
 import ./curve { Curve, by_week, excess }
 import ./farm { Farm, Paddock }
 import ./forage { Forage }
+import ./ledger { Ledger }
 
 // A paddock that might be reseeded. The farm's supply is split into what this paddock grows, which
 // a reseeding destroys, and what the rest of the farm does.
@@ -93,17 +94,6 @@ fn Site.replace_sward(self, each_hectare: Curve, establishing: Stretch?) -> Outc
   }
 }
 
-// Grazing days that a reseeding gains and loses.
-pub data Ledger {
-  hay_before: DayTenths = 0,
-  gained: DayTenths = 0,
-  lost_establishing: DayTenths = 0,
-  lost_otherwise: DayTenths = 0,
-  hay_after: DayTenths = 0,
-}
-
-pub fn Ledger.net(self) -> DayTenths { @gained - @lost_establishing - @lost_otherwise }
-
 spec fn Outcome.gained_in(self, weeks: [Week]) -> Int {
   weeks.sum(week => max(@before.hay(week) - @after.hay(week), 0))
 }
@@ -129,27 +119,5 @@ pub fn Outcome.ledger(self, stretch: Stretch = whole_year) -> Ledger {
   // More grass in a week that already has enough gains nothing.
   claim result.gained <= result.hay_before
 
-  var ledger = Ledger {}
-  weeks = stretch.weeks()
-  for at, week in weeks {
-    invariant ledger.gained == @gained_in(weeks[..at])
-    invariant ledger.lost_establishing == @lost_waiting_in(weeks[..at])
-
-    (before, after) = (@before.hay(week), @after.hay(week))
-    ledger.hay_before += before
-    ledger.hay_after += after
-    if after <= before {
-      ledger.gained += before - after
-    } else if @is_establishing(week) {
-      ledger.lost_establishing += after - before
-    } else {
-      ledger.lost_otherwise += after - before
-    }
-  }
-
-  ledger
-}
-
-fn Outcome.is_establishing(self, week: Week) -> Bool {
-  @establishing is some(wait) and wait.has(week)
+  Ledger.between(@before, @after, stretch, week => @establishing is some(wait) and wait.has(week))
 }

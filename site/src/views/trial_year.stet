@@ -4,7 +4,8 @@ import ../charts/placement { Wish }
 import ../charts/plot { Plot }
 import ../rules/calendar { whole_year }
 import ../rules/curve { Curve, excess, greater, lesser }
-import ../rules/trial { Ledger, Outcome }
+import ../rules/ledger { Ledger }
+import ../rules/trial { Outcome }
 import ../words
 import ./change { Change }
 
