@@ -59,6 +59,23 @@ pub fn every_pairing(sites: [Site], forages: [Forage], stretch: Stretch) -> List
   sites.flat_map(site => forages.map(forage => prospect(site, forage, stretch)))
 }
 
+// What the next sowing is chosen from.
+pub fn unplanned_pairings(sites: [Site], forages: [Forage], stretch: Stretch) -> List<Prospect> {
+  claim every site in sites {
+    every forage in forages {
+      site.planned is not none or result.has(prospect(site, forage, stretch))
+    }
+  }
+
+  claim every found in result {
+    any site in sites {
+      site.planned is none and any forage in forages { found == prospect(site, forage, stretch) }
+    }
+  }
+
+  every_pairing(sites.filter(it => it.planned is none), forages, stretch)
+}
+
 fn Prospect.is_sound(self) -> Bool {
   @forage.suits(@paddock) and @in_stretch > 0 and @lifetime() > 0
 }

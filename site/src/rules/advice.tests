@@ -1,7 +1,7 @@
 import ./calendar { whole_year }
 import ./curve { by_week }
 import ./forage { Years }
-import ./helpers { level_farm, level_forage }
+import ./helpers { level_farm, level_forage, plan_of }
 import ./trial { sites }
 
 const august = Stretch.spanning(30, 34)
@@ -20,6 +20,12 @@ test "the poorer sward is the one to replace, if its ground suits" {
   anywhere = Forage { ..level_forage("Ley", 60), soils: [:free, :wet] }
   expect advice_on([level_forage("Thin", 30), anywhere]) == "Ley in Bank"
   expect advice_on([Forage { ..anywhere, soils: [:wet] }]) == "Ley in Bog"
+}
+
+test "a paddock that's planned is paired with nothing" {
+  planned = sites(level_farm(), plan: plan_of([("Bank", :kale, 5)]))
+  expect unplanned_pairings(planned, [level_forage("Ley", 60)], august).map(it => it.paddock.name)
+    == ["Bog"]
 }
 
 test "nothing is advised if it never repays its sowing year" {

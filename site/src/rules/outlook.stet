@@ -41,7 +41,7 @@ spec fn is_in_sowing_year(sowing: Sowing, period: Period, week: Week) -> Bool {
   }
 }
 
-spec fn grown(paddock: Paddock, plan: Plan, period: Period, week: Week) -> Int {
+pub spec fn grown(paddock: Paddock, plan: Plan, period: Period, week: Week) -> Int {
   if plan.sowings.get(paddock.id) is some(sowing) and is_sown(sowing, period, week) {
     forage = sowing.entry.forage()
     each_hectare = if is_in_sowing_year(sowing, period, week) {

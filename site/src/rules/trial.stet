@@ -1,16 +1,19 @@
-// Trying a forage in a paddock. A trial only reads the farm, and gives back nothing that could be
-// saved in its place.
+// Trying a forage in a paddock. A trial only reads the farm and the plan, and gives back nothing
+// that could be saved in their place.
 import ./budget { Budget }
 import ./calendar { Stretch, Week, weeks_in_year, whole_year }
 import ./curve { Curve, by_week, excess }
 import ./farm { Farm, Paddock }
 import ./forage { Forage }
 import ./ledger { Ledger }
+import ./outlook { grown, growth, planned_budget }
+import ./plan { Plan, Sowing }
 
-// A paddock that might be reseeded. The farm's supply is split into what this paddock grows, which
-// a reseeding destroys, and what the rest of the farm does.
+// A paddock that might be reseeded. The farm's supply is split into this paddock's old sward, which
+// a reseeding destroys, and what the rest of the farm grows once its sowings have settled.
 pub type Site {
   pub readonly paddock: Paddock,
+  pub readonly planned: Sowing?,  // No figure here counts it.
   pub readonly budget: Budget,
   pub readonly old_sward: Curve,
   pub readonly elsewhere: Curve,
@@ -19,18 +22,34 @@ pub type Site {
     @budget.supply[week] == @old_sward[week] + @elsewhere[week]
   }
 
-pub fn sites(farm: Farm) -> List<Site> {
+pub fn sites(farm: Farm, plan: Plan = Plan()) -> List<Site> {
   claim result.map(site => site.paddock) == farm.paddocks
-  claim every site in result {
-    site.budget == Budget.of_farm(farm) and site.old_sward == site.paddock.sward()
+  claim every site in result { is_site_on(site, farm, plan) }
+
+  // With no plan, a forage is tried against her farm as she entered it.
+  claim if every paddock in farm.paddocks { not plan.sowings.has(paddock.id) } {
+    every site in result { site.budget == Budget.of_farm(farm) }
   }
 
-  whole_farm = Budget.of_farm(farm)
+  settled = planned_budget(farm, plan, :settled)
   farm.paddocks.map(paddock => {
-    old_sward = paddock.sward()
-    elsewhere = by_week(week => whole_farm.supply[week] - old_sward[week])
-    Site { paddock, budget: whole_farm, old_sward, elsewhere }
+    (old_sward, own) = (paddock.sward(), growth(paddock, plan, :settled))
+    elsewhere = by_week(week => settled.supply[week] - own[week])
+    supply = by_week(week => old_sward[week] + elsewhere[week])
+    budget = Budget { demand: settled.demand, supply }
+    Site { paddock, planned: plan.sowing_in(paddock), budget, old_sward, elsewhere }
   })
+}
+
+spec fn is_site_on(site: Site, farm: Farm, plan: Plan) -> Bool {
+  site.planned == plan.sowings.get(site.paddock.id)
+    and site.old_sward == site.paddock.sward()
+    and site.budget.demand == farm.flock.demand()
+    and every week in 0..weeks_in_year {
+      site.elsewhere[week]
+        == farm.paddocks.sum(it => grown(it, plan, :settled, week))
+          - grown(site.paddock, plan, :settled, week)
+    }
 }
 
 // What the flock needs from this paddock, once it has eaten what the others grow.

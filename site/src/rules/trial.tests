@@ -1,4 +1,6 @@
-import ./helpers { level_farm, level_forage }
+import ./catalog { Entry }
+import ./helpers { level_farm, level_forage, plan_of }
+import ./presets { example_farm }
 
 // Bank has 2 ha that grow 40 kg a day between them, and the farm needs two days of hay a week.
 fn bank() -> Site { sites(level_farm())[0] }
@@ -45,4 +47,33 @@ test "the wait's first and last weeks are lost to establishing, and the weeks be
   ledgers = [13, 14, 23, 24].map(week => year.ledger(stretch: Stretch.spanning(week, week)))
   expect ledgers.map(it => (it.lost_establishing, it.lost_otherwise))
     == [(0, 5), (20, 0), (20, 0), (0, 5)]
+}
+
+test "a trial counts the other paddocks' sowings as settled, in both years, and not its own" {
+  plan = plan_of([("Top Bank", :herbal_ley, each(1, 5))])
+  [top_bank, church_field, ..] = sites(example_farm(), plan: plan) else panic("there are six")
+  expect top_bank.budget == Budget.of_farm(example_farm())
+  ley = Entry.herbal_ley.forage()
+  ledgers = [church_field.sowing_year(ley).ledger(), church_field.settled_year(ley).ledger()]
+  expect ledgers.map(it => (it.hay_before, it.net())) == [(592, 6), (592, 43)]
+}
+
+test "a trial's settled year is the plan's, once it has been added" (
+  sowings: [Sowing?; 6],
+  entry: Entry,
+) {
+  farm = example_farm()
+  var plan = Plan()
+  for i, paddock in farm.paddocks {
+    if sowings[i] is some(sowing) { plan.sowings[paddock.id] = sowing }
+  }
+
+  for site in sites(farm, plan: plan) {
+    var (with_it, without) = (copy plan, copy plan)
+    with_it.add(site.paddock.id, entry)
+    _ = without.remove(site.paddock.id)
+    year = site.settled_year(entry.forage())
+    expect year.before == planned_budget(farm, without, :settled)
+    expect year.after == planned_budget(farm, with_it, :settled)
+  }
 }
