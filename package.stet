@@ -5,10 +5,14 @@ limits site
   may connect to self
 
   // Trying a forage leaves her figures alone, so each way of changing them has just one caller.
-  only site/src/state/my_farm may use Storage
+  only site/src/state/my_farm, site/src/state/my_plan may use Storage
   only site/src/views/flock_form may use site/src/state/my_farm.save_flock
   only site/src/views/paddock_form may use site/src/state/my_farm.save_paddock, site/src/state/my_farm.remove_paddock
   only site/src/views/farm_panel may use site/src/state/my_farm.clear_example, site/src/state/my_farm.restore_example
   only site/src/app may use site/src/views/farm_panel.stet
+
+  // So has each way of changing the plan.
+  only site/src/views/add_to_plan may use site/src/state/my_plan.add
+  only site/src/views/sowing_table may use site/src/state/my_plan.move, site/src/state/my_plan.remove
 
 ui site/

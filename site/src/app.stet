@@ -1,18 +1,24 @@
 import widgets/dialog
 import widgets/toasts
 import ./state/browsing
+import ./state/my_plan
+import ./views/add_to_plan { AddToPlan }
 import ./views/brush
 import ./views/farm_panel { FarmPanel }
 import ./views/headline { Headline }
 import ./views/method { Method }
 import ./views/results { Results }
+import ./views/sowing_table { SowingTable }
 import ./views/trial_dialog { TrialDialog }
 import ./views/week_picker { WeekPicker }
 import ./views/year_chart { YearChart }
+import ./views/your_plan { UnreadablePlan, YourPlan }
 
-// Nothing that she does outside the "Your farm" panel and its forms can save anything. The limits
-// in package.stet say which part of the panel may make each change.
-claim never uses Storage.set except [FarmPanel]
+// Outside the "Your farm" panel and its forms, nothing can be saved but these three changes to the
+// plan, and only its own controls can make those. The limits in package.stet say which part of the
+// page may make each change.
+claim never uses Storage.set except [FarmPanel, my_plan.add, my_plan.move, my_plan.remove]
+claim never uses Storage.set except [FarmPanel, AddToPlan, SowingTable]
 
 view Page() {
   <div class="page" on.keydown.escape={brush.cancel()}>
@@ -21,6 +27,7 @@ view Page() {
       <p>"Which field to reseed, and with what, to feed less hay"</p>
     </header>
     <main>
+      <UnreadablePlan/>
       <div class="lead">
         <section aria-label="Your year">
           <Headline/>
@@ -37,6 +44,7 @@ view Page() {
           "Add a paddock, and the forages that you could sow in it will appear here."
         </p>
       }
+      <YourPlan/>
     </main>
     <Method/>
   </div>

@@ -1,6 +1,7 @@
 import json
 import test_tabs { BrowserTab, css, open_blank_tab }
 import ../rules/farm { Farm }
+import ../rules/plan { Plan }
 
 // The middle of a week on the year chart, in pixels.
 pub fn week_x(tab: BrowserTab, week: Int) -> F64 {
@@ -23,6 +24,28 @@ pub fn open_farm(farm: Farm) -> BrowserTab {
   tab.store(:local, "farm", json.encode(farm))
   tab.visit("/")
   tab
+}
+
+// With no farm, it's the example's plan.
+pub fn open_plan(plan: Plan, farm: Farm? = none) -> BrowserTab {
+  tab = open_blank_tab()
+  if farm is some(figures) { tab.store(:local, "farm", json.encode(figures)) }
+  tab.store(:local, "plan", json.encode(plan))
+  tab.visit("/")
+  tab
+}
+
+pub fn add_to_plan(tab: BrowserTab, forage: Str, paddock: Str) {
+  tab.click("Try {forage}")
+  tab.type("Try it in", paddock)
+  tab.click("Add to plan")
+}
+
+// Each row of the plan, as in "Top Bank, Kale, 2, May 14".
+pub fn sowings(tab: BrowserTab) -> List<Text> {
+  tab.texts(css(".plan td")).chunks(5).map(cells => {
+    "{cells[0]}, {cells[1]}, {tab.value("Year for {cells[0]}")}, {cells[3]}"
+  })
 }
 
 pub fn story(tab: BrowserTab) -> Text { tab.texts(css(".headline p")).join("|") }

@@ -8,6 +8,7 @@ import ../rules/forage { Forage }
 import ../rules/trial { Site }
 import ../state/browsing
 import ../words
+import ./add_to_plan { AddToPlan }
 import ./paddock_picker { PaddockPicker }
 import ./paddock_table { PaddockTable }
 import ./trial_year { TrialYear }
@@ -30,6 +31,7 @@ pub view TrialDialog(forage: Forage, site: Site) {
         "{site.paddock.name} is {site.paddock.drainage.ground} ground, which doesn’t suit this forage. Expect less than these figures show."
       </p>
     }
+    <AddToPlan forage={forage} paddock={site.paddock}/>
     <BothYears forage={forage} site={site}/>
     <h3>"Which field is best for it?"</h3>
     <PaddockTable forage={forage} chosen={site.paddock}/>

@@ -1,0 +1,24 @@
+// Her plan, which is saved in her browser apart from her farm. Only the functions here can change
+// it, and they can't change anything else.
+import router
+import storage
+import ../rules/catalog { Entry }
+import ../rules/plan { Plan, Year }
+
+live saved = storage.slot("plan", Plan())
+
+pub live current = @saved.value
+pub live is_unreadable = @saved.is_unreadable
+
+// If the browser has refused a save, her plan is only in this tab.
+task guard_unsaved {
+  run while @saved.has_failed
+
+  await router.ask_before_leaving("Leave without saving?")
+}
+
+pub fn add(id: Str, entry: Entry) { @saved.change(it => it.add(id, entry)) }
+
+pub fn move(id: Str, year: Year) { @saved.change(it => it.move(id, year)) }
+
+pub fn remove(id: Str) { _ = @saved.change(it => it.remove(id)) }

@@ -1,0 +1,2 @@
+select { width: auto }
+.unsuited { color: var(--loss-ink); font-weight: 700 }
