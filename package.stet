@@ -11,8 +11,10 @@ limits site
   only site/src/views/farm_panel may use site/src/state/my_farm.clear_example, site/src/state/my_farm.restore_example
   only site/src/app may use site/src/views/farm_panel.stet
 
-  // So has each way of changing the plan.
+  // The plan is changed only by its own controls, and as her paddocks go or come back.
   only site/src/views/add_to_plan may use site/src/state/my_plan.add
-  only site/src/views/sowing_table may use site/src/state/my_plan.move, site/src/state/my_plan.remove
+  only site/src/views/sowing_table may use site/src/state/my_plan.move
+  only site/src/views/sowing_table, site/src/state/my_farm may use site/src/state/my_plan.remove
+  only site/src/state/my_farm may use site/src/state/my_plan.put_back, site/src/state/my_plan.clear
 
 ui site/

@@ -49,10 +49,14 @@ fn paddock(name: Str, area: Hectares, drainage: Drainage, sward: Sward) -> Paddo
 
 pub fn is_as_it_came(candidate: Paddock) -> Bool { example_farm().paddocks.has(candidate) }
 
-pub fn remove_example_paddocks(edit farm: Farm) {
+// Gives the paddocks that it removed.
+pub fn remove_example_paddocks(edit farm: Farm) -> List<Paddock> {
   // Just the example's own paddocks go. She keeps her flock, and the rest stay in order.
   claim farm.flock == old farm.flock
   claim farm.paddocks == (old farm.paddocks).filter(it => not example_farm().paddocks.has(it))
+  claim result == (old farm.paddocks).filter(it => example_farm().paddocks.has(it))
 
+  removed = farm.paddocks.filter(is_as_it_came)
   farm.paddocks.retain(it => not is_as_it_came(it))
+  removed
 }

@@ -1,5 +1,5 @@
 // The farmer's own figures, which are saved in her browser. Only the functions here can change
-// them.
+// them. A paddock that goes takes its sowing out of the plan.
 import router
 import storage
 import widgets/dialog
@@ -8,6 +8,7 @@ import ../rules/budget { Budget }
 import ../rules/edits { edited_flock, edited_paddock }
 import ../rules/farm { Farm, Flock, Paddock }
 import ../rules/presets { example_farm, is_as_it_came, remove_example_paddocks }
+import ./my_plan
 
 live saved = storage.slot("farm", example_farm())
 
@@ -46,23 +47,29 @@ pub action remove_paddock(id: Text) {
   overlap if running
 
   (paddock, position) = @saved.change(it => it.remove(id)) else return
+  sowing = my_plan.remove(id)
   if await toasts.show_with_button("Removed {paddock.name}.", "Undo") {
     @saved.change(it => it.put_back(paddock, position))
+    if sowing is some(removed) { my_plan.put_back(id, removed) }
   }
 }
 
 // None of her own figures are lost, so this doesn't ask first.
-pub fn clear_example() { @saved.change(it => remove_example_paddocks(edit it)) }
+pub fn clear_example() {
+  removed = @saved.change(it => remove_example_paddocks(edit it))
+  for paddock in removed { _ = my_plan.remove(paddock.id) }
+}
 
 pub action restore_example() {
   skip if running
 
   if await dialog.confirm(
     "Go back to the example farm?",
-    detail: "Your flock and paddocks will be erased.",
+    detail: "Your flock and paddocks will be erased, and your plan will be emptied.",
     accept: "Erase my figures",
     is_destructive: true,
   ) {
     @saved.set(example_farm())
+    my_plan.clear()
   }
 }

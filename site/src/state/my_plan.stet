@@ -3,7 +3,7 @@
 import router
 import storage
 import ../rules/catalog { Entry }
-import ../rules/plan { Plan, Year }
+import ../rules/plan { Plan, Sowing, Year }
 
 live saved = storage.slot("plan", Plan())
 
@@ -21,4 +21,9 @@ pub fn add(id: Str, entry: Entry) { @saved.change(it => it.add(id, entry)) }
 
 pub fn move(id: Str, year: Year) { @saved.change(it => it.move(id, year)) }
 
-pub fn remove(id: Str) { _ = @saved.change(it => it.remove(id)) }
+// Gives what `put_back` needs to undo it.
+pub fn remove(id: Str) -> Sowing? { @saved.change(it => it.remove(id)) }
+
+pub fn put_back(id: Str, sowing: Sowing) { @saved.change(it => it.put_back(id, sowing)) }
+
+pub fn clear() { @saved.set(Plan()) }

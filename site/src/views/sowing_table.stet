@@ -62,6 +62,6 @@ pub view SowingTable(schedule: [Planned]) {
 }
 
 fn remove(id: Str) {
-  my_plan.remove(id)
+  _ = my_plan.remove(id)
   Window.focus("plan-title")
 }
