@@ -11,7 +11,7 @@ h3 {
 
 .setting, .spare { color: var(--muted-foreground); font-size: 0.85rem }
 
-.plot {
+.trial-chart {
   --gutter: 2.3rem;
   height: 13rem;
   margin: 1.8rem 0 2rem var(--gutter);

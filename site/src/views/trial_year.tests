@@ -2,9 +2,11 @@ import ../charts/placement { Placed, place }
 import ../charts/whole_farm { trial_scale }
 import ../rules/calendar { week_after }
 import ../rules/catalog
+import ../rules/curve { Curve }
 import ../rules/forage { Forage }
 import ../rules/presets { example_farm }
 import ../rules/trial { Site, sites }
+import ./farm_chart { part_names }
 
 // The lines, in either year, whose name is missing, or is written across another line and not their
 // own.
@@ -14,7 +16,7 @@ fn misnamed_lines(site: Site, forage: Forage) -> List<Text> {
   var misnamed = List<Text>()
   for year in [sowing, settled] {
     lines = [year.before.demand, year.before.supply, year.after.supply]
-    placed = place(chart, part_names(year), lines)
+    placed = place(chart, part_names(lines_of(year)), lines)
     for i, text in ["Needs", "Now", "Reseeded"] {
       is_clear = placed.any(
         name => name.text == text
