@@ -76,8 +76,8 @@ pub view LineName(plot: Plot, line: Curve, week: Week, is_lower: Bool, children:
 }
 
 // Names that find their own places, clear of each other and of the lines if they can.
-pub view Names(plot: Plot, wishes: [Wish], lines: [Curve]) {
-  for name in place(plot, wishes, lines) {
+pub view Names(plot: Plot, wishes: [Wish], lines: [Curve], spacing: Size = 0) {
+  for name in place(plot, wishes, lines, spacing: spacing) {
     <Label plot={plot} week={name.week} amount={name.amount} class="centered {name.tone.name}">
       {name.text}
     </Label>

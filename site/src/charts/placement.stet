@@ -26,8 +26,9 @@ pub data Placed { key text: Text, tone: Tone, week: Week, amount: Grams }
 // The room that a name takes, in columns of the chart and in grams.
 data Room { left: Int, right: Int, bottom: Int, top: Int }
 
-// Earlier wishes choose first. One that has nothing to name, or no room, is left out.
-pub fn place(plot: Plot, wishes: [Wish], lines: [Curve]) -> List<Placed> {
+// Earlier wishes choose first. One that has nothing to name, or no room, is left out. Names
+// that are side by side have at least `spacing` weeks between them.
+pub fn place(plot: Plot, wishes: [Wish], lines: [Curve], spacing: Size = 0) -> List<Placed> {
   var placed = List<Placed>(), taken = List<Room>()
   for wish in wishes {
     free = wish.rooms(plot).filter(
@@ -48,7 +49,7 @@ pub fn place(plot: Plot, wishes: [Wish], lines: [Curve]) -> List<Placed> {
       amount: best.middle(),
     })
 
-    taken.push(best)
+    taken.push(Room { ..best, left: best.left - spacing, right: best.right + spacing })
   }
 
   placed

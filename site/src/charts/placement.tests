@@ -18,6 +18,11 @@ test "a name moves aside for an earlier one, unless they're at different heights
   expect spots(wishes, []).map(it => it.0) == [26, 21, 26]
 }
 
+test "names can be asked to keep further apart" {
+  wishes = [at_midsummer("Rape", 0), at_midsummer("Kale", 2)]
+  expect place(chart, wishes, [], spacing: 3).map(it => Int(it.week)) == [26, 18]
+}
+
 test "a name goes under its line if another line runs just above" {
   expect spots([at_midsummer("Rape", 50)], [level(50)]) == [(26, 55)]
   expect spots([at_midsummer("Rape", 50)], [level(50), level(57)]) == [(26, 45)]

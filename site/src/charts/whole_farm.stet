@@ -1,6 +1,7 @@
 // The scales of the charts that show the whole farm.
 import ../rules/budget { Budget }
 import ../rules/curve { by_week }
+import ../rules/outlook { Outlook }
 import ../rules/trial { Outcome }
 import ./scale { Scale }
 
@@ -21,4 +22,15 @@ pub fn trial_scale(sowing: Outcome, settled: Outcome) -> Scale {
 
   budgets = [sowing.before, sowing.after, settled.before, settled.after]
   Scale.fitting(budgets.map(it => it.demand) + budgets.map(it => it.supply))
+}
+
+pub fn plan_scale(years: [Outlook]) -> Scale {
+  claim every year in years { holds(result, year.before) and holds(result, year.after) }
+
+  Scale.fitting(years.flat_map(it => [
+    it.before.demand,
+    it.before.supply,
+    it.after.demand,
+    it.after.supply,
+  ]))
 }

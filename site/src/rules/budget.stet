@@ -1,6 +1,6 @@
 // What the paddocks grow, set against what the flock eats. Each week stands alone, so grass that's
 // spare in one week doesn't feed the next.
-import ./calendar { Stretch, Week, WeekCount, week_after, weeks_in_year }
+import ./calendar { Stretch, Week, runs, weeks_in_year }
 import ./curve { Curve, Grams, total }
 import ./farm { Farm, Paddock }
 
@@ -58,18 +58,6 @@ pub fn Budget.kg_spare_in(self, stretch: Stretch) -> Int {
 pub fn Budget.is_hungry(self, week: Week) -> Bool { @hay(week) > 0 }
 
 // Each unbroken run of weeks that need hay, in the order that they begin.
-pub fn Budget.gaps(self) -> List<Stretch> {
-  if calendar.whole_year.weeks().all(week => @is_hungry(week)) { return [calendar.whole_year] }
-
-  var gaps = List<Stretch>()
-  for first in 0..weeks_in_year {
-    if not @is_hungry(first) or @is_hungry(week_after(first, -1)) { continue }
-    var last: Week = first
-    while @is_hungry(week_after(last, 1)) { last = week_after(last, 1) }
-    gaps.push(Stretch.spanning(first, last))
-  }
-
-  gaps
-}
+pub fn Budget.gaps(self) -> List<Stretch> { runs(week => @is_hungry(week)) }
 
 pub fn Budget.gap_at(self, week: Week) -> Stretch? { @gaps().first_where(gap => gap.has(week)) }

@@ -78,3 +78,18 @@ pub fn Stretch.weeks(self) -> List<Week> {
 }
 
 pub fn Stretch.label(self) -> Text { "{start_date(@first)} to {end_date(@last())}" }
+
+// Each unbroken run of the weeks that are in, in the order that they begin.
+pub fn runs(is_in: fn(Week) -> Bool) -> List<Stretch> {
+  if whole_year.weeks().all(week => is_in(week)) { return [whole_year] }
+
+  var found = List<Stretch>()
+  for first in 0..weeks_in_year {
+    if not is_in(first) or is_in(week_after(first, -1)) { continue }
+    var last: Week = first
+    while is_in(week_after(last, 1)) { last = week_after(last, 1) }
+    found.push(Stretch.spanning(first, last))
+  }
+
+  found
+}

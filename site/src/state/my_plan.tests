@@ -3,7 +3,7 @@ import json
 import test_tabs { BrowserTab, css, open_blank_tab, open_tab }
 import ../rules/helpers { plan_of }
 import ../rules/presets { example_farm }
-import ../views/steps { add_to_plan, open_plan, sowings }
+import ../views/steps { add_to_plan, open_plan, plan_hay, sowings }
 
 with test_tabs
 
@@ -14,6 +14,36 @@ fn saved_plan(tab: BrowserTab) -> Plan? { json.try_decode<Plan>(try tab.stored(:
 fn remove_paddock(tab: BrowserTab, name: Str) {
   tab.click("Edit {name}")
   tab.click(css(".editor .remove"))
+}
+
+test "the plan follows a paddock that's changed, removed and restored" {
+  set_time_limit(120s)
+  tab = open_plan(plan_of([("Top Bank", :herbal_ley, 1)]))
+  tab.click("Edit Top Bank")
+  tab.type("Name", "High Bank")
+  tab.type("Hectares", "6")
+  tab.type("Ground", "Heavy and wet")
+  tab.click("Save")
+  expect tab.texts(css(".headline mark")) == ["73.5 days of hay"]
+  flagged: List<Text> = ["High Bank, Herbal ley Not for heavy, wet ground, 1, Apr 9"]
+  expect sowings(tab) == flagged and plan_hay(tab)[5] == "51.9"
+  remove_paddock(tab, "High Bank")
+  expect sowings(tab).is_empty() and plan_hay(tab).is_empty()
+  tab.click("Undo")
+  expect sowings(tab) == flagged and plan_hay(tab)[5] == "51.9"
+  tab.click("Back to the example")
+  tab.click("Erase my figures")
+  expect sowings(tab).is_empty()
+  tab.reload()
+  expect sowings(tab).is_empty()
+}
+
+test "the plan follows her flock" {
+  tab = open_plan(two_sowings)
+  tab.click("Edit the flock")
+  tab.type("Ewes", "1")
+  tab.click("Save")
+  expect plan_hay(tab) == ["0", "0", "0", "0", "0", "0"]
 }
 
 test "a paddock's sowing goes with it, and Undo restores both" {

@@ -7,7 +7,14 @@ import ../rules/curve { Curve, excess, greater, lesser }
 pub data Lines { demand: Curve, before: Curve, after: Curve, before_name: Text, after_name: Text }
 
 // Its children are the strips that mark some of its weeks.
-pub view FarmChart(title: Str, lines: Lines, plot: Plot, children: view(), ...div) {
+pub view FarmChart(
+  title: Str,
+  lines: Lines,
+  plot: Plot,
+  name_spacing: Size = 0,
+  children: view(),
+  ...div,
+) {
   (demand, before, after) = (lines.demand, lines.before, lines.after)
 
   <div class="plot" ...>
@@ -22,7 +29,12 @@ pub view FarmChart(title: Str, lines: Lines, plot: Plot, children: view(), ...di
     <Gridlines plot={plot}/>
     <Months plot={plot}/>
     children()
-    <Names plot={plot} wishes={part_names(lines)} lines={[demand, before, after]}/>
+    <Names
+      plot={plot}
+      wishes={part_names(lines)}
+      lines={[demand, before, after]}
+      spacing={name_spacing}
+    />
   </div>
 }
 

@@ -26,14 +26,19 @@ pub view SowingTable(schedule: [Planned]) {
   live rows = schedule.map(it => Row(it))
   live columns = [
     column("paddock", "Paddock", sortable: false),
-    column("forage", "Forage", sortable: false),
+    column("forage", "Forage", sortable: false, width: 260),
     column("year", "Year", sortable: false),
     column("sown", "Sown", sortable: false),
     actions_column("Remove", width: 110),
   ]
   live table = data_table.table(@rows, row => row.id, @columns, is_paged: false)
 
-  <data_table.Table table={@table} label="Your sowings" style.max-height="max(22rem, 70dvh)">
+  <data_table.Table
+    class="sowings"
+    table={@table}
+    label="Your sowings"
+    style.max-height="max(22rem, 70dvh)"
+  >
     view cell(row, field) {
       match field {
         "paddock" => <strong>{row.paddock}</strong>

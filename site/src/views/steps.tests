@@ -48,6 +48,11 @@ pub fn sowings(tab: BrowserTab) -> List<Text> {
   })
 }
 
+// The days of hay in years 1 to 5, and then in a settled year.
+pub fn plan_hay(tab: BrowserTab) -> List<Text> {
+  tab.texts(css(".plan-year .hay strong")).map(it => Text(it.cut(' ').0))
+}
+
 pub fn story(tab: BrowserTab) -> Text { tab.texts(css(".headline p")).join("|") }
 
 // Reads a shape back in kilograms, at one week's column. A line has one height, and a band has its

@@ -1,0 +1,31 @@
+figure { border-top: 1px solid var(--foreground) }
+
+h3 { display: flex; justify-content: space-between; gap: 1rem; padding-top: 0.5rem; font-size: 1.2rem }
+
+.plan-chart {
+  --gutter: 2.3rem;
+  height: 11rem;
+  margin: 1.8rem 0 2.7rem var(--gutter);
+  font-size: 0.72rem;
+}
+
+/* A wait can be anywhere in the year, so it's named below the months, clear of every line. */
+.plan-chart :global(.establishing) { bottom: -2.3rem }
+.wait-label { bottom: -2.2rem; margin-left: 0.25rem; color: var(--old-ink); font-style: italic }
+
+/* It stops short of the scale's unit, which is on the same line. */
+.chart-label.your-weeks {
+  --shift-x: -50%;
+  left: clamp(7rem, var(--across), 100% - 2rem);
+  color: var(--muted-foreground);
+  font-size: 1em;
+  font-weight: 400;
+}
+
+figcaption { margin: 0 }
+.hay { color: var(--foreground); font: 1.08rem/1.4 var(--font-heading) }
+
+dl { display: flex; justify-content: space-between; gap: 0.75rem; margin: 0.25rem 0 0 }
+dl > div { display: block }
+dt, .setting { color: var(--muted-foreground); font-size: 0.8rem; font-weight: 400 }
+dd { margin: 0; color: var(--foreground); font-size: 0.9rem; font-weight: 700; white-space: nowrap }

@@ -1,0 +1,85 @@
+// One year of the plan: the whole farm's chart, its hay, and the days gained and lost.
+import ../charts/frame { Label, Weeks }
+import ../charts/plot { Plot }
+import ../rules/budget { DayTenths }
+import ../rules/calendar { runs }
+import ../rules/outlook { Outlook }
+import ../state/browsing
+import ../words
+import ./change { Change }
+import ./farm_chart { FarmChart, Lines }
+
+// These charts are narrower than a trial's, and two of their lines are often one.
+const name_spacing = 4
+
+pub view PlanYear(outlook: Outlook, plot: Plot, ...figure) {
+  live ledger = outlook.ledger()
+  live title = if outlook.period is :year(year) { "Year {year}" } else { "A settled year" }
+
+  <figure class="plan-year" ...>
+    <h3>{@title} " " <Change days={@ledger.net()}/></h3>
+    <FarmChart
+      class="plan-chart"
+      title={@title}
+      lines={lines_of(outlook)}
+      plot={plot}
+      name_spacing={name_spacing}
+    >
+      <Waits outlook={outlook} plot={plot}/>
+      <Weeks plot={plot} stretch={browsing.stretch} kind="chosen"/>
+      <Label
+        plot={plot}
+        week={browsing.stretch.middle()}
+        amount={plot.scale.top}
+        class="your-weeks"
+      >
+        "Your weeks"
+      </Label>
+    </FarmChart>
+    <figcaption>
+      <p class="hay">
+        <strong>"{words.days(@ledger.hay_after)} of hay"</strong>
+        ", with {words.figure(outlook.after.hay_in(browsing.stretch))} in your weeks."
+      </p>
+      <dl>
+        <Days label="Gained" days={@ledger.gained} tone="gain"/>
+        <Days label="Lost establishing" days={@ledger.lost_establishing} tone="loss"/>
+        <Days label="Lost in other weeks" days={@ledger.lost_otherwise} tone="loss"/>
+      </dl>
+      if outlook.period is :settled {
+        <p class="setting">"Every sowing is settled here. It isn’t one of the five years."</p>
+      }
+    </figcaption>
+  </figure>
+}
+
+fn lines_of(outlook: Outlook) -> Lines {
+  Lines {
+    demand: outlook.before.demand,
+    before: outlook.before.supply,
+    after: outlook.after.supply,
+    before_name: "Now",
+    after_name: "Planned",
+  }
+}
+
+// The weeks when any sowing is establishing are hatched, and the widest strip is named.
+view Waits(outlook: Outlook, plot: Plot) {
+  waits = runs(week => outlook.is_establishing(week))
+
+  for wait in waits key wait.first { <Weeks plot={plot} stretch={wait} kind="establishing"/> }
+  if waits.flat_map(it => plot.spans(it)).max_by(it => it.width) is some(widest) {
+    <span class="wait-label" style.left="{widest.left}%">"Establishing"</span>
+  }
+}
+
+view Days(label: Str, days: DayTenths, tone: Literal) {
+  <div>
+    <dt>{label}</dt>
+    <dd>
+      <span class={if days > 0 { tone } else { "" }}>
+        {words.days(days)}
+      </span>
+    </dd>
+  </div>
+}
