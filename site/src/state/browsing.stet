@@ -5,6 +5,7 @@ import ../rules/forage { Forage }
 import ../rules/search { Candidate, Choice, Facets }
 import ../rules/trial
 import ./my_farm
+import ./my_plan
 
 pub var on_trial: Forage? = none
 pub var facets = Facets {}
@@ -21,7 +22,7 @@ live suggested_weeks = my_farm.feed.gap_at(Month.august.middle_week())
 
 pub live stretch = @brushing else @chosen_weeks else @suggested_weeks
 
-pub live sites = trial.sites(my_farm.figures)
+pub live sites = trial.sites(my_farm.figures, plan: my_plan.current)
 
 // It's the first paddock until she picks one, or if hers is removed.
 pub live site = @sites.first_where(it => it.paddock.id == @chosen_paddock) else @sites.first()

@@ -1,11 +1,29 @@
-// The page's answer to "which field, and with what?", out of every paddock and every result.
-import ../rules/advice { Prospect, best_bet, best_in_stretch, every_pairing }
+// The page's answer to "which field, and with what?", out of every unplanned paddock and every
+// result.
+import ../rules/advice { Prospect, best_bet, best_in_stretch, unplanned_pairings }
+import ../rules/budget { DayTenths }
 import ../state/browsing
+import ../state/planning
 import ../words
 
-pub view BestBet() {
+// `hay_left` is what her weeks need once the plan has settled. With no plan, that's all their hay.
+pub view Advice(hay_left: DayTenths) {
+  if hay_left == 0 {
+    if planning.has_plan {
+      <NoBet>"Your settled plan leaves no hay in these weeks, so there’s no best bet."</NoBet>
+    }
+  } else if browsing.sites.all(it => it.planned is not none) {
+    <NoBet>"Every paddock is planned, so there’s no best bet."</NoBet>
+  } else if not browsing.results.is_empty() {
+    <BestBet/>
+  }
+}
+
+view NoBet(children: view()) { <div class="best-bet"><p>children()</p></div> }
+
+view BestBet() {
   live pairings =
-    every_pairing(browsing.sites, browsing.results.map(it => it.forage), browsing.stretch)
+    unplanned_pairings(browsing.sites, browsing.results.map(it => it.forage), browsing.stretch)
   live best = best_bet(@pairings)
   live rival = best_in_stretch(@pairings)
 
@@ -13,7 +31,9 @@ pub view BestBet() {
     if @best is some(best) {
       <p>
         <strong>"Best bet: {best.forage.name} in {best.paddock.name}."</strong>
-        " It would save {words.days(best.in_stretch)} of that hay in a settled year."
+        " It would save {words.days(best.in_stretch)} of "
+        if planning.has_plan { "the hay that your plan leaves," } else { "that hay" }
+        " in a settled year."
         <small>
           "Counting every week, it’s {words.change(best.sowing_year)} of grazing in the sowing year, "
           "and {words.change(best.settled_year)} in a settled one. "
@@ -29,7 +49,12 @@ pub view BestBet() {
       <button class="primary" on.click={open(best)}>"Try it"</button>
     } else {
       <p>
-        "None of these would help in a paddock that suits it, without costing more days than it saves."
+        if planning.has_plan {
+          "With your plan, none of these would help in an unplanned paddock"
+        } else {
+          "None of these would help in a paddock"
+        }
+        " that suits it, without costing more days than it saves."
       </p>
     }
   </div>

@@ -35,5 +35,10 @@ pub view Method() {
       "It has to suit its paddock, repay its sowing, and gain at least three quarters as much in your "
       "weeks as any other that does. Of those, it saves the most days a year, sowing year included."
     </p>
+    <p>
+      <strong>"A plan’s years run from January. "</strong>
+      "A paddock grows its old sward until it’s sown, and then only the new forage, which is sown again "
+      "when its years are up. The headline and the year chart stay as you entered your farm."
+    </p>
   </footer>
 }

@@ -1,34 +1,41 @@
 // The forages that grow in the chosen weeks.
+import browser
 import ../charts/multiples { shared_scale }
 import ../charts/plot { Plot }
+import ../rules/budget { DayTenths }
 import ../rules/calendar { Stretch }
 import ../rules/trial { Site }
 import ../state/browsing
 import ../state/my_farm
+import ../state/planning
 import ../words
-import ./best_bet { BestBet }
+import ./best_bet { Advice }
 import ./facet_list { FacetList }
 import ./forage_card { ForageCard }
 import ./paddock_picker { PaddockPicker }
+import ./plan_note { PlanNote }
 
 pub view Results(site: Site) {
   live plot = Plot { scale: shared_scale(site, browsing.candidates) }
+  live hay_left = planning.settled.after.hay_in(browsing.stretch)
 
   <section class="catalog" aria-labelledby="results-title">
     <header>
       <h2 id="results-title" aria-live="polite">
         {title(browsing.results.size, browsing.stretch)}
       </h2>
-      <p class="shortfall">{shortfall(browsing.stretch)}</p>
+      <p class="shortfall">{shortfall(browsing.stretch, @hay_left)}</p>
+      if planning.has_plan {
+        <button class="link" on.click={Window.focus("plan-title")}>"Go to your plan"</button>
+      }
     </header>
     <div class="narrowing">
       <PaddockPicker label="Sown in" chosen={site.paddock}/>
       <FacetList/>
     </div>
     <div>
-      if my_farm.feed.hay_in(browsing.stretch) > 0 and not browsing.results.is_empty() {
-        <BestBet/>
-      }
+      <Advice hay_left={@hay_left}/>
+      <PlanNote site={site}/>
       <p class="guide">
         "Open one to try it. Figures are grazing days gained or lost, after taking away the old sward. The charts and “these weeks” are for a settled year, and the charts share one scale. "
         <em>"All forage numbers are illustrative."</em>
@@ -58,8 +65,14 @@ fn title(count: Int, stretch: Stretch) -> Text {
   }
 }
 
-fn shortfall(stretch: Stretch) -> Text {
+fn shortfall(stretch: Stretch, hay_left: DayTenths) -> Text {
   hay = my_farm.feed.hay_in(stretch)
-  if hay == 0 { return "You need no hay then, so there are no days to gain." }
-  "You’re {words.weight(my_farm.feed.kg_short_in(stretch))} short then, which is {words.days(hay)} of hay."
+  short = "You’re {words.weight(my_farm.feed.kg_short_in(stretch))} short then, which is {words.days(hay)} of hay."
+  if not planning.has_plan {
+    return if hay == 0 { "You need no hay then, so there are no days to gain." } else { short }
+  }
+
+  // A plan can leave hay in weeks that need none now.
+  left = if hay_left == 0 { "none" } else { words.days(hay_left) }
+  "{if hay == 0 { "Without your plan, you need no hay then." } else { short }} Your settled plan leaves {left}."
 }

@@ -8,7 +8,7 @@
 }
 
 h2 { font-size: clamp(1.5rem, 3.5vw, 2rem); line-height: 1.15; overflow-wrap: anywhere }
-.traits, .promise { color: var(--muted-foreground); font-size: 0.85rem }
+.traits, .rows-note, .promise { color: var(--muted-foreground); font-size: 0.85rem }
 h3 { margin-bottom: 0.25rem; padding-top: 0.5rem; border-top: 1px solid; font-size: 1.3rem }
 .promise { margin-top: 0.75rem }
 .note { margin-top: 0.25rem; font: italic 1.05rem/1.35 var(--font-heading) }

@@ -7,10 +7,12 @@ import ../rules/calendar { start_date, week_after }
 import ../rules/forage { Forage }
 import ../rules/trial { Site }
 import ../state/browsing
+import ../state/planning
 import ../words
 import ./add_to_plan { AddToPlan }
 import ./paddock_picker { PaddockPicker }
 import ./paddock_table { PaddockTable }
+import ./plan_note { PlanNote }
 import ./trial_year { TrialYear }
 
 pub view TrialDialog(forage: Forage, site: Site) {
@@ -32,8 +34,14 @@ pub view TrialDialog(forage: Forage, site: Site) {
       </p>
     }
     <AddToPlan forage={forage} paddock={site.paddock}/>
+    <PlanNote site={site}/>
     <BothYears forage={forage} site={site}/>
     <h3>"Which field is best for it?"</h3>
+    if planning.has_plan {
+      <p class="rows-note">
+        "Each row counts your plan for the other paddocks, and is against its own old sward."
+      </p>
+    }
     <PaddockTable forage={forage} chosen={site.paddock}/>
     <p class="promise">"This is only a trial. Your farm’s figures stay as you entered them."</p>
   </dialog.Dialog>
@@ -44,12 +52,25 @@ view BothYears(forage: Forage, site: Site) {
   live sowing = site.sowing_year(forage)
   live settled = site.settled_year(forage)
   live plot = Plot { scale: trial_scale(@sowing, @settled), first_week: forage.establishing.first }
+  live counts_plan = planning.schedule.any(it => it.paddock.id != site.paddock.id)
 
   <div class="years">
-    <TrialYear class="sowing" title="The sowing year" outcome={@sowing} plot={@plot}>
+    <TrialYear
+      class="sowing"
+      title="The sowing year"
+      outcome={@sowing}
+      plot={@plot}
+      counts_plan={@counts_plan}
+    >
       {sowing_plan(forage)}
     </TrialYear>
-    <TrialYear class="settled" title="A settled year" outcome={@settled} plot={@plot}>
+    <TrialYear
+      class="settled"
+      title="A settled year"
+      outcome={@settled}
+      plot={@plot}
+      counts_plan={@counts_plan}
+    >
       if forage.is_annual() {
         "It has to be sown again, so every year has the same wait."
       } else {

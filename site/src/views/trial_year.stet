@@ -8,13 +8,22 @@ import ../words
 import ./change { Change }
 import ./farm_chart { FarmChart, Lines }
 
-pub view TrialYear(title: Str, outcome: Outcome, plot: Plot, children: view(), ...figure) {
+// If it counts other paddocks' sowings, the farm that it starts from isn't the one that she has
+// now.
+pub view TrialYear(
+  title: Str,
+  outcome: Outcome,
+  plot: Plot,
+  counts_plan: Bool,
+  children: view(),
+  ...figure,
+) {
   live ledger = outcome.ledger()
 
   <figure ...>
     <h3>{title} " " <Change days={@ledger.net()}/></h3>
     <p class="setting">children()</p>
-    <FarmChart class="trial-chart" title={title} lines={lines_of(outcome)} plot={plot}>
+    <FarmChart class="trial-chart" title={title} lines={lines_of(outcome, counts_plan)} plot={plot}>
       if outcome.establishing is some(wait) {
         <Weeks plot={plot} stretch={wait} kind="establishing"/>
         <span class="wait-label">"Establishing"</span>
@@ -22,17 +31,17 @@ pub view TrialYear(title: Str, outcome: Outcome, plot: Plot, children: view(), .
     </FarmChart>
     <figcaption>
       <p class="caption"><Caption ledger={@ledger} has_wait={outcome.establishing is not none}/></p>
-      <p class="spare">{spare_sentence(outcome)}</p>
+      <p class="spare">{spare_sentence(outcome, counts_plan)}</p>
     </figcaption>
   </figure>
 }
 
-fn lines_of(outcome: Outcome) -> Lines {
+fn lines_of(outcome: Outcome, counts_plan: Bool) -> Lines {
   Lines {
     demand: outcome.before.demand,
     before: outcome.before.supply,
     after: outcome.after.supply,
-    before_name: "Now",
+    before_name: if counts_plan { "Before" } else { "Now" },
     after_name: "Reseeded",
   }
 }
@@ -63,8 +72,9 @@ fn hay_sentence(ledger: Ledger) -> Text {
 }
 
 // A spring sowing can cost few grazing days, and still take much of the hay crop.
-fn spare_sentence(outcome: Outcome) -> Text {
+fn spare_sentence(outcome: Outcome, counts_plan: Bool) -> Text {
   before = words.weight(outcome.before.kg_spare_in(whole_year))
   after = words.weight(outcome.after.kg_spare_in(whole_year))
-  "That leaves {after} to spare in the good weeks, against {before} now."
+  when = if counts_plan { "before" } else { "now" }
+  "That leaves {after} to spare in the good weeks, against {before} {when}."
 }
