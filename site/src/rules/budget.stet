@@ -1,7 +1,7 @@
 // What the paddocks grow, set against what the flock eats. Each week stands alone, so grass that's
 // spare in one week doesn't feed the next.
 import ./calendar { Stretch, Week, runs, weeks_in_year }
-import ./curve { Curve, Grams, total }
+import ./curve { Curve, Grams, by_week }
 import ./farm { Farm, Paddock }
 
 // Days of feed for the whole flock, in tenths. They're rounded once for each week, so every total
@@ -19,7 +19,17 @@ pub fn Budget.of_farm(farm: Farm) -> Budget {
 pub fn total_growth(paddocks: [Paddock]) -> Curve {
   claim every week in 0..weeks_in_year { result[week] == paddocks.sum(it => it.sward()[week]) }
 
-  total(paddocks.map(it => it.sward()))
+  var total = by_week(_ => 0)
+  for at, paddock in paddocks {
+    invariant every week in 0..weeks_in_year {
+      total[week] == paddocks[..at].sum(it => it.sward()[week])
+    }
+
+    sward = paddock.sward()
+    total = by_week(week => total[week] + sward[week])
+  }
+
+  total
 }
 
 pub fn Budget.shortfall(self, week: Week) -> Grams { max(@demand[week] - @supply[week], 0) }

@@ -1,5 +1,4 @@
 import ./calendar { whole_year }
-import ./curve { by_week }
 import ./helpers { level_farm }
 
 fn hungry_in(weeks: [Week]) -> Budget {

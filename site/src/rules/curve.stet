@@ -62,12 +62,6 @@ pub fn peak(curve: [Grams]) -> Grams {
   curve.max() else 0
 }
 
-pub fn total(curves: [Curve]) -> Curve {
-  claim every week in 0..weeks_in_year { result[week] == curves.sum(it => it[week]) }
-
-  by_week(week => curves.sum(it => it[week]))
-}
-
 pub fn lesser(a: Curve, b: Curve) -> Curve { by_week(week => min(a[week], b[week])) }
 
 pub fn greater(a: Curve, b: Curve) -> Curve { by_week(week => max(a[week], b[week])) }

@@ -27,7 +27,15 @@ pub fn Ledger.between(
     .sum(week => if is_establishing(week) { max(after.hay(week) - before.hay(week), 0) } else { 0 })
 
   var ledger = Ledger {}
-  for week in stretch.weeks() {
+  weeks = stretch.weeks()
+  for at, week in weeks {
+    invariant ledger.gained == weeks[..at].sum(it => max(before.hay(it) - after.hay(it), 0))
+    invariant ledger.lost_establishing == weeks[..at].sum(it => if is_establishing(it) {
+      max(after.hay(it) - before.hay(it), 0)
+    } else {
+      0
+    })
+
     (was, now) = (before.hay(week), after.hay(week))
     ledger.hay_before += was
     ledger.hay_after += now

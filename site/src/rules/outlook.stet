@@ -1,7 +1,7 @@
 // How the whole farm would go under her plan, in each of its years and once it has settled.
 import ./budget { Budget, DayTenths }
 import ./calendar { Week, weeks_in_year, whole_year }
-import ./curve { Curve, by_week, total }
+import ./curve { Curve, by_week }
 import ./farm { Farm, Paddock }
 import ./ledger { Ledger }
 import ./plan { Plan, Sowing, Year, years_in_plan }
@@ -41,8 +41,8 @@ spec fn is_in_sowing_year(sowing: Sowing, period: Period, week: Week) -> Bool {
   }
 }
 
-pub spec fn grown(paddock: Paddock, plan: Plan, period: Period, week: Week) -> Int {
-  if plan.sowings.get(paddock.id) is some(sowing) and is_sown(sowing, period, week) {
+spec fn grown(paddock: Paddock, planned: Sowing?, period: Period, week: Week) -> Int {
+  if planned is some(sowing) and is_sown(sowing, period, week) {
     forage = sowing.entry.forage()
     each_hectare = if is_in_sowing_year(sowing, period, week) {
       forage.sowing_year()[week]
@@ -56,12 +56,12 @@ pub spec fn grown(paddock: Paddock, plan: Plan, period: Period, week: Week) -> I
   }
 }
 
-// What one paddock grows.
-pub fn growth(paddock: Paddock, plan: Plan, period: Period) -> Curve {
-  claim every week in 0..weeks_in_year { result[week] == grown(paddock, plan, period, week) }
+// What one paddock grows: its old sward before it's sown, and only the new forage from then on.
+pub fn growth(paddock: Paddock, planned: Sowing?, period: Period) -> Curve {
+  claim every week in 0..weeks_in_year { result[week] == grown(paddock, planned, period, week) }
 
   old_sward = paddock.sward()
-  sowing = plan.sowing_in(paddock) else return old_sward
+  sowing = planned else return old_sward
   young = paddock.yield_at(sowing.entry.forage().sowing_year())
   mature = paddock.yield_at(sowing.entry.forage().settled_year())
   by_week(week => match stage(sowing, period, week) {
@@ -71,18 +71,43 @@ pub fn growth(paddock: Paddock, plan: Plan, period: Period) -> Curve {
   })
 }
 
+// Claims add this up, since the prover can't follow a sum of indexed curves as far.
+pub fn growth_in(paddock: Paddock, planned: Sowing?, period: Period, week: Week) -> Int {
+  growth(paddock, planned, period)[week]
+}
+
 pub fn planned_budget(farm: Farm, plan: Plan, period: Period) -> Budget {
   claim result.demand == farm.flock.demand()
 
-  // Each paddock counts once, as its old sward or as its new forage.
+  // Each paddock counts once.
   claim every week in 0..weeks_in_year {
-    result.supply[week] == farm.paddocks.sum(it => grown(it, plan, period, week))
+    result.supply[week] == farm.paddocks.sum(it => growth_in(it, plan.sowing_in(it), period, week))
   }
 
-  Budget {
-    demand: farm.flock.demand(),
-    supply: total(farm.paddocks.map(it => growth(it, plan, period))),
+  // With no plan, it's her farm as she entered it.
+  claim if every paddock in farm.paddocks { not plan.sowings.has(paddock.id) } {
+    every week in 0..weeks_in_year {
+      result.supply[week] == farm.paddocks.sum(it => it.sward()[week])
+    }
   }
+
+  var supply = by_week(_ => 0)
+  for at, paddock in farm.paddocks {
+    invariant every week in 0..weeks_in_year {
+      supply[week] == farm.paddocks[..at].sum(it => growth_in(it, plan.sowing_in(it), period, week))
+    }
+
+    invariant if every other in farm.paddocks { not plan.sowings.has(other.id) } {
+      every week in 0..weeks_in_year {
+        supply[week] == farm.paddocks[..at].sum(it => it.sward()[week])
+      }
+    }
+
+    own = growth(paddock, plan.sowing_in(paddock), period)
+    supply = by_week(week => supply[week] + own[week])
+  }
+
+  Budget { demand: farm.flock.demand(), supply }
 }
 
 // One year of the plan, set against her farm as she entered it.
@@ -124,6 +149,17 @@ fn is_waiting(sowing: Sowing, period: Period, week: Week) -> Bool {
 pub fn Outlook.is_establishing(self, week: Week) -> Bool { @establishing.has(week) }
 
 pub fn Outlook.ledger(self) -> Ledger {
+  claim result.hay_before == @before.hay_in(whole_year)
+    and result.hay_after == @after.hay_in(whole_year)
+  claim result.net() == result.hay_before - result.hay_after
+  claim result.gained
+    == whole_year.weeks().sum(week => max(@before.hay(week) - @after.hay(week), 0))
+  claim result.lost_establishing == whole_year.weeks().sum(week => if @is_establishing(week) {
+    max(@after.hay(week) - @before.hay(week), 0)
+  } else {
+    0
+  })
+
   Ledger.between(@before, @after, whole_year, week => @is_establishing(week))
 }
 
@@ -135,8 +171,4 @@ pub fn five_years(farm: Farm, plan: Plan) -> List<Outlook> {
 }
 
 // It's below zero if the years cost days.
-pub fn days_saved(years: [Outlook]) -> DayTenths {
-  claim result == years.sum(it => it.before.hay_in(whole_year) - it.after.hay_in(whole_year))
-
-  years.sum(it => it.ledger().net())
-}
+pub fn days_saved(years: [Outlook]) -> DayTenths { years.sum(it => it.ledger().net()) }

@@ -19,7 +19,7 @@ pub fn Plan.new() -> Plan { Plan { sowings: Map() } }
 
 pub fn Plan.sowing_in(self, paddock: Paddock) -> Sowing? { @sowings.get(paddock.id) }
 
-spec fn keeps_others(now: Plan, before: Plan, id: Str) -> Bool {
+pub spec fn keeps_others(now: Plan, before: Plan, id: Str) -> Bool {
   every other: Text {
     other == id or now.sowings.get(other) == before.sowings.get(other)
   }

@@ -2,12 +2,13 @@
 // that could be saved in their place.
 import ./budget { Budget }
 import ./calendar { Stretch, Week, weeks_in_year, whole_year }
+import ./catalog { Entry }
 import ./curve { Curve, by_week, excess }
 import ./farm { Farm, Paddock }
 import ./forage { Forage }
 import ./ledger { Ledger }
-import ./outlook { grown, growth, planned_budget }
-import ./plan { Plan, Sowing }
+import ./outlook { growth, growth_in, planned_budget }
+import ./plan { Plan, Sowing, keeps_others }
 
 // A paddock that might be reseeded. The farm's supply is split into this paddock's old sward, which
 // a reseeding destroys, and what the rest of the farm grows once its sowings have settled.
@@ -27,17 +28,30 @@ pub fn sites(farm: Farm, plan: Plan = Plan()) -> List<Site> {
   claim every site in result { is_site_on(site, farm, plan) }
 
   // With no plan, a forage is tried against her farm as she entered it.
-  claim if every paddock in farm.paddocks { not plan.sowings.has(paddock.id) } {
-    every site in result { site.budget == Budget.of_farm(farm) }
+  claim if every paddock in farm.paddocks { not plan.sowings.has(paddock.id) }
+      and Budget.of_farm(farm) returns as_entered {
+    every site in result { site.budget == as_entered }
   }
 
   settled = planned_budget(farm, plan, :settled)
+  prove if every paddock in farm.paddocks { not plan.sowings.has(paddock.id) }
+      and Budget.of_farm(farm) returns as_entered {
+    every week in 0..weeks_in_year { settled.supply[week] == as_entered.supply[week] }
+  }
+
+  prove if every paddock in farm.paddocks { not plan.sowings.has(paddock.id) }
+      and Budget.of_farm(farm) returns as_entered {
+    settled == as_entered
+  }
+
   farm.paddocks.map(paddock => {
-    (old_sward, own) = (paddock.sward(), growth(paddock, plan, :settled))
+    planned = plan.sowing_in(paddock)
+    (old_sward, own) = (paddock.sward(), growth(paddock, planned, :settled))
     elsewhere = by_week(week => settled.supply[week] - own[week])
     supply = by_week(week => old_sward[week] + elsewhere[week])
+    prove if planned is none { supply == settled.supply }
     budget = Budget { demand: settled.demand, supply }
-    Site { paddock, planned: plan.sowing_in(paddock), budget, old_sward, elsewhere }
+    Site { paddock, planned, budget, old_sward, elsewhere }
   })
 }
 
@@ -47,8 +61,8 @@ spec fn is_site_on(site: Site, farm: Farm, plan: Plan) -> Bool {
     and site.budget.demand == farm.flock.demand()
     and every week in 0..weeks_in_year {
       site.elsewhere[week]
-        == farm.paddocks.sum(it => grown(it, plan, :settled, week))
-          - grown(site.paddock, plan, :settled, week)
+        == planned_budget(farm, plan, :settled).supply[week]
+          - growth(site.paddock, site.planned, :settled)[week]
     }
 }
 
@@ -139,4 +153,62 @@ pub fn Outcome.ledger(self, stretch: Stretch = whole_year) -> Ledger {
   claim result.gained <= result.hay_before
 
   Ledger.between(@before, @after, stretch, week => @establishing is some(wait) and wait.has(week))
+}
+
+// A trial's settled gain in an unplanned paddock is exactly what adding it takes off the plan's
+// settled hay, in any weeks.
+pub proof fn adding_saves_what_it_gained(
+  farm: Farm,
+  plan: Plan,
+  at: Size,
+  entry: Entry,
+  added: Plan,
+  stretch: Stretch,
+) {
+  require at < farm.paddocks.size and not plan.sowings.has(farm.paddocks[at].id)
+  require every i, other in farm.paddocks { i == at or other.id != farm.paddocks[at].id }
+
+  // This is what `Plan.add` claims to do.
+  require keeps_others(added, plan, farm.paddocks[at].id)
+  require added.sowings.get(farm.paddocks[at].id)?.entry == entry
+
+  // Like the other claims, it's about calls that return.
+  require sites(farm, plan: plan) returns _
+  require sites(farm, plan: plan)[at].settled_year(entry.forage()) returns _
+  require planned_budget(farm, plan, :settled) returns _
+  require planned_budget(farm, added, :settled) returns _
+  require every it in farm.paddocks {
+    growth(it, plan.sowing_in(it), :settled) returns _
+      and growth(it, added.sowing_in(it), :settled) returns _
+  }
+
+  spec site = sites(farm, plan: plan)[at]
+  spec year = site.settled_year(entry.forage())
+  spec without = planned_budget(farm, plan, :settled)
+  spec with_it = planned_budget(farm, added, :settled)
+  claim year.before == without and year.after == with_it
+  claim if year.ledger(stretch: stretch) returns trial
+      and without.hay_in(stretch) returns hay_without
+      and with_it.hay_in(stretch) returns hay_with_it {
+    trial.net() == hay_without - hay_with_it
+  }
+
+  prove site.paddock == farm.paddocks[at] and is_site_on(site, farm, plan)
+  prove growth(site.paddock, site.planned, :settled) == site.old_sward
+  prove growth(site.paddock, added.sowing_in(site.paddock), :settled) == year.new_growth
+  prove every i, it in farm.paddocks {
+    i == at or identical(plan.sowing_in(it), added.sowing_in(it))
+  }
+
+  prove every week in 0..weeks_in_year { year.before.supply[week] == without.supply[week] }
+  prove every week in 0..weeks_in_year { year.after.supply[week] == with_it.supply[week] } by {
+    sum_differs_at(
+      farm.paddocks,
+      at,
+      it => growth_in(it, plan.sowing_in(it), :settled, week),
+      it => growth_in(it, added.sowing_in(it), :settled, week),
+    )
+  }
+
+  prove year.before == without and year.after == with_it
 }
