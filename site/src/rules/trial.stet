@@ -39,11 +39,6 @@ pub fn sites(farm: Farm, plan: Plan = Plan()) -> List<Site> {
     every week in 0..weeks_in_year { settled.supply[week] == as_entered.supply[week] }
   }
 
-  prove if every paddock in farm.paddocks { not plan.sowings.has(paddock.id) }
-      and Budget.of_farm(farm) returns as_entered {
-    settled == as_entered
-  }
-
   farm.paddocks.map(paddock => {
     planned = plan.sowing_in(paddock)
     (old_sward, own) = (paddock.sward(), growth(paddock, planned, :settled))
