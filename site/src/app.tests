@@ -1,7 +1,8 @@
 import test_tabs { css, open_tab }
+import ./rules/catalog { Entry }
 import ./rules/farm { Farm, Flock }
-import ./rules/helpers { level_farm, level_paddock, stocked_with }
-import ./views/steps { brush_weeks, heights_at, open_farm, story }
+import ./rules/helpers { level_farm, level_paddock, plan_of, stocked_with }
+import ./views/steps { brush_weeks, heights_at, open_farm, open_plan, plan_hay, story }
 
 with test_tabs
 
@@ -101,6 +102,35 @@ test "the page, a trial and a form all fit a phone" {
 test "nothing that she does at random breaks the page" {
   set_time_limit(120s)
   open_tab("/").run_random_steps(60)
+}
+
+test "nothing that she does at random breaks a page that has a plan" {
+  set_time_limit(120s)
+  open_plan(plan_of([("Top Bank", :herbal_ley, 1), ("Long Acre", :kale, 3)])).run_random_steps(60)
+}
+
+test "the smallest and the largest figures that the forms allow can be planned" {
+  set_time_limit(120s)
+  flock = each(
+    Flock { ewes: 1, monthly_intake: [0.0; 12] },
+    Flock { ewes: 100_000, monthly_intake: [10.0; 12] },
+  )
+  paddock = each(level_paddock("Yard", 0.1, 0.0), level_paddock("Range", 10_000.0, 200.0))
+  farm = Farm { flock, paddocks: [paddock] }
+  hay = plan_hay(open_plan(plan_of([(paddock.id, :fodder_beet, 5)]), farm: farm))
+  is_starving = flock.ewes > 1 and paddock.name == "Yard"
+  expect hay.size == 6 and hay[0] == if is_starving { "364" } else { "0" }
+}
+
+test "the last of sixty sowings can be reached and moved" {
+  set_time_limit(120s)
+  paddocks = List.filled_by(60, i => level_paddock("Strip {i}", 1.0, 20.0))
+  plan = plan_of(paddocks.map(it => (it.id, Entry.kale, 2)))
+  tab = open_plan(plan, farm: Farm { ..stocked_with(1000), paddocks })
+  tab.scroll_by(css(".sowings"), 0.0, 9000.0)
+  tab.type("Year for Strip 59", "Year 1")
+  tab.scroll_by(css(".sowings"), 0.0, -9000.0)
+  expect tab.texts(css(".sowings strong"))[..2] == ["Strip 59", "Strip 0"]
 }
 
 test "the poorest of sixty paddocks is the best bet" {

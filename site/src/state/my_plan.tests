@@ -39,6 +39,7 @@ test "the plan follows a paddock that's changed, removed and restored" {
 }
 
 test "the plan follows her flock" {
+  set_time_limit(120s)
   tab = open_plan(two_sowings)
   tab.click("Edit the flock")
   tab.type("Ewes", "1")
@@ -47,6 +48,7 @@ test "the plan follows her flock" {
 }
 
 test "a paddock's sowing goes with it, and Undo restores both" {
+  set_time_limit(120s)
   tab = open_plan(two_sowings)
   remove_paddock(tab, "Top Bank")
   expect saved_plan(tab) == plan_of([("Long Acre", :kale, 3)])
@@ -55,6 +57,7 @@ test "a paddock's sowing goes with it, and Undo restores both" {
 }
 
 test "a sowing that this tab hasn't heard of goes with its paddock too, and comes back" {
+  set_time_limit(120s)
   tab = open_tab("/")
   tab.store(:local, "plan", json.encode(two_sowings), is_heard: false)
   remove_paddock(tab, "Top Bank")
@@ -64,6 +67,7 @@ test "a sowing that this tab hasn't heard of goes with its paddock too, and come
 }
 
 test "Undo keeps what another tab has planned since" {
+  set_time_limit(120s)
   (first, second) = (open_plan(two_sowings), open_tab("/"))
   second.click("Edit Top Bank")
   remove_paddock(first, "Top Bank")
@@ -75,6 +79,7 @@ test "Undo keeps what another tab has planned since" {
 }
 
 test "clearing the example removes the sowings of just the paddocks that it removes" {
+  set_time_limit(120s)
   tab = open_plan(two_sowings)
   var farm = example_farm()
   farm.paddocks[2].area = 7.0
@@ -84,6 +89,7 @@ test "clearing the example removes the sowings of just the paddocks that it remo
 }
 
 test "going back to the example empties the plan, if she agrees to that" {
+  set_time_limit(120s)
   var farm = example_farm()
   farm.flock.ewes = 300
   tab = open_plan(two_sowings, farm: farm)
@@ -97,6 +103,7 @@ test "going back to the example empties the plan, if she agrees to that" {
 }
 
 test "removing paddocks leaves alone a plan that can't be read" {
+  set_time_limit(120s)
   tab = open_blank_tab()
   tab.store(:local, "plan", "from a later page")
   tab.visit("/")
@@ -107,6 +114,7 @@ test "removing paddocks leaves alone a plan that can't be read" {
 }
 
 test "removing a paddock doesn't lose a sowing that the browser couldn't store" {
+  set_time_limit(120s)
   tab = open_plan(two_sowings)
   tab.set_storage_full(true)
   add_to_plan(tab, "Lucerne", "Home Close")

@@ -1,11 +1,11 @@
 // The one control in a trial that saves anything.
-import browser
 import widgets/toasts
 import ../rules/catalog { Entry }
 import ../rules/farm { Paddock }
 import ../rules/forage { Forage }
 import ../state/browsing
 import ../state/my_plan
+import ./your_plan { go_to_plan }
 
 pub view AddToPlan(forage: Forage, paddock: Paddock) {
   live planned = my_plan.current.sowing_in(paddock)
@@ -36,6 +36,6 @@ action add(forage: Forage, paddock: Paddock) {
   my_plan.add(paddock.id, Entry.of_forage(forage))
   browsing.close_trial()
   if await toasts.show_with_button("Planned {forage.name} in {paddock.name}.", "See the plan") {
-    Window.focus("plan-title")
+    go_to_plan()
   }
 }

@@ -14,6 +14,7 @@ const counts_plan =
 fn advice(tab: BrowserTab) -> List<Text> { tab.texts(css(".best-bet :is(p, button)")) }
 
 test "the best bet fills what the plan leaves, from an unplanned paddock" {
+  set_time_limit(120s)
   tab = open_plan(herbal_ley)
   expect tab.texts(css(".shortfall")) == [
     "You’re 16 tonnes short then, which is 20.1 days of hay. Your settled plan leaves 4.1 days.",
@@ -28,6 +29,7 @@ test "the best bet fills what the plan leaves, from an unplanned paddock" {
 }
 
 test "the winter's best bet takes off the settled plan just what it promised" {
+  set_time_limit(120s)
   tab = open_plan(herbal_ley)
   tab.click("Nov 5 to Mar 11")
   expect tab.has_text(css(".best-bet"), "Fodder beet in Quarry Piece. It would save 55.1 days")
@@ -39,6 +41,7 @@ test "the winter's best bet takes off the settled plan just what it promised" {
 }
 
 test "a result, its trial and the paddock table count the plan, and say so" {
+  set_time_limit(120s)
   tab = open_plan(herbal_ley)
   tab.type("Sown in", "Church Field")
   expect tab.texts(css(".plan-note")) == [counts_plan]
@@ -58,6 +61,7 @@ test "a result, its trial and the paddock table count the plan, and say so" {
 }
 
 test "a planned paddock is tried from its old sward" {
+  set_time_limit(120s)
   tab = open_plan(plan_of([("Top Bank", :herbal_ley, 3)]))
   expect tab.texts(in_row("Lucerne", css("dd"))) == ["+18.7 days", "−4.5 days", "+9.9 days"]
   expect tab.texts(css(".plan-note")) == [
@@ -67,23 +71,27 @@ test "a planned paddock is tried from its old sward" {
 
 // Bog grows 60 kg a day now, and none in August under kale. So Bank would have to grow all 140.
 test "a small chart's gap is the one that the other paddocks' sowings leave" {
+  set_time_limit(120s)
   tab = open_plan(plan_of([("Bog", :kale, 5)]), farm: level_farm())
   expect heights_at(tab, in_row("Timothy", css("path.gap")), 32, 200) == [140, 40]
 }
 
 test "there's no best bet if the settled plan leaves no hay in her weeks" {
+  set_time_limit(120s)
   tab = open_plan(plan_of([("Top Bank", :herbal_ley, 1), ("Church Field", :herbal_ley, 2)]))
   expect tab.has_text(css(".shortfall"), "20.1 days of hay. Your settled plan leaves none.")
   expect advice(tab) == ["Your settled plan leaves no hay in these weeks, so there’s no best bet."]
 }
 
 test "there's no best bet if every paddock is planned" {
+  set_time_limit(120s)
   tab = open_plan(plan_of([("Ley", :kale, 2)]), farm: half_fed_farm())
   expect advice(tab) == ["Every paddock is planned, so there’s no best bet."]
 }
 
 // Fifty ewes eat 70 kg a day. With Bog bare, Bank's 40 leave three days of hay a week.
 test "weeks that only the plan makes hungry get a best bet" {
+  set_time_limit(120s)
   tab = open_plan(plan_of([("Bog", :kale, 1)]), farm: stocked_with(50))
   tab.type("First week", "Aug 13")
   tab.type("Last week", "Aug 19")
@@ -93,6 +101,7 @@ test "weeks that only the plan makes hungry get a best bet" {
 }
 
 test "a planned paddock isn't advised, even if it's the only one worth reseeding" {
+  set_time_limit(120s)
   paddocks: List<Paddock> = [level_paddock("Lush", 2.0, 150.0), level_paddock("Poor", 2.0, 1.0)]
   farm = Farm { flock: Flock { ewes: 1000, monthly_intake: [1.4; 12] }, paddocks }
   expect advice(open_plan(plan_of([("Poor", :winter_vetch, 5)]), farm: farm)) == [

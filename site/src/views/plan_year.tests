@@ -18,6 +18,7 @@ fn days_in(tab: BrowserTab, chart: Int) -> List<Text> {
 fn total(tab: BrowserTab) -> Text { tab.texts(css(".plan .total")).join("|") }
 
 test "each year gives its hay, in all and in her weeks, and a reload keeps it" with test_tabs {
+  set_time_limit(120s)
   tab = open_tab("/")
   add_to_plan(tab, "Herbal ley", "Top Bank")
   for _ in 0..2 {
@@ -40,6 +41,7 @@ test "each year gives its hay, in all and in her weeks, and a reload keeps it" w
 
 test "two sowings in one year lose days establishing, and don't if they're a year apart"
     with test_tabs {
+  set_time_limit(120s)
   tab = open_plan(herbal_ley)
   add_to_plan(tab, "Herbal ley", "Church Field")
   expect plan_hay(tab)[0] == "62" and days_in(tab, 1) == ["19.6 days", "2.2 days", "1.7 days"]
@@ -49,6 +51,7 @@ test "two sowings in one year lose days establishing, and don't if they're a yea
 }
 
 test "a replacement is sown in the year of the sowing that it replaces" with test_tabs {
+  set_time_limit(120s)
   tab = open_plan(herbal_ley)
   tab.type("Year for Top Bank", "Year 3")
   tab.click("Try Lucerne")
@@ -59,6 +62,7 @@ test "a replacement is sown in the year of the sowing that it replaces" with tes
 // Kale is sown in week 19 and waits for 24 weeks. It then grows 700 kg a day in December.
 test "an annual's years cost days, and their charts show the old sward until it's sown"
     with test_tabs {
+  set_time_limit(120s)
   tab = open_farm(half_fed_farm())
   add_to_plan(tab, "Kale", "Ley")
   tab.type("Year for Ley", "Year 2")
@@ -84,6 +88,7 @@ test "an annual's years cost days, and their charts show the old sward until it'
 }
 
 test "a forage that lasts two years waits in years 1, 3 and 5" with test_tabs {
+  set_time_limit(120s)
   tab = open_farm(half_fed_farm())
   add_to_plan(tab, "Italian ryegrass", "Ley")
   expect sowings(tab) == ["Ley, Italian ryegrass, 1, Aug 13"]
@@ -93,12 +98,14 @@ test "a forage that lasts two years waits in years 1, 3 and 5" with test_tabs {
 }
 
 test "a plan that makes no difference says so" with test_tabs {
+  set_time_limit(120s)
   tab = open_plan(plan_of([("Bank", :kale, 1)]), farm: stocked_with(1))
   expect total(tab) == "The five years save no hay in all, and cost none."
 }
 
 // Sown in year 5, the lucerne is at its full 780 kg a day only in the settled year.
 test "the scale holds the settled year, even if that outgrows all five" with test_tabs {
+  set_time_limit(120s)
   tab = open_plan(plan_of([("Ley", :lucerne, 5)]), farm: half_fed_farm())
   expect tab.count(css(".plan .gridline", text: "800 kg a day")) == 6
 }

@@ -1,5 +1,4 @@
 // The forages that grow in the chosen weeks.
-import browser
 import ../charts/multiples { shared_scale }
 import ../charts/plot { Plot }
 import ../rules/budget { DayTenths }
@@ -14,6 +13,7 @@ import ./facet_list { FacetList }
 import ./forage_card { ForageCard }
 import ./paddock_picker { PaddockPicker }
 import ./plan_note { PlanNote }
+import ./your_plan { go_to_plan }
 
 pub view Results(site: Site) {
   live plot = Plot { scale: shared_scale(site, browsing.candidates) }
@@ -26,7 +26,7 @@ pub view Results(site: Site) {
       </h2>
       <p class="shortfall">{shortfall(browsing.stretch, @hay_left)}</p>
       if planning.has_plan {
-        <button class="link" on.click={Window.focus("plan-title")}>"Go to your plan"</button>
+        <button class="link" on.click={go_to_plan()}>"Go to your plan"</button>
       }
     </header>
     <div class="narrowing">

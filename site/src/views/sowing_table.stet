@@ -37,7 +37,7 @@ pub view SowingTable(schedule: [Planned]) {
     class="sowings"
     table={@table}
     label="Your sowings"
-    style.max-height="max(22rem, 70dvh)"
+    style.max-height="max(48rem, 70dvh)"
   >
     view cell(row, field) {
       match field {

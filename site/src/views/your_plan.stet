@@ -1,8 +1,10 @@
 // Her sowings, and what they'd come to.
+import browser
 import ../charts/plot { Plot }
 import ../charts/whole_farm { plan_scale }
 import ../rules/budget { DayTenths }
 import ../rules/outlook { days_saved }
+import ../state/browsing
 import ../state/my_plan
 import ../state/planning
 import ../words
@@ -24,6 +26,13 @@ pub view YourPlan() {
       <p class="start">"To start one, open a forage and press “Add to plan”."</p>
     }
   </section>
+}
+
+// A toast can offer this while she has another trial open.
+pub fn go_to_plan() {
+  browsing.close_trial()
+  Window.focus("plan-title")
+  Window.scroll_to("plan-title")
 }
 
 view Years() {

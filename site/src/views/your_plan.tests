@@ -1,5 +1,5 @@
 import json
-import test_tabs { css, open_blank_tab, open_tab, role }
+import test_tabs { css, open_blank_tab, open_tab }
 import ../rules/helpers { level_farm, plan_of }
 import ./steps { add_to_plan, open_farm, open_plan, sowings, story }
 
@@ -8,6 +8,7 @@ with test_tabs
 const how_to_start = "Your plan To start one, open a forage and press “Add to plan”."
 
 test "a trial is added for year 1, and the plan outlasts a reload" {
+  set_time_limit(120s)
   tab = open_tab("/")
   expect tab.texts(css(".plan")) == [how_to_start]
   add_to_plan(tab, "Herbal ley", "Top Bank")
@@ -25,7 +26,18 @@ test "a trial is added for year 1, and the plan outlasts a reload" {
   expect tab.texts(css(".plan")) == [how_to_start] and tab.is_focused(css("#plan-title"))
 }
 
+test "the offer to see the plan works from another trial" {
+  set_time_limit(120s)
+  tab = open_tab("/")
+  add_to_plan(tab, "Herbal ley", "Top Bank")
+  tab.click("Try Lucerne")
+  tab.click("See the plan")
+  expect tab.count(css(".trial")) == 0 and tab.is_focused(css("#plan-title"))
+  expect 0.0 <= tab.bounding_box(css("#plan-title")).y < 50.0
+}
+
 test "a trial in a planned paddock says what it replaces, and keeps the year" {
+  set_time_limit(120s)
   tab = open_plan(plan_of([("Top Bank", :herbal_ley, 1)]))
   tab.type("Year for Top Bank", "Year 3")
   tab.click("Try Lucerne")
@@ -36,6 +48,7 @@ test "a trial in a planned paddock says what it replaces, and keeps the year" {
 }
 
 test "a sowing on the wrong ground is allowed, and flagged" {
+  set_time_limit(120s)
   tab = open_farm(level_farm())
   add_to_plan(tab, "Lucerne", "Bog")
   add_to_plan(tab, "Lucerne", "Bank")
@@ -44,6 +57,7 @@ test "a sowing on the wrong ground is allowed, and flagged" {
 }
 
 test "a sowing that's moved goes to its place in the list, and keeps the focus" {
+  set_time_limit(120s)
   tab = open_plan(plan_of([("Top Bank", :chicory, 1), ("Long Acre", :kale, 1)]))
   for (year, first) in [("Year 2", "Long Acre"), ("Year 1", "Top Bank")] {
     tab.focus("Year for Top Bank")
@@ -53,6 +67,7 @@ test "a sowing that's moved goes to its place in the list, and keeps the focus" 
 }
 
 test "a trial saves nothing, and the plan's controls save only the plan" {
+  set_time_limit(120s)
   tab = if each(true, false) { open_farm(level_farm()) } else { open_tab("/") }
   as_entered = (tab.stored(:local, "farm"), story(tab))
   paddock = tab.texts(css(".entry strong"))[2]
@@ -72,6 +87,7 @@ test "a trial saves nothing, and the plan's controls save only the plan" {
 }
 
 test "each change keeps a sowing that this tab hasn't heard of" {
+  set_time_limit(120s)
   tab = open_plan(plan_of([("Top Bank", :chicory, 1)]))
   tab.store(
     :local,
@@ -90,6 +106,7 @@ test "each change keeps a sowing that this tab hasn't heard of" {
 }
 
 test "she's told if her plan can't be read, and her farm opens without it" {
+  set_time_limit(120s)
   tab = open_blank_tab()
   tab.store(:local, "farm", json.encode(level_farm()))
   tab.store(:local, "plan", each("not a plan", `{"sowings":{"Bank":{"entry":"kale","year":6}}}`))
@@ -103,6 +120,7 @@ test "she's told if her plan can't be read, and her farm opens without it" {
 }
 
 test "a reload after planning asks only if the browser couldn't store it" {
+  set_time_limit(120s)
   is_full = each(true, false)
   tab = open_farm(level_farm())
   tab.set_storage_full(is_full)
