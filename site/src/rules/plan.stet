@@ -61,6 +61,10 @@ pub fn Plan.put_back(edit self, id: Str, sowing: Sowing) {
 
 pub fn Sowing.week(self) -> Week { @entry.forage().establishing.first }
 
+spec fn sown_at(sowing: Sowing) -> Int {
+  52 * sowing.year + sowing.entry.forage().establishing.first
+}
+
 pub data Planned { paddock: Paddock, sowing: Sowing }
 
 // The earliest comes first, and those of one day are in her paddocks' order.
@@ -73,10 +77,7 @@ pub fn Plan.schedule(self, paddocks: [Paddock]) -> List<Planned> {
     if @sowings.get(paddock.id) is some(sowing) { result.has(Planned { paddock, sowing }) }
   }
 
-  claim every i in 1..result.size {
-    (result[i - 1].sowing.year, result[i - 1].sowing.week())
-      <= (result[i].sowing.year, result[i].sowing.week())
-  }
+  claim every i in 1..result.size { sown_at(result[i - 1].sowing) <= sown_at(result[i].sowing) }
 
   paddocks
     .filter_map(paddock => Planned { paddock, sowing: try @sowing_in(paddock) })
