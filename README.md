@@ -74,6 +74,23 @@ It must always hold that:
   settled hay.
 - Planning never changes her farm's figures, and merely trying a forage saves nothing.
 
+## Pins
+
+- A pin is one forage in one paddock. There are three at most, oldest first, and one forage may be
+  pinned in several paddocks. With three, the other results' "Pin" is disabled, and each says why.
+- Pins sit between the best bet and the results. With none, nothing is drawn for them.
+- A pin is drawn like a result, over its own paddock's gap, and on the results' scale. Opening it tries
+  it in its paddock, which becomes "Sown in".
+- It stays whichever weeks, filters or paddock she picks, and follows her weeks, farm and plan.
+- It goes when its paddock does, even if another tab removed that, and Undo doesn't bring it back.
+  "Back to the example" keeps the pins in the example's own paddocks, even ones that she had changed.
+- Each tab has its own pins, and a reload clears them. The best bet ignores them.
+
+It must always hold that:
+
+- A pin's three figures are the ones that its forage would have as a result in its paddock.
+- Pinning saves nothing, and leaves her farm and plan as they are.
+
 ## Where the brief was silent
 
 - A day of grazing or hay is a day's feed for the whole flock, rounded to a tenth in each of 52 weeks.
@@ -89,8 +106,10 @@ It must always hold that:
 - A forage grows in a stretch if, in a settled year, it averages 10 kg of dry matter a hectare a day,
   or a hectare of it grows strictly more then than a hectare of at least one of her paddocks. "Sown
   in" doesn't affect that. A standing crop, such as kale, counts when it's grazed.
-- The small charts are the results, and their scale follows the chosen paddock. A trial's two charts
-  show the whole farm, and share a scale of their own.
+- The small charts are the results and the pins. Their scale follows the chosen paddock, and grows if
+  a pin needs more. A trial's two charts show the whole farm, and share a scale of their own.
+- "Grass to spare" is written between the year chart's two lines, and is left out where it wouldn't
+  fit, as on a phone with 300 ewes on the example.
 - A forage on the wrong ground is flagged, and is never the best bet, but its figures aren't reduced.
 - The best bet saves the most days a year, of the pairings that are worth sowing and gain at least
   three quarters of the most that any of those does in her weeks. Days a year are its whole life's,
