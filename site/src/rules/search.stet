@@ -11,6 +11,10 @@ pub const useful_growth = 10
 // A forage, with how its two kinds of year would go in one paddock.
 pub data Candidate { forage: Forage, sowing: Outcome, settled: Outcome }
 
+pub fn Candidate.new(site: Site, forage: Forage) -> Candidate {
+  Candidate { forage, sowing: site.sowing_year(forage), settled: site.settled_year(forage) }
+}
+
 pub fn candidates(site: Site, forages: [Forage]) -> List<Candidate> {
   claim result.map(it => it.forage) == forages
   claim every found in result {
@@ -18,11 +22,7 @@ pub fn candidates(site: Site, forages: [Forage]) -> List<Candidate> {
       and found.settled == site.settled_year(found.forage)
   }
 
-  forages.map(forage => Candidate {
-    forage,
-    sowing: site.sowing_year(forage),
-    settled: site.settled_year(forage),
-  })
+  forages.map(forage => Candidate(site, forage))
 }
 
 // A facet that's none lets anything through.

@@ -1,0 +1,68 @@
+import ./calendar { Stretch }
+import ./catalog
+import ./plan { Plan, Sowing }
+import ./presets { example_farm }
+import ./search { candidates }
+import ./trial { sites }
+
+const lucerne = Pin { paddock_id: "Top Bank", entry: :lucerne }
+const reed = Pin { paddock_id: "Water Meadow", entry: :reed_canary }
+const wet_lucerne = Pin { paddock_id: "Water Meadow", entry: :lucerne }
+const chicory = Pin { paddock_id: "Top Bank", entry: :chicory }
+
+fn pins_of(wanted: [Pin]) -> Pins {
+  var pins = Pins()
+  for pin in wanted { pins.add(pin) }
+  pins
+}
+
+test "a fourth pin is refused until one is removed, and then goes last" {
+  var pins = pins_of([lucerne, reed, wet_lucerne, chicory])
+  expect pins.is_full() and pins.oldest_first == [lucerne, reed, wet_lucerne]
+  pins.remove(lucerne)
+  expect not pins.is_full()
+  pins.add(chicory)
+  expect pins.oldest_first == [reed, wet_lucerne, chicory]
+}
+
+test "pinning something twice leaves it where it was" {
+  expect pins_of([lucerne, reed, lucerne]).oldest_first == [lucerne, reed]
+}
+
+test "a paddock that has gone takes all of its pins, and no others" {
+  var pins = pins_of([reed, lucerne, wet_lucerne]), farm = example_farm()
+  _ = farm.remove("Water Meadow")
+  expect pins.as_results(sites(farm)).map(it => it.pin) == [lucerne]
+  pins.keep_in(farm.paddocks)
+  expect pins.oldest_first == [lucerne]
+}
+
+test "each pin is worked out in its own paddock" {
+  shown = pins_of([lucerne, reed, wet_lucerne]).as_results(sites(example_farm()))
+  days = shown.map(
+    it => (
+      it.candidate.settled.ledger(stretch: Stretch.spanning(26, 35)).net(),
+      it.candidate.sowing.ledger().net(),
+      it.candidate.settled.ledger().net(),
+    )
+  )
+
+  expect days == [(187, -45, 99), (71, -173, 40), (138, -88, 91)]
+}
+
+test "under any plan, a pin is the result that its paddock would list" (
+  sowings: [Sowing?; 6],
+  entry: Entry,
+) {
+  farm = example_farm()
+  var plan = Plan()
+  for i, paddock in farm.paddocks {
+    if sowings[i] is some(sowing) { plan.sowings[paddock.id] = sowing }
+  }
+
+  all = sites(farm, plan: plan)
+  for site in all {
+    shown = pins_of([Pin { paddock_id: site.paddock.id, entry }]).as_results(all)
+    expect shown.map(it => it.candidate) == candidates(site, [entry.forage()])
+  }
+}
