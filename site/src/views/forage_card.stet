@@ -1,24 +1,37 @@
-// One result. Her gap is stacked on the old sward, so a curve has to clear that before it fills
-// any.
+// One result, or a pin. Her gap is stacked on the old sward, so a curve has to clear that before it
+// fills any.
 import icons { Icon }
 import ../charts/frame { Drawing, Gridlines, Months, Names, Weeks }
 import ../charts/placement { Wish }
 import ../charts/plot { Plot }
+import ../rules/catalog { Entry }
 import ../rules/curve { Curve, by_week, excess, greater, lesser }
+import ../rules/pins { Pin }
 import ../rules/search { Candidate }
 import ../rules/trial { Site }
 import ../state/browsing
 import ../words
 import ./change { Change }
+import ./pin_button { PinButton }
 
-// As in a newspaper, only the first of the small charts names its parts.
-pub view ForageCard(candidate: Candidate, site: Site, plot: Plot, is_first: Bool) {
+// As in a newspaper, only the first small chart of a list names its parts.
+pub view ForageCard(
+  title: Str,
+  candidate: Candidate,
+  site: Site,
+  plot: Plot,
+  is_first: Bool,
+  on.open,
+  on.unpin,
+  ...li,
+) {
   live forage = candidate.forage
+  live pin = Pin { paddock_id: site.paddock.id, entry: Entry.of_forage(@forage) }
 
-  <li class="result">
+  <li class="forage-card" ...>
     <h3>
-      <button class="plain" aria-label="Try {@forage.name}" on.click={browsing.open_trial(@forage)}>
-        {@forage.name} <Icon name={icons.arrow_up_right}/>
+      <button class="plain" aria-label="Try {title}" on.click={on.open()}>
+        {title} <Icon name={icons.arrow_up_right}/>
       </button>
     </h3>
     <p class="traits">{words.traits(@forage)}</p>
@@ -40,6 +53,7 @@ pub view ForageCard(candidate: Candidate, site: Site, plot: Plot, is_first: Bool
     if not @forage.suits(site.paddock) {
       <p class="unsuited">"Not for {site.paddock.drainage.ground} ground"</p>
     }
+    <PinButton pin={@pin} name={title} on.unpin={on.unpin()}/>
   </li>
 }
 

@@ -16,10 +16,11 @@ h2 { font-size: 1.65rem }
 .guide { margin-bottom: 0.8rem; color: var(--muted-foreground); font-size: 0.85rem }
 .guide em { color: var(--foreground) }
 
-ul {
+/* The pins are laid out as the results are. */
+.catalog :global(.cards) {
   display: grid;
   grid-template-columns: repeat(auto-fill, minmax(min(15.5rem, 100%), 1fr));
-  gap: 0.9rem 2rem;
+  gap: 0 2rem;
   margin: 0;
   padding: 0;
   list-style: none;

@@ -6,22 +6,24 @@ import ../rules/calendar { Stretch }
 import ../rules/trial { Site }
 import ../state/browsing
 import ../state/my_farm
+import ../state/pinning
 import ../state/planning
 import ../words
 import ./best_bet { Advice }
 import ./facet_list { FacetList }
 import ./forage_card { ForageCard }
 import ./paddock_picker { PaddockPicker }
+import ./pin_list { PinList }
 import ./plan_note { PlanNote }
 import ./your_plan { go_to_plan }
 
 pub view Results(site: Site) {
-  live plot = Plot { scale: shared_scale(site, browsing.candidates) }
+  live plot = Plot { scale: shared_scale(site, browsing.candidates, pinning.pinned) }
   live hay_left = planning.settled.after.hay_in(browsing.stretch)
 
   <section class="catalog" aria-labelledby="results-title">
     <header>
-      <h2 id="results-title" aria-live="polite">
+      <h2 id="results-title" tabindex="-1" aria-live="polite">
         {title(browsing.results.size, browsing.stretch)}
       </h2>
       <p class="shortfall">{shortfall(browsing.stretch, @hay_left)}</p>
@@ -35,6 +37,7 @@ pub view Results(site: Site) {
     </div>
     <div>
       <Advice hay_left={@hay_left}/>
+      <PinList plot={@plot}/>
       <PlanNote site={site}/>
       <p class="guide">
         "Open one to try it. Figures are grazing days gained or lost, after taking away the old sward. The charts and “these weeks” are for a settled year, and the charts share one scale. "
@@ -46,9 +49,17 @@ pub view Results(site: Site) {
           <button on.click={browsing.clear_facets()}>"Clear the filters"</button>
         </div>
       }
-      <ul>
+      <ul class="cards">
         for i, candidate in browsing.results key candidate.forage.name {
-          <ForageCard candidate={candidate} site={site} plot={@plot} is_first={i == 0}/>
+          <ForageCard
+            class="result"
+            title={candidate.forage.name}
+            candidate={candidate}
+            site={site}
+            plot={@plot}
+            is_first={i == 0}
+            on.open={browsing.open_trial(candidate.forage)}
+          />
         }
       </ul>
     </div>

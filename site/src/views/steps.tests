@@ -53,6 +53,26 @@ pub fn plan_hay(tab: BrowserTab) -> List<Text> {
   tab.texts(css(".plan-year .hay strong")).map(it => Text(it.cut(' ').0))
 }
 
+// In Jul 2 to Sep 9, pins lucerne in Top Bank and then reed canary grass in Water Meadow.
+pub fn pin_two(tab: BrowserTab) -> BrowserTab {
+  tab.click(css(".week-picker button", text: "Jul 2 to Sep 9"))
+  tab.click("Pin Lucerne")
+  tab.type("Sown in", "Water Meadow")
+  tab.click("Pin Reed canary grass")
+  tab
+}
+
+// The three figures of each card that the selector finds, as in "+18.7, −4.5, +9.9".
+pub fn figures(tab: BrowserTab, cards: Str) -> List<Text> {
+  tab.texts(css("{cards} dd")).map(it => Text(it.cut(' ').0)).chunks(3).map(it => it.join(", "))
+}
+
+// Each pin's title, and then its figures.
+pub fn pins(tab: BrowserTab) -> List<Text> {
+  (titles, days) = (tab.texts(css(".pin h3")), figures(tab, ".pin"))
+  List.filled_by(titles.size, i => "{titles[i]}: {days[i]}")
+}
+
 pub fn story(tab: BrowserTab) -> Text { tab.texts(css(".headline p")).join("|") }
 
 // Reads a shape back in kilograms, at one week's column. A line has one height, and a band has its

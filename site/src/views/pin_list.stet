@@ -1,0 +1,46 @@
+// The pinned results, side by side, each in its own paddock.
+import browser
+import ../charts/plot { Plot }
+import ../rules/pins { Pinned }
+import ../state/browsing
+import ../state/pinning
+import ../state/planning
+import ./forage_card { ForageCard }
+
+pub view PinList(plot: Plot) {
+  if not pinning.pinned.is_empty() {
+    <section class="pins" aria-labelledby="pins-title">
+      <header>
+        <h3 id="pins-title" tabindex="-1">"Pinned"</h3>
+        <p>
+          "Each is in its own paddock, against that paddock’s old sward."
+          if planning.has_plan { " Each counts your plan for the other paddocks." }
+        </p>
+      </header>
+      <ul class="cards">
+        for i, pinned in pinning.pinned {
+          <ForageCard
+            class="pin"
+            title="{pinned.candidate.forage.name} in {pinned.site.paddock.name}"
+            candidate={pinned.candidate}
+            site={pinned.site}
+            plot={plot}
+            is_first={i == 0}
+            on.open={open(pinned)}
+            on.unpin={keep_focus()}
+          />
+        }
+      </ul>
+    </section>
+  }
+}
+
+fn open(pinned: Pinned) {
+  browsing.choose_paddock(pinned.site.paddock.id)
+  browsing.open_trial(pinned.candidate.forage)
+}
+
+// The button that she pressed has gone with its pin.
+fn keep_focus() {
+  Window.focus(if pinning.pinned.is_empty() { "results-title" } else { "pins-title" })
+}
