@@ -3,18 +3,13 @@ import json
 import test_tabs { BrowserTab, css, open_blank_tab, open_tab }
 import ../rules/helpers { plan_of }
 import ../rules/presets { example_farm }
-import ../views/steps { add_to_plan, open_plan, plan_hay, sowings }
+import ../views/steps { add_to_plan, open_plan, plan_hay, remove_paddock, sowings }
 
 with test_tabs
 
 const two_sowings = plan_of([("Top Bank", :herbal_ley, 2), ("Long Acre", :kale, 3)])
 
 fn saved_plan(tab: BrowserTab) -> Plan? { json.try_decode<Plan>(try tab.stored(:local, "plan")) }
-
-fn remove_paddock(tab: BrowserTab, name: Str) {
-  tab.click("Edit {name}")
-  tab.click(css(".editor .remove"))
-}
 
 test "the plan follows a paddock that's changed, removed and restored" {
   set_time_limit(120s)

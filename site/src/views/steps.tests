@@ -35,6 +35,11 @@ pub fn open_plan(plan: Plan, farm: Farm? = none) -> BrowserTab {
   tab
 }
 
+pub fn remove_paddock(tab: BrowserTab, name: Str) {
+  tab.click("Edit {name}")
+  tab.click(css(".editor .remove"))
+}
+
 pub fn add_to_plan(tab: BrowserTab, forage: Str, paddock: Str) {
   tab.click("Try {forage}")
   tab.type("Try it in", paddock)
