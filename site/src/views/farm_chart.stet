@@ -4,6 +4,9 @@ import ../charts/placement { Wish }
 import ../charts/plot { Plot }
 import ../rules/curve { Curve, excess, greater, lesser }
 
+// On a phone these charts' letters are more than a week wide, and two of their lines are often one.
+pub const name_spacing = 4
+
 pub data Lines { demand: Curve, before: Curve, after: Curve, before_name: Text, after_name: Text }
 
 // Its children are the strips that mark some of its weeks.
@@ -11,7 +14,6 @@ pub view FarmChart(
   title: Str,
   lines: Lines,
   plot: Plot,
-  name_spacing: Size = 0,
   children: view(),
   ...div,
 ) {

@@ -9,22 +9,13 @@ import ../words
 import ./change { Change }
 import ./farm_chart { FarmChart, Lines }
 
-// These charts are narrower than a trial's, and two of their lines are often one.
-const name_spacing = 4
-
 pub view PlanYear(outlook: Outlook, plot: Plot, ...figure) {
   live ledger = outlook.ledger()
   live title = if outlook.period is :year(year) { "Year {year}" } else { "A settled year" }
 
   <figure class="plan-year" ...>
     <h3>{@title} " " <Change days={@ledger.net()}/></h3>
-    <FarmChart
-      class="plan-chart"
-      title={@title}
-      lines={lines_of(outlook)}
-      plot={plot}
-      name_spacing={name_spacing}
-    >
+    <FarmChart class="plan-chart" title={@title} lines={lines_of(outlook)} plot={plot}>
       <Waits outlook={outlook} plot={plot}/>
       <Weeks plot={plot} stretch={browsing.stretch} kind="chosen"/>
       <Label

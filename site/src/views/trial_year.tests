@@ -1,3 +1,4 @@
+import test_tabs { css, open_tab }
 import ../charts/placement { Placed, place }
 import ../charts/whole_farm { trial_scale }
 import ../rules/calendar { week_after }
@@ -6,7 +7,7 @@ import ../rules/curve { Curve }
 import ../rules/forage { Forage }
 import ../rules/presets { example_farm }
 import ../rules/trial { Site, sites }
-import ./farm_chart { part_names }
+import ./farm_chart { name_spacing, part_names }
 
 // The lines, in either year, whose name is missing, or is written across another line and not their
 // own.
@@ -16,7 +17,7 @@ fn misnamed_lines(site: Site, forage: Forage) -> List<Text> {
   var misnamed = List<Text>()
   for year in [sowing, settled] {
     lines = [year.before.demand, year.before.supply, year.after.supply]
-    placed = place(chart, part_names(lines_of(year, false)), lines)
+    placed = place(chart, part_names(lines_of(year, false)), lines, spacing: name_spacing)
     for i, text in ["Needs", "Now", "Reseeded"] {
       is_clear = placed.any(
         name => name.text == text
@@ -49,4 +50,19 @@ test "every trial on the example farm has each line's name by that line" {
   misnamed =
     sites(example_farm()).flat_map(site => catalog.forages.flat_map(it => misnamed_lines(site, it)))
   expect misnamed == []
+}
+
+test "on a phone, no two labels touch in either chart of lucerne in Top Bank" with test_tabs {
+  set_time_limit(120s)
+  tab = open_tab("/")
+  tab.resize(360, 740)
+  tab.click("Try Lucerne")
+  for year in [".sowing", ".settled"] {
+    expect tab.texts(css("{year} .chart-label"))
+      == ["Gained", "Lost", "Still hay", "Now", "Reseeded", "Needs"]
+    boxes = tab.bounding_boxes(
+      css("{year} :is(.chart-label, .wait-label, .gridline span, .months > span)")
+    )
+    for i, box in boxes { expect not boxes[..i].any(it => it.overlaps(box)) }
+  }
 }
