@@ -72,6 +72,8 @@ path.line {
   &.old_sward { color: var(--old-ink) }
   &.gap { color: var(--gap-ink) }
   &.aside { font: italic 1.25em var(--font-heading); -webkit-text-stroke: 0 }
+  &.aside > span { white-space: nowrap }
+  &.aside.tight { width: min-content; font-size: min(1.25em, 2cqi); line-height: 1 }
 
   small { display: block; color: var(--foreground); font-size: 0.9em; font-weight: 400 }
 }
@@ -123,9 +125,14 @@ path.line {
   }
 }
 
+/* An aside has to stay within the room that charts/notes.stet finds for it. */
+@container (width < 38rem) {
+  .chart-label.aside { width: min-content; font-size: min(1em, 4.2cqi); line-height: 1.1 }
+  .chart-label.aside.tight { display: none }
+}
+
 @container (width < 27rem) {
   .month-ending, .callout small { display: none }
   .chart-label { font-size: 0.95em }
-  .chart-label.aside { font-size: 1em }
-  .callout, .chart-label.aside { max-width: 5.2em }
+  .callout { max-width: 5.2em }
 }

@@ -61,18 +61,16 @@ pub view Label(plot: Plot, week: Week, amount: Grams, children: view(), ...span)
 // A line's name, which clears the line for a few weeks on each side. The lower of two lines is
 // named from below, if there's room.
 pub view LineName(plot: Plot, line: Curve, week: Week, is_lower: Bool, children: view(), ...Label) {
+  (amount, is_below) = name_spot(plot, line, week, is_lower)
+
+  <Label plot={plot} week={week} amount={amount} class.below={is_below} ...>children()</Label>
+}
+
+// The amount that a line's name rests on, and whether it hangs below that instead.
+pub fn name_spot(plot: Plot, line: Curve, week: Week, is_lower: Bool) -> (Grams, Bool) {
   nearby = List.filled_by(5, i => line[calendar.week_after(week, i - 2)]).sorted()
   is_below = is_lower and plot.down(nearby[0]) < 100.0 - label_height
-
-  <Label
-    plot={plot}
-    week={week}
-    amount={nearby[if is_below { 0 } else { 4 }]}
-    class.below={is_below}
-    ...
-  >
-    children()
-  </Label>
+  (nearby[if is_below { 0 } else { 4 }], is_below)
 }
 
 // Names that find their own places, clear of each other and of the lines if they can.

@@ -1,7 +1,8 @@
 // Decides where the year chart's words go, so that they keep clear of each other for any farm.
 import ../rules/budget { Budget }
 import ../rules/calendar { Stretch, Week, weeks_between, weeks_in_year, whole_year }
-import ../rules/curve { Grams }
+import ../rules/curve { Curve, Grams }
+import ./scale { Scale }
 
 // A label is about this many weeks wide on a phone, which is where room is tightest.
 const label_weeks = 12
@@ -34,6 +35,36 @@ fn deep_week(feed: Budget, gap: Stretch) -> Week {
 // The lines are named where they're farthest apart.
 pub fn naming_week(feed: Budget, placed: [Callout]) -> Week {
   middle_best(free_weeks(placed), week => feed.shortfall(week) + feed.surplus(week))
+}
+
+// The week and the amount are at the middle of a note that's written between two curves. One that's
+// tight has room only on a wide chart.
+pub data Aside { week: Week, amount: Grams, is_tight: Bool }
+
+// The room that it needs is set by charts.css. It's at most 13% of the chart high, and reaches four
+// weeks to each side. On a wide chart it can be wrapped to reach only two.
+pub fn aside(lower: Curve, upper: Curve, scale: Scale, near: Week) -> Aside? {
+  for (reach, is_tight) in [(4, false), (2, true)] {
+    (week, floor, roof) = tallest_room(lower, upper, near, reach)
+    if 100 * (roof - floor) >= 13 * scale.top {
+      return Aside { week, amount: (floor + roof) / 2, is_tight }
+    }
+  }
+
+  none
+}
+
+// It strays no more than three weeks, which keeps it clear of the callouts.
+fn tallest_room(lower: Curve, upper: Curve, near: Week, reach: Int) -> (Week, Grams, Grams) {
+  [0, -1, 1, -2, 2, -3, 3]
+      .map(step => label_center(near) + step)
+      .filter(week => reach <= week < weeks_in_year - reach)
+      .map(week => {
+        roof = upper[week - reach..=week + reach].min() else panic("it has a week")
+        (Week(week), curve.peak(lower[week - reach..=week + reach]), roof)
+      })
+      .max_by(((_, floor, roof)) => roof - floor)
+    else panic("a label's center is clear of the edges")
 }
 
 // The week with the highest score, or the middle one of several that tie.

@@ -30,3 +30,27 @@ test "a ripple along the floor of a gap doesn't move its callout" (ripples: [Rip
   for i, ripple in ripples { supply[20 + i] = u8(40 + ripple) }
   expect callouts(growing(supply)).map(it => it.week) == [24]
 }
+
+test "an aside moves to where there's room, and is tight or left out if there's less" {
+  scale = Scale { top: 100, step: 50 }
+  notes = [(4, 13), (4, 12), (2, 13), (1, 50)].map(((reach, height)) => {
+    upper = by_week(week => if (week - 22).abs() <= reach { 20 + height } else { 20 })
+    aside(by_week(_ => 20), upper, scale, 20).map(it => (Int(it.week), it.is_tight))
+  })
+
+  expect notes == [some((22, false)), none, some((22, true)), none]
+}
+
+test "an aside is between its curves for all of its width" (
+  lower: [u8; 52],
+  upper: [u8; 52],
+  lift: u8,
+  near: Week,
+) {
+  (lows, highs) = (by_week(it => Int(lower[it])), by_week(it => Int(upper[it]) + 2 * Int(lift)))
+  note = aside(lows, highs, Scale { top: 800, step: 200 }, near) else return
+  (reach, half_height) = (if note.is_tight { 2 } else { 4 }, 52)
+  for week in note.week - reach..=note.week + reach {
+    expect lows[week] + half_height <= note.amount <= highs[week] - half_height
+  }
+}

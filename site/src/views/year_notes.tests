@@ -1,0 +1,81 @@
+import test_tabs { BoundingBox, BrowserTab, css }
+import ../rules/farm { Ewes, Farm, Flock }
+import ../rules/helpers { level_paddock }
+import ../rules/presets { example_farm }
+import ./steps { heights_at, open_farm }
+
+with test_tabs
+
+fn example_with(ewes: Ewes) -> BrowserTab {
+  open_farm(Farm { ..example_farm(), flock: Flock { ..example_farm().flock, ewes } })
+}
+
+// Where the words of "Grass to spare" are, without their padding.
+fn words_box(tab: BrowserTab) -> BoundingBox {
+  box = tab.bounding_box(css(".aside"))
+  BoundingBox { ..box, y: box.y + 3.0, height: box.height - 6.0 }
+}
+
+// How far down the window one of the year chart's lines is, at each pixel from `left` to `right`.
+fn depths(tab: BrowserTab, line: Str, left: F64, right: F64) -> List<F64> {
+  chart = tab.bounding_box(css(".year-chart svg"))
+  heights =
+    List.filled_by(52, week => heights_at(tab, css(".year-chart path.{line}"), week, 10_000)[0])
+  var found = List<F64>(), x = left
+  while x <= right {
+    column = (x - chart.x) / chart.width * 52.0 - 0.5
+    week = column.floor().to_int() else panic("no number")
+    height = F64(heights[week]) + F64(heights[week + 1] - heights[week]) * (column - F64(week))
+    found.push(chart.y + chart.height * (1.0 - height / 10_000.0))
+    x += 1.0
+  }
+
+  found
+}
+
+fn expect_clear(tab: BrowserTab) {
+  box = words_box(tab)
+  expect depths(tab, "growth", box.x, box.x + box.width).all(it => it < box.y)
+  expect depths(tab, "demand", box.x, box.x + box.width).all(it => it > box.y + box.height)
+  expect not tab.bounding_boxes(css(".year-chart .chart-label:not(.aside)"))
+    .any(it => it.overlaps(box))
+}
+
+test "on a desktop, with 300 ewes, the spare grass is named between the lines" {
+  set_time_limit(120s)
+  tab = example_with(300)
+  for width in [1024, 1280, 1920] {
+    tab.resize(width, 800)
+    expect_clear(tab)
+  }
+}
+
+test "on a phone, with 300 ewes, there's no room to name the spare grass" {
+  set_time_limit(120s)
+  tab = example_with(300)
+  expect tab.is_visible("Grass to spare")
+  tab.resize(360, 740)
+  expect not tab.is_visible("Grass to spare")
+}
+
+test "where there's more spare grass, it's named between the lines on any screen" {
+  set_time_limit(120s)
+  tab = example_with(each(20, 220))
+  for width in [320, 360, 520, 700, 940, 1280] {
+    tab.resize(width, 800)
+    expect_clear(tab)
+  }
+}
+
+// The flock eats 10 kg a day and the paddock grows 60, except for a peak that sets the scale.
+test "the spare grass is named above a small flock's own name" {
+  set_time_limit(120s)
+  var paddock = level_paddock("Ley", 1.0, 60.0)
+  paddock.monthly_growth[5] = 180.0
+  tab = open_farm(Farm {
+    flock: Flock { ewes: 10, monthly_intake: [1.0; 12] },
+    paddocks: [paddock],
+  })
+
+  expect_clear(tab)
+}
