@@ -14,8 +14,11 @@ pub fn shared_scale(site: Site, all: [Candidate], pins: [Pinned]) -> Scale {
       and result.fits(pinned.candidate.settled.new_growth)
   }
 
-  in_results = all.map(it => it.settled.new_growth) + [site.old_sward, site.needed()]
-  in_pins =
-    pins.flat_map(it => [it.candidate.settled.new_growth, it.site.old_sward, it.site.needed()])
-  Scale.fitting(in_results + in_pins)
+  Scale.fitting(
+    all.map(it => it.settled.new_growth)
+      + [site.old_sward, site.needed()]
+      + pins.map(it => it.candidate.settled.new_growth)
+      + pins.map(it => it.site.old_sward)
+      + pins.map(it => it.site.needed())
+  )
 }

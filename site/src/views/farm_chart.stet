@@ -10,13 +10,7 @@ pub const name_spacing = 4
 pub data Lines { demand: Curve, before: Curve, after: Curve, before_name: Text, after_name: Text }
 
 // Its children are the strips that mark some of its weeks.
-pub view FarmChart(
-  title: Str,
-  lines: Lines,
-  plot: Plot,
-  children: view(),
-  ...div,
-) {
+pub view FarmChart(title: Str, lines: Lines, plot: Plot, children: view(), ...div) {
   (demand, before, after) = (lines.demand, lines.before, lines.after)
 
   <div class="plot" ...>
