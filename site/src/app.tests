@@ -2,7 +2,9 @@ import test_tabs { css, open_tab }
 import ./rules/catalog { Entry }
 import ./rules/farm { Farm, Flock }
 import ./rules/helpers { level_farm, level_paddock, plan_of, stocked_with }
-import ./views/steps { brush_weeks, heights_at, open_farm, open_plan, plan_hay, story }
+import ./views/steps {
+  brush_weeks, figures, heights_at, open_farm, open_plan, pin_two, pins, plan_hay, story,
+}
 
 with test_tabs
 
@@ -107,6 +109,28 @@ test "nothing that she does at random breaks the page" {
 test "nothing that she does at random breaks a page that has a plan" {
   set_time_limit(120s)
   open_plan(plan_of([("Top Bank", :herbal_ley, 1), ("Long Acre", :kale, 3)])).run_random_steps(60)
+}
+
+test "nothing that she does at random breaks a page that has pins" {
+  set_time_limit(120s)
+  pin_two(open_tab("/")).run_random_steps(60)
+}
+
+// Range alone feeds the flock twice over. Kale leaves it bare for most of the year.
+test "the smallest and the largest paddocks that the forms allow can be pinned together" {
+  set_time_limit(120s)
+  tab = open_farm(Farm {
+    flock: Flock { ewes: 100_000, monthly_intake: [10.0; 12] },
+    paddocks: [level_paddock("Yard", 0.1, 0.0), level_paddock("Range", 10_000.0, 200.0)],
+  })
+
+  tab.click("Pin Kale")
+  tab.type("Sown in", "Range")
+  tab.click("Pin Kale")
+  as_result = figures(tab, ".result:has([aria-label='Try Kale'])")[0]
+  tab.type("Sown in", "Yard")
+  expect pins(tab) == ["Kale in Yard: 0, 0, 0", "Kale in Range: {as_result}"]
+  expect as_result.starts_with("−")
 }
 
 test "the smallest and the largest figures that the forms allow can be planned" {

@@ -125,6 +125,16 @@ test "pins are above the results, level with each other, and as large" {
   expect first.width == listed.width and first.height == listed.height
 }
 
+test "pinning a result that's far down the list doesn't move it on the screen" {
+  set_time_limit(120s)
+  tab = open_tab("/")
+  tab.resize(each(360, 1280), 800)
+  tab.hover("Pin Timothy")
+  before = tab.bounding_box("Pin Timothy")
+  tab.click("Pin Timothy")
+  expect (tab.bounding_box("Unpin Timothy").y - before.y).abs() < 2.0
+}
+
 test "a press on a disabled Pin doesn't open the result behind it" {
   set_time_limit(120s)
   tab = pin_two(open_tab("/"))
