@@ -7,8 +7,9 @@ weeks when she runs short. **Every forage number is illustrative.** None was mea
 1. Under **Your farm**, replace the example's flock and paddocks. They're saved in your browser.
 2. Drag across the chart, click a shaded gap, or pick dates. A click or the dates can cross New Year.
 3. Narrow the results by drainage, lifespan and rest, or take the page's best bet.
-4. Open a result to see its sowing year beside a settled year, and to compare your paddocks.
-5. Press **Add to plan**. **Your plan**, below the results, charts five years of all your sowings, and
+4. **Pin** up to three results, from any paddocks, to see them side by side.
+5. Open a result to see its sowing year beside a settled year, and to compare your paddocks.
+6. Press **Add to plan**. **Your plan**, below the results, charts five years of all your sowings, and
    the results then help you choose the next.
 
 It's written in Stet, and has no server. Stet's pages are experimental, and this one has only been
@@ -33,10 +34,12 @@ only tested.
 | A trial's settled gain is what adding it saves. | In an unplanned paddock, a trial's settled year is the settled plan before and after it's added, so its gain in any weeks is the fall in the plan's hay. That takes it that no two paddocks share an id. | That the button adds the forage and the paddock that are on trial. |
 | Changing one sowing leaves the others alone. | A paddock has one sowing at most. Adding, moving, removing or restoring one changes no other. A new one is for year 1, and a replacement keeps its year. The list has just her paddocks' sowings, earliest first. | The order within a day, the flag for wrong ground, that two tabs keep each other's sowings, a plan that can't be read, and that a sowing goes and comes back with its paddock. |
 | The days add up. | A week's hay is its unfed share of seven days, to the nearest tenth. The days gained are the hay saved in the weeks that need less. The days lost establishing are the extra hay in the weeks of the wait, and no others. In a year of the plan, that's the wait of any sowing, and the days are against her farm as entered. Days gained less all days lost is the fall in hay. | The captions' words, the shading, the tonnes, and adding up the five years. |
-| All the small charts share one scale. | The scale holds the old sward, her gap stacked on it, and a settled year of every forage that it's made for. | That every chart uses it, that narrowing doesn't change it, and that it isn't needlessly tall. |
+| All the small charts share one scale. | The scale holds the old sward, her gap stacked on it, and a settled year of every forage that it's made for. It holds the same for each pin, in the pin's own paddock. | That every chart uses it, pins included, that narrowing doesn't change it, and that it isn't needlessly tall. |
 | No line runs off a chart of the whole farm. | The year chart's scale holds the growth and the flock's needs. A trial's holds both, before and after reseeding, in both years. So does the plan's, in each year that it's made for. | That the charts use those scales, and that the plan's six share one. |
 | A facet's count matches what choosing it returns. | The count is the number of results, for any weeks and any other choices. The results are just the forages that grow in her weeks and fit the chosen drainage, lifespan and rest. They go by their gain in her weeks, then in a settled year, and then in the sowing year. | That a choice sets its own facet alone and has the right label, and that a forage is compared with all her paddocks. |
-| Trying a forage, or planning one, leaves her figures alone. | Only the **Your farm** panel and its forms can call the code that saves her farm. Outside them, only **Add to plan** and the list of sowings can save anything, and only by adding, moving or removing a sowing. The compiler checks that, by two claims in site/src/app.stet and the limits in package.stet. | That those three changes write the plan and no other key, and that the panel and the plan's controls save only what she asks them to. What's saved, the headline and the growth line stay the same through a trial, whether a result or the best bet opened it. |
+| A pin has the figures that its result would. | Each pin whose paddock is there is worked out, in order, with that paddock's sowing year and settled year for its forage, just as a result is. | That pins and results are given the same farm, plan and weeks, the three figures that are drawn from those years, and that opening a pin tries it in its paddock. |
+| She has three pins at most, oldest first. | There are never more than three, or two alike. A new one goes last, and a fourth is refused. Unpinning removes just that pin, and dropping those whose paddocks have gone keeps the rest in order. | That they're dropped whenever a paddock goes, that Undo doesn't bring them back, that a reload clears them, and the buttons. |
+| Trying a forage, pinning it or planning it leaves her figures alone. | Only the **Your farm** panel and its forms can call the code that saves her farm. Outside them, only **Add to plan** and the list of sowings can save anything, and only by adding, moving or removing a sowing. The compiler checks that, by two claims in site/src/app.stet and the limits in package.stet. | That those three changes write the plan and no other key, and that the panel and the plan's controls save only what she asks them to. What's saved, the headline and the growth line stay the same through a trial, whether a result or the best bet opened it. What's saved stays the same as she pins, opens a pin and unpins. |
 | Changing a paddock leaves the rest of the farm alone. | Putting a paddock in the farm keeps the flock and the other paddocks, in order, and adds no second copy of one that's there. Removing one keeps the flock and the others, and Undo loses nothing that's in the farm. Clearing the example removes just the paddocks that are the same as one of the example's, and keeps the flock. | The forms, opening a farm that was saved with one decimal, that the right paddock goes and comes back, that two tabs keep each other's figures, and that each paddock has its own name. |
 | The best bet is worth sowing. | It suits its paddock's ground, gains days in her weeks, and gains over its life. There's one whenever any pairing does all three. It gains at least three quarters as much in her weeks as any such pairing, and no other that does saves more days a year, or as many and wins the tie. No such pairing gains more in her weeks than the one that may be named beside it. Each unplanned paddock, and no other, is paired with each forage that's given, and their figures are the hay saved. | That it's given all her paddocks and all the results, that the results' order doesn't change it, when the other is named, and what's said when there's no best bet. |
 
@@ -132,12 +135,14 @@ It must always hold that:
 ## The code
 
 In site/src, rules/ has the sums and the catalog, charts/ has scales, shapes and labels, state/ has
-the saved farm, the saved plan and what she's browsing, and views/ has the page.
+the saved farm, the saved plan, her pins and what she's browsing, and views/ has the page.
 
 It uses Stet's look, dialogs, toasts, icons and data table. It leaves these parts:
 
 - widgets/range_slider, whose range can't run over New Year as a winter does.
-- widgets/tabs, since a trial's two years are meant to be seen together, and so are the plan's six.
-- widgets/tooltips, since the charts are labeled directly.
+- widgets/tabs, since a trial's two years are meant to be seen together, and so are the plan's six
+  and the pins.
+- widgets/tooltips, since the charts are labeled directly, and the reason for a disabled "Pin" is
+  written beside it, where a phone shows it too.
 - widgets/menus, widgets/combobox and the data table's filters, which would hide the facets' counts
   behind a button.
