@@ -21,27 +21,34 @@ tried in Chromium.
 
 ## The rules that it keeps
 
-The proofs are about the sums, for calls that return. Apart from the months' own, they start from
-weekly curves. That the page passes them the right values, draws what they give and doesn't panic is
-only tested.
+The proofs cover the sums. Three things that they rest on are only tested:
+
+- That her monthly figures, her flock's size and her paddocks' areas become the right weekly growth
+  and needs. Those are compared with a second, simpler calculation.
+- That the page gives the sums the right farm, plan, weeks and forages, and shows what they come to.
+- That the page doesn't crash or hang.
+
+A *sowing year* is the 52 weeks from sowing, and a *settled year* is any after it. The *wait* runs from
+sowing to the first grazing. *Her weeks* are the ones that she has chosen, and a gain in them is always
+for a settled year.
 
 | Rule | Proved | Only tested |
 |-|-|-|
-| A month comes to what she entered. | Each month's days average its figure exactly, and none is outside the range of that figure and its neighbors'. | The slope of a month, and averaging the days into weeks. Both are compared with a plain model. |
-| The old sward is always subtracted. | In each week of both years, the farm grows its paddocks' total, less the old sward, plus the new sowing. With a plan, the other paddocks' sowings count as settled, and this paddock's own doesn't count. With none, a trial starts from her farm as entered. | Turning her monthly figures into weekly growth and demand, which is compared with a plain model. |
-| The sowing year is shown apart from a settled year. | While it establishes, the paddock grows nothing and saves no hay. It then grows its first year's share, which is never more than in a settled year. A settled perennial is at full yield, and an annual waits every year. | Showing both years. |
-| In the plan, each paddock counts exactly once. | In each week of each year, the farm grows the sum of its paddocks. Each grows its old sward before it's sown. From then on it grows only its forage: a sowing year from each time that it's sown, and settled years between. | That those are the right weeks is also compared with a plain model, for any plan on the example. |
-| A trial's settled gain is what adding it saves. | In an unplanned paddock, a trial's settled year is the settled plan before and after it's added, so its gain in any weeks is the fall in the plan's hay. That takes it that no two paddocks share an id. | That the button adds the forage and the paddock that are on trial. |
-| Changing one sowing leaves the others alone. | A paddock has one sowing at most. Adding, moving, removing or restoring one changes no other. A new one is for year 1, and a replacement keeps its year. The list has just her paddocks' sowings, earliest first. | The order within a day, the flag for wrong ground, that two tabs keep each other's sowings, a plan that can't be read, and that a sowing goes and comes back with its paddock. |
-| The days add up. | A week's hay is its unfed share of seven days, to the nearest tenth. The days gained are the hay saved in the weeks that need less. The days lost establishing are the extra hay in the weeks of the wait, and no others. In a year of the plan, that's the wait of any sowing, and the days are against her farm as entered. Days gained less all days lost is the fall in hay. | The captions' words, the shading, the tonnes, and adding up the five years. |
-| All the small charts share one scale. | The scale holds the old sward, her gap stacked on it, and a settled year of every forage that it's made for. It holds the same for each pin, in the pin's own paddock. | That every chart uses it, pins included, that narrowing doesn't change it, and that it isn't needlessly tall. |
-| No line runs off a chart of the whole farm. | The year chart's scale holds the growth and the flock's needs. A trial's holds both, before and after reseeding, in both years. So does the plan's, in each year that it's made for. | That the charts use those scales, and that the plan's six share one. |
-| A facet's count matches what choosing it returns. | The count is the number of results, for any weeks and any other choices. The results are just the forages that grow in her weeks and fit the chosen drainage, lifespan and rest. They go by their gain in her weeks, then in a settled year, and then in the sowing year. | That a choice sets its own facet alone and has the right label, and that a forage is compared with all her paddocks. |
-| A pin has the figures that its result would. | Each pin whose paddock is there is worked out, in order, with that paddock's sowing year and settled year for its forage, just as a result is. | That pins and results are given the same farm, plan and weeks, the three figures that are drawn from those years, and that opening a pin tries it in its paddock. |
-| She has three pins at most, oldest first. | There are never more than three, or two alike. A new one goes last, and a fourth is refused. Unpinning removes just that pin, and dropping those whose paddocks have gone keeps the rest in order. | That they're dropped whenever a paddock goes, that Undo doesn't bring them back, that a reload clears them, and the buttons. |
-| Trying a forage, pinning it or planning it leaves her figures alone. | Only the **Your farm** panel and its forms can call the code that saves her farm. Outside them, only **Add to plan** and the list of sowings can save anything, and only by adding, moving or removing a sowing. The compiler checks that, by two claims in site/src/app.stet and the limits in package.stet. | That those three changes write the plan and no other key, and that the panel and the plan's controls save only what she asks them to. What's saved, the headline and the growth line stay the same through a trial, whether a result or the best bet opened it. What's saved stays the same as she pins, opens a pin and unpins. |
-| Changing a paddock leaves the rest of the farm alone. | Putting a paddock in the farm keeps the flock and the other paddocks, in order, and adds no second copy of one that's there. Removing one keeps the flock and the others, and Undo loses nothing that's in the farm. Clearing the example removes just the paddocks that are the same as one of the example's, and keeps the flock. | The forms, opening a farm that was saved with one decimal, that the right paddock goes and comes back, that two tabs keep each other's figures, and that each paddock has its own name. |
-| The best bet is worth sowing. | It suits its paddock's ground, gains days in her weeks, and gains over its life. There's one whenever any pairing does all three. It gains at least three quarters as much in her weeks as any such pairing, and no other that does saves more days a year, or as many and wins the tie. No such pairing gains more in her weeks than the one that may be named beside it. Each unplanned paddock, and no other, is paired with each forage that's given, and their figures are the hay saved. | That it's given all her paddocks and all the results, that the results' order doesn't change it, when the other is named, and what's said when there's no best bet. |
+| A month comes to what she entered. | A month's days average its figure exactly. No day is above the highest, or below the lowest, of that figure and the two beside it. | How growth rises or falls within a month. |
+| The old sward is always subtracted. | In every week of a trial, the farm loses the paddock's old sward and gains the new sowing. A trial starts from her farm as entered, with any sowings that are planned for other paddocks settled. | |
+| The sowing year is shown apart from a settled year. | During the wait, the paddock grows nothing and saves no hay. For the rest of the sowing year it grows its first year's share, and never more than in a settled year. A settled perennial is at full yield, and an annual waits every year. | That both years are shown. |
+| In the plan, each paddock counts exactly once. | In every week, the farm grows the sum of its paddocks. Each grows its old sward until it's sown, and only its forage from then on. It has a sowing year each time that it's sown, and settled years between. | |
+| A trial's settled gain is what adding it saves. | If the paddock has no sowing yet, adding the trial cuts the settled plan's hay by exactly the trial's settled gain, in any weeks. | That the button adds the forage and the paddock that are on trial. The proof also assumes that no two paddocks are saved under one id. |
+| Changing one sowing leaves the others alone. | A paddock has one sowing at most. Adding, moving, removing or restoring one changes no other. A new one is for year 1, and a replacement keeps its year. The list has all her paddocks' sowings and no others, earliest first. | That none is listed twice, the order within a day, and the flag for wrong ground. That a sowing goes and comes back with its paddock, that two tabs keep each other's sowings, and what happens if the plan can't be read. |
+| The days add up. | A week's hay is the share of its seven days that the grass doesn't feed, to the nearest tenth. Days gained are the hay saved in the weeks that improve. Days lost establishing are the extra hay during the wait, which in the plan is any sowing's wait. Days gained, less all days lost, equal the fall in hay. The plan's days are against her farm as entered. | The captions' words, the shading, the tonnes, and the five years' total. |
+| All the small charts share one scale. | The scale is tall enough for the old sward, her gap on top of it, and each forage's settled year. That goes for each pin too, in its own paddock. | That every result and pin uses that scale, that filters don't change it, and that it isn't needlessly tall. |
+| No line runs off a chart of the whole farm. | The scales of the year chart, a trial and the plan are tall enough for the flock's needs and the farm's growth, before and after reseeding. | That the charts use those scales, and that the plan's six share one. |
+| A facet's count matches what choosing it returns. | The count is the number of results, for any weeks and any other choices. The results are exactly the forages that grow in her weeks and fit the chosen drainage, lifespan and rest. Those that gain most in her weeks come first. A tie goes to the better settled year, and then to the better sowing year. | That a choice has the right label and changes only its own facet. That a forage's growth is compared with all her paddocks'. |
+| A pin has the figures that its result would. | A pin's sowing year and settled year are worked out just as a result's are, for its own forage in its own paddock. | The three figures that are shown for those years. That "Pin" takes the forage and the paddock on its card, and that opening a pin tries it there. |
+| She has three pins at most, oldest first. | There are never more than three, or two alike. A new one goes last, and a fourth is refused. Unpinning one, or dropping those whose paddocks have gone, keeps the rest in order. | That they're dropped whenever a paddock goes, that Undo doesn't bring them back, that a reload clears them, and the buttons. |
+| Trying a forage, pinning it or planning it leaves her figures alone. | Only the **Your farm** panel and its forms can use the code that saves her farm. Elsewhere, only **Add to plan** and the list of sowings can save anything, and only by adding, moving or removing a sowing. The compiler checks this, by site/src/app.stet and package.stet. | That saving the plan doesn't overwrite her farm. That those controls save only when she asks, and only what she asks. That opening a trial or a pin saves nothing, and that a trial leaves the headline and the growth line alone. |
+| Changing a paddock leaves the rest of the farm alone. | Saving or removing a paddock keeps the flock, and the other paddocks in order. Saving one again doesn't make a second copy. Undo loses nothing that's in the farm. Clearing the example keeps the flock, and removes exactly the example's unchanged paddocks. | The forms, and that the right paddock goes and comes back. That two tabs keep each other's figures, that no two paddocks share a name, and that a farm saved by an earlier version opens. |
+| The best bet is worth sowing. | It's chosen from every pairing of a result with an unplanned paddock, and no others. A pairing is worth sowing if it suits the ground, saves hay in her weeks, and saves hay over its whole life. If any is, one is chosen. Of those that gain at least three quarters of the most in her weeks, it saves the most days a year, with ties settled as below. If another is named beside it, none that's worth sowing gains more in her weeks. | That the results' order doesn't change it, when the other is named, and what's said when there's no best bet. |
 
 Finding the gaps, the brush, the catalog's numbers, the placing of labels and asking about unsaved
 figures are only tested. The limits on her figures are checked at run time, as she enters them and as
@@ -66,8 +73,9 @@ a saved farm is read.
 - The plan is saved apart from her farm. If it can't be read, she's told, and her farm opens without
   it. If two tabs change the same sowing, the later save stands. A sowing whose paddock isn't in her
   farm is ignored.
-- A sowing goes when its paddock is removed or cleared. Undo brings it back, unless that paddock has
-  been given another since. "Back to the example" empties the plan.
+- A sowing goes when its paddock is removed. Undo brings it back, unless that paddock has been given
+  another since. "Clear the example" removes its paddocks' sowings too, without asking, and has no
+  Undo. "Back to the example" empties the plan.
 
 It must always hold that:
 
