@@ -64,3 +64,84 @@ Each of these looks deliberate, and could still hurt her.
    the page has no way to reach it.
 5. **Should those same buttons, and Cancel, ask before losing typed months?** One press of "Old
    pasture" replaced a typed August with no question.
+
+## 2027-01-08, a second review, at 8b365f6
+
+Four new bugs. The first can put a figure that she never entered into her saved farm. The code hasn't
+changed since the review above, so its bugs and questions stand.
+
+### What was tried
+
+All of it was in Chromium, on the site that `stet build` makes. Touch and display modes were emulated.
+The sums were read, and not modeled again.
+
+- **A second click on whatever the first uncovers.** Double clicks on the farm's entries, "Keep
+  editing" and "Erase my figures", in windows from 800 to 1,920 pixels wide. See bug 1. Double taps on
+  an entry, a result and a sowing's Remove each acted once.
+- **Touch.** Drags, taps, a long press and a scroll on the year chart all chose the right weeks, or
+  left them alone. All of 40 paddocks could be reached in a trial's table on a phone.
+- **The browser.** Back, with and without its page cache, showed what another tab had planned since.
+  With storage blocked, the page worked, said that it couldn't save, and asked before a reload.
+  Repeated Escapes, a click outside a form and the mouse wheel lost nothing. It runs from a subfolder.
+- **Earlier entries.** Five removals in a row each kept their Undo. The paddock table sorted properly.
+- **Labels.** Every trial in two paddocks, for four flocks, and 24 plans, at 360 and 1,280 pixels. The
+  only overlap found was that of forage oats, above, but see bug 2. Dark mode was fine.
+- **The catalog.** Each forage's first grazing against its own curve. Only fodder beet disagrees.
+
+### Bugs
+
+**1. A double click can change a month that she never touched, and Save keeps it.**
+
+- Input: on the example, with a mouse, open Top Bank and make it 5 hectares. Press Escape, double-click
+  the middle of "Keep editing", and press Save. It's the same at 1,280, 1,366 and 1,920 pixels wide.
+- Right: only the area changes, and the farm needs 76.4 days of hay. She asked to keep what she had
+  typed, and every answer on the page rests on those figures.
+- Seen: August's growth goes from 5 to 53 kg, and is saved. The headline says 67 days. The form shows
+  the new figure, but nothing points it out, and there's no Undo. In the flock's form, the same steps
+  take August from 3.6 to 3.0 kg, which is easy to miss.
+- Opening a form can do it too. In a window of 1,024 by 768, double-click the name "Home Close", rename
+  it, and save. November goes from 12 to about 74 kg, and 77.7 days become 71.9. This also happened to
+  some entries at 960 and 1,152 pixels wide, and to all seven at 800, but not at 1,280.
+- Less harmfully, at 1,280 by 720, a double click on "Erase my figures" also chooses Oct 15 to Oct 21.
+
+**2. A shaded area's name can be printed on an area that means the opposite.**
+
+- Input: on the example with 300 ewes, 1,280 pixels wide, choose "All year" and open Forage oats in
+  Top Bank.
+- Right: "Gained" is on or clearly beside the blue strip of days gained. The brief asks for direct
+  labels, and there's no legend to fall back on.
+- Seen: in both charts, "Gained" is in the middle of the large yellow area, which is the winter's hay
+  that she'd still feed. Only the color of its letters says otherwise. Forage rye and triticale do the
+  same, and "Lost" is often on the hay too, as in lucerne's settled year in Long Acre with 220 ewes.
+- The reverse happens in the plan. With 220 ewes, plan lucerne in Top Bank, chicory in Church Field and
+  kale in Long Acre. In the settled year, "Still hay" is against the winter's blue gain, and no yellow
+  can be seen.
+
+**3. In a high-contrast theme, the charts' labels are blots.**
+
+- Input: open the example with forced colors on, as Windows' contrast themes set them. Chromium's
+  developer tools can emulate `forced-colors: active`. Then open Lucerne.
+- Right: the labels can be read, as the text around them can. They're the only key to the lines, and
+  whoever uses that theme has poor sight already.
+- Seen: the letters run together into solid shapes, white on a dark theme and black on a light one.
+  That goes for both gaps' days of hay, "Grass grown" and "Flock’s needs", and a trial's six names. In
+  the light theme, the chosen paddock's name in the trial's table is also nearly black on dark blue.
+
+**4. Fodder beet is "first grazed" in a week when it gives nothing.**
+
+- Input: on the example, choose "All year", and open Fodder beet in Long Acre. Then choose Oct 22 to
+  Oct 28.
+- Right: it feeds something from its first grazing, as the other 35 forages do. README.md says that a
+  standing crop counts when it's grazed, and that the extra hay until then is lost establishing.
+- Seen: the trial says "first grazed Oct 22", but its curve is at zero that week, and it isn't listed
+  for that week. The week's 0.7 days are captioned as lost "in other weeks", apart from the 21.7 lost
+  establishing. The year's total isn't affected.
+
+### For the owner to decide
+
+1. **Should a notice cover a form's buttons on a phone?** At 360 by 700, remove a paddock and open
+   another. While the notice lasts, it lies over half of Remove, Cancel and Save, with Undo just where
+   Save's lower edge is. A tap in the middle of Save did nothing.
+2. **Should two Undos restore her paddocks' order?** Remove Top Bank and then Church Field, and undo
+   them in that order. Nothing is lost, but Church Field is now first, and so becomes "Sown in". No
+   control reorders paddocks.
