@@ -1,4 +1,4 @@
-import test_tabs { BrowserTab, css, open_tab }
+import test_tabs { BrowserTab, css, open_tab, wait }
 import ../rules/calendar { Month }
 import ../rules/presets { example_farm }
 
@@ -70,4 +70,30 @@ test "a click or a double click on a bar itself sets its month" {
   tab.point_at(bar(:july), 20.0, 1.0)
   tab.double_click(bar(:july))
   expect months(tab)[5..9] == ["24.0", "90.0", "90.0", "16.0"]
+}
+
+// A visit that uses every kind of control that opens, closes, moves or renames something.
+const tour: List<Text> = [
+  "Pin Lucerne", "Pin Chicory", "Unpin Chicory", "Try it", "Try it in Long Acre", "Add to plan",
+  "See the plan", "Remove the sowing in Long Acre", "Try Lucerne", "Close", "Edit the flock",
+  "Lambing in May", "Keep editing", "Save", "Edit Home Close", "Dry bank", "Discard",
+  "Edit Long Acre", "Remove", "Undo", "Add a paddock", "Cancel", "Clear the example",
+  "Back to the example", "Erase my figures",
+]
+
+test "whatever she presses, a double click does just what a single one does" {
+  set_time_limit(300s)
+  (width, height) = each((360, 640), (800, 600), (1280, 720))
+  (once, twice) = (open_tab("/", browser: "once"), open_tab("/", browser: "twice"))
+  for tab in [once, twice] { tab.resize(width, height) }
+  for control in tour {
+    if control is "Keep editing" | "Discard" {
+      for tab in [once, twice] { tab.press("escape") }
+    }
+
+    once.click(control)
+    twice.double_click(control)
+    wait(600ms)
+    expect (control, twice.screen()) == (control, once.screen())
+  }
 }
