@@ -138,6 +138,9 @@ It must always hold that:
   may not. Cancel doesn't ask, and nor does a button that fills in the months.
 - On any device, a finger's tap sets a month's bar, and its swipe scrolls the form. A pen counts as a
   finger. A mouse can drag a bar too.
+- The second click of a double click does nothing to whatever the first one opened, uncovered or
+  renamed, as "Pin" is to "Unpin". Two clicks on one thing both count. A mouse's double click is as
+  slow as her device allows, and a double tap is within half a second and 24 pixels.
 - Units are metric, and the catalog's seasons are northern.
 
 ## The code

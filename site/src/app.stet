@@ -4,6 +4,7 @@ import ./state/browsing
 import ./state/my_plan
 import ./views/add_to_plan { AddToPlan }
 import ./views/brush
+import ./views/double_click { DoubleClickGuard }
 import ./views/farm_panel { FarmPanel }
 import ./views/headline { Headline }
 import ./views/method { Method }
@@ -48,6 +49,7 @@ view Page() {
     </main>
     <Method/>
   </div>
+  <DoubleClickGuard/>
   <dialog.ConfirmDialog/>
   <toasts.ToastList/>
 }

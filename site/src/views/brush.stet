@@ -2,6 +2,7 @@
 import ../rules/calendar { Stretch, Week, weeks_in_year }
 import ../state/browsing
 import ../state/my_farm
+import ./double_click
 
 // A press that strays by fewer pixels than this is still a click.
 const click_slack = 5.0
@@ -28,6 +29,7 @@ fn begin(event: PointerEvent) {
 
 fn follow(event: PointerEvent) {
   press = press_of(event) else return
+  if double_click.is_stray { return cancel() }
   if press.is_drag or (event.x - press.x).abs() >= click_slack {
     @held = Press { ..press, is_drag: true }
     browsing.preview_weeks(press.swept_to(event))
@@ -37,6 +39,7 @@ fn follow(event: PointerEvent) {
 // A click in a gap chooses all of that gap.
 fn finish(event: PointerEvent) {
   press = press_of(event) else return
+  if double_click.is_stray { return cancel() }
   clicked_gap = if press.is_drag { none } else { my_farm.feed.gap_at(press.week) }
   browsing.choose_weeks(clicked_gap else press.swept_to(event))
   @held = none

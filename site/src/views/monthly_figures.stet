@@ -1,6 +1,7 @@
 // Twelve figures for a form, each with a slider to sketch it by and a field to type it in.
 import ../rules/calendar { Month }
 import ../rules/farm { Tenths }
+import ./double_click
 
 // The height of a slider's thumb, as in the style sheet.
 const thumb_pixels = 6.0
@@ -38,16 +39,14 @@ view Bar(month: Month, edit figure: Tenths?, most: Tenths, step: Tenths) {
   var is_dragging = false
 
   fn follow(event: PointerEvent) {
-    if @is_dragging { @figure = figure_under(event, most, step) }
+    if @is_dragging and not double_click.is_stray { @figure = figure_under(event, most, step) }
   }
 
   <label
     class="bar"
     role="presentation"
-    on.pointerdown={
-      @is_dragging = event.button == 0 and not event.touch and not event.pen
-      follow(event)
-    }
+    on.pointerdown={@is_dragging = event.button == 0 and not event.touch and not event.pen}
+    on.mousedown={follow(event)}
     on.pointermove={follow(event)}
     on.pointerup={@is_dragging = false}
     on.pointercancel={@is_dragging = false}
