@@ -132,6 +132,8 @@ It must always hold that:
   there are any.
 - Hectares go from 0.1 to 10,000, with up to two decimals.
 - If Undo brings back a paddock whose name she has reused, it gets a number, as in "Top Bank 2".
+- A notice and its buttons stay in the window, from 360 pixels wide. A long name is broken over lines,
+  and is cut short only if the notices would be too tall. If even their buttons don't fit, they scroll.
 - A form saves only the figures that she changed in it. If two tabs change the same one, the later
   save stands.
 - Escape, a reload and closing the tab ask before unsaved figures are lost, though a phone's browser

@@ -76,3 +76,11 @@ dialog.editor {
   .remove { margin-right: auto }
   .presets { --gap: 0.4rem; margin-bottom: 0.5rem; color: var(--muted-foreground) }
 }
+
+/* A notice's buttons have to stay in the window. So its words break anywhere, and are cut short if
+   the notices would be too tall. If there's no room even for their buttons, the list scrolls. */
+.toasts { flex-direction: column; max-width: calc(100% - 2rem) }
+.toasts:popover-open { display: flex }
+.toasts:has(> :nth-child(5)) { overflow-y: auto }
+.toast { min-height: 2.6rem }
+.toast > span { align-self: stretch; align-content: center; overflow: hidden; overflow-wrap: anywhere }
