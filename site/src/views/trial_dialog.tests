@@ -142,3 +142,16 @@ fn farm_as_shown(tab: BrowserTab) -> (Text?, Text, Text?) {
 fn kg(tab: BrowserTab, shape: Str, column: Int) -> List<Int> {
   heights_at(tab, css(shape), column, 250)
 }
+
+test "fodder beet loses all its days establishing, until it's first grazed on Oct 29" {
+  set_time_limit(120s)
+  tab = open_tab("/")
+  tab.click("All year")
+  tab.type("Sown in", "Long Acre")
+  tab.click("Try Fodder beet")
+  expect tab.texts(css(".sowing .setting")) == ["Sown Apr 9 and first grazed Oct 29."]
+  caption = "It gains 57.6 days of grazing, and loses 22.4 days while it establishes. Hay falls from 77.7 to 42.5 days."
+  expect tab.texts(css(".years .caption")) == [caption, caption]
+  tab.click("Add to plan")
+  expect tab.texts(css(".plan-year.apart dd")) == ["57.6 days", "22.4 days", "0 days"]
+}
