@@ -9,6 +9,9 @@ import ./forage { Family, Forage, Percent, Years }
 
 pub const forages: List<Forage> = Entry.all.map(entry => entry.build())
 
+// Every forage feeds something in the week that it's first grazed.
+claim every forage in forages { forage.sowing_year()[forage.first_grazing()] > 0 }
+
 pub fn Entry.forage(self) -> read Forage { forages[Int(self)] }
 
 pub fn Entry.of_forage(forage: Forage) -> Entry {

@@ -1,5 +1,5 @@
 // Something to sow, and what a hectare of it gives in its sowing year and in a settled one.
-import ./calendar { Stretch, weeks_in_year }
+import ./calendar { Stretch, Week, week_after, weeks_in_year }
 import ./curve { Curve, by_week }
 import ./farm { Drainage, Paddock }
 
@@ -40,6 +40,8 @@ pub data Forage {
 }
 
 pub fn Forage.is_annual(self) -> Bool { @years == 1 }
+
+pub fn Forage.first_grazing(self) -> Week { week_after(@establishing.last(), 1) }
 
 pub fn Forage.suits(self, paddock: Paddock) -> Bool { @soils.has(paddock.drainage) }
 

@@ -3,7 +3,7 @@ import icons { Icon }
 import widgets/dialog
 import ../charts/plot { Plot }
 import ../charts/whole_farm { trial_scale }
-import ../rules/calendar { start_date, week_after }
+import ../rules/calendar { start_date }
 import ../rules/forage { Forage }
 import ../rules/trial { Site }
 import ../state/browsing
@@ -81,8 +81,8 @@ view BothYears(forage: Forage, site: Site) {
 }
 
 fn sowing_plan(forage: Forage) -> Text {
-  wait = forage.establishing
-  dates = "Sown {start_date(wait.first)} and first grazed {start_date(week_after(wait.last(), 1))}"
+  (sown, grazed) = (forage.establishing.first, forage.first_grazing())
+  dates = "Sown {start_date(sown)} and first grazed {start_date(grazed)}"
   if forage.first_year_percent == 100 {
     "{dates}."
   } else {
