@@ -37,6 +37,7 @@ for a settled year.
 | A month comes to what she entered. | A month's days average its figure exactly. No day is above the highest, or below the lowest, of that figure and the two beside it. | How growth rises or falls within a month. |
 | The old sward is always subtracted. | In every week of a trial, the farm loses the paddock's old sward and gains the new sowing. A trial starts from her farm as entered, with any sowings that are planned for other paddocks settled. | |
 | The sowing year is shown apart from a settled year. | During the wait, the paddock grows nothing and saves no hay. For the rest of the sowing year it grows its first year's share, and never more than in a settled year. A settled perennial is at full yield, and an annual waits every year. | That both years are shown. |
+| Every forage feeds something in the week that it's first grazed. | A hectare of each forage in the catalog gives more than nothing in that week of its sowing year. | That a trial prints that week's date. |
 | In the plan, each paddock counts exactly once. | In every week, the farm grows the sum of its paddocks. Each grows its old sward until it's sown, and only its forage from then on. It has a sowing year each time that it's sown, and settled years between. | |
 | A trial's settled gain is what adding it saves. | If the paddock has no sowing yet, adding the trial cuts the settled plan's hay by exactly the trial's settled gain, in any weeks. | That the button adds the forage and the paddock that are on trial. The proof also assumes that no two paddocks are saved under one id. |
 | Changing one sowing leaves the others alone. | A paddock has one sowing at most. Adding, moving, removing or restoring one changes no other. A new one is for year 1, and a replacement keeps its year. The list has all her paddocks' sowings and no others, earliest first. | That none is listed twice, the order within a day, and the flag for wrong ground. That a sowing goes and comes back with its paddock, that two tabs keep each other's sowings, and what happens if the plan can't be read. |
@@ -50,7 +51,7 @@ for a settled year.
 | Changing a paddock leaves the rest of the farm alone. | Saving or removing a paddock keeps the flock, and the other paddocks in order. Saving one again doesn't make a second copy. Undo loses nothing that's in the farm. Clearing the example keeps the flock, and removes exactly the example's unchanged paddocks. | The forms, and that the right paddock goes and comes back. That two tabs keep each other's figures, that no two paddocks share a name, and that a farm saved by an earlier version opens. |
 | The best bet is worth sowing. | It's chosen from every pairing of a result with an unplanned paddock, and no others. A pairing is worth sowing if it suits the ground, saves hay in her weeks, and saves hay over its whole life. If any is, one is chosen. Of those that gain at least three quarters of the most in her weeks, it saves the most days a year, with ties settled as below. If another is named beside it, none that's worth sowing gains more in her weeks. | That the results' order doesn't change it, when the other is named, and what's said when there's no best bet. |
 
-Finding the gaps, the brush, the catalog's numbers, the placing of labels and asking about unsaved
+Finding the gaps, the brush, the catalog's other numbers, the placing of labels and asking about unsaved
 figures are only tested. The limits on her figures are checked at run time, as she enters them and as
 a saved farm is read.
 

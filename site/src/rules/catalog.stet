@@ -65,7 +65,7 @@ pub table Entry | title: Str | family: Family | years: Years | rest: Int? | sown
   forage_rape        | "Forage rape"          | :crop    | 1  | 6    | :may       | 10 | 100
   kale               | "Kale"                 | :crop    | 1  | none | :may       | 24 | 100
   swedes             | "Swedes"               | :crop    | 1  | none | :may       | 28 | 100
-  fodder_beet        | "Fodder beet"          | :crop    | 1  | none | :april     | 28 | 100
+  fodder_beet        | "Fodder beet"          | :crop    | 1  | none | :april     | 29 | 100
   forage_rye         | "Forage rye"           | :crop    | 1  | 4    | :september | 9  | 100
   forage_oats        | "Forage oats"          | :crop    | 1  | 4    | :august    | 7  | 100
   triticale          | "Winter triticale"     | :crop    | 1  | 4    | :september | 10 | 100
