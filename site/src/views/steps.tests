@@ -1,7 +1,8 @@
 import json
 import test_tabs { BrowserTab, css, open_blank_tab }
-import ../rules/farm { Farm }
+import ../rules/farm { Ewes, Farm, Flock }
 import ../rules/plan { Plan }
+import ../rules/presets { example_farm }
 
 // The middle of a week on the year chart, in pixels.
 pub fn week_x(tab: BrowserTab, week: Int) -> F64 {
@@ -24,6 +25,10 @@ pub fn open_farm(farm: Farm) -> BrowserTab {
   tab.store(:local, "farm", json.encode(farm))
   tab.visit("/")
   tab
+}
+
+pub fn example_with(ewes: Ewes) -> BrowserTab {
+  open_farm(Farm { ..example_farm(), flock: Flock { ..example_farm().flock, ewes } })
 }
 
 // With no farm, it's the example's plan.

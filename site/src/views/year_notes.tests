@@ -1,14 +1,10 @@
 import test_tabs { BoundingBox, BrowserTab, css }
-import ../rules/farm { Ewes, Farm, Flock }
+import ../rules/farm { Farm, Flock }
 import ../rules/helpers { level_paddock }
-import ../rules/presets { example_farm }
-import ./steps { heights_at, open_farm }
+import ./chart_reading { lines_through }
+import ./steps { example_with, heights_at, open_farm }
 
 with test_tabs
-
-fn example_with(ewes: Ewes) -> BrowserTab {
-  open_farm(Farm { ..example_farm(), flock: Flock { ..example_farm().flock, ewes } })
-}
 
 // Where the words of "Grass to spare" are, without their padding.
 fn words_box(tab: BrowserTab) -> BoundingBox {
@@ -78,4 +74,11 @@ test "the spare grass is named above a small flock's own name" {
   })
 
   expect_clear(tab)
+}
+
+test "on a phone, no line passes through the flock's name" {
+  set_time_limit(120s)
+  tab = example_with(220)
+  tab.resize(360, 740)
+  expect lines_through(tab, "Flock’s needs") == []
 }

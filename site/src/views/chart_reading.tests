@@ -1,0 +1,142 @@
+// Judges a chart's labels as a reader would, from where things are drawn. It's all in pixels, and
+// shares nothing with the code that places them.
+import test_tabs { BoundingBox, BrowserTab, css }
+
+// A name is right beside an area if it's no farther from it than its letters are high.
+const beside = 12.0
+
+// An area that's thinner than this is hidden under its lines.
+const hairline = 0.5
+
+pub data Point { x: F64, y: F64 }
+
+// A shaded area's upper and lower edges, from left to right.
+pub data Area { color: Text, roof: List<Point>, floor: List<Point> }
+
+// A label that names a shaded area has that area's color.
+pub data Name { text: Text, box: BoundingBox, color: Text?, pointer: BoundingBox? }
+
+pub fn points_of(path: Str, chart: BoundingBox) -> List<Point> {
+  path.replace("M", "").replace("Z", "").split(' ').list().map(pair => {
+    [x, y] = pair.split(',').list().filter_map(it => it.to_float()) else panic("it isn't a point")
+    Point { x: chart.x + chart.width * x / 52.0, y: chart.y + chart.height * y / 100.0 }
+  })
+}
+
+pub fn Area.new(color: Str, path: Str, chart: BoundingBox) -> Area {
+  points = points_of(path, chart)
+  Area { color, roof: points[..points.size / 2], floor: points[points.size / 2..].reversed() }
+}
+
+fn depth_at(line: [Point], x: F64) -> F64? {
+  next = line.partition_point(it => it.x <= x)
+  (left, right) = (try line.get(next - 1), try line.get(next))
+  left.y + (right.y - left.y) * (x - left.x) / (right.x - left.x)
+}
+
+// Each pixel across a box, and a margin on either side.
+fn across(box: BoundingBox, margin: F64) -> List<F64> {
+  count = (box.width + 2.0 * margin).to_int() else panic("no number")
+  List.filled_by(count + 1, i => box.x - margin + F64(i))
+}
+
+pub fn runs_through(line: [Point], box: BoundingBox) -> Bool {
+  depths = across(box, 0.0).filter_map(x => depth_at(line, x))
+  depths.any(it => it > box.y) and depths.any(it => it < box.y + box.height)
+}
+
+// It's none if no part of the area is straight above or below the box.
+fn Area.distance_to(self, box: BoundingBox) -> F64? {
+  across(box, 0.0)
+    .filter_map(x => {
+      (top, bottom) = (try depth_at(@roof, x), try depth_at(@floor, x))
+      if bottom - top < hairline { return none }
+      max(max(top - box.y - box.height, box.y - bottom), 0.0)
+    })
+    .min()
+}
+
+fn Area.holds(self, x: F64, y: F64) -> Bool {
+  (depth_at(@roof, x) else return false) <= y <= (depth_at(@floor, x) else return false)
+}
+
+// What's wrong with an area's name, if anything is.
+fn fault_of(name: Name, areas: [Area]) -> Text? {
+  color = try name.color
+  own = areas.first_where(it => it.color == color) else panic("its area isn't drawn")
+  others = areas.filter(it => it.color != color).filter_map(it => it.distance_to(name.box))
+  if others.has(0.0) { return "is on another color" }
+  if name.pointer is some(pointer) {
+    (top, bottom) = (pointer.y, pointer.y + pointer.height)
+    (start, tip) = if top > name.box.y { (top, bottom) } else { (bottom, top) }
+    is_joined = name.box.x < pointer.x < name.box.x + name.box.width
+      and name.box.y - 5.0 < start < name.box.y + name.box.height + 5.0
+    return if is_joined and own.holds(pointer.x, tip) { none } else { "points at something else" }
+  }
+
+  distance = own.distance_to(name.box) else return "is far from its area"
+  if distance > beside { return "is far from its area" }
+  if others.any(it => it <= distance) { "is nearer to another color" } else { none }
+}
+
+pub fn faults(names: [Name], areas: [Area]) -> List<Text> {
+  var found = names.filter_map(name => "{name.text} {try fault_of(name, areas)}")
+  for i, name in names {
+    for j, other in names {
+      if j < i and name.box.overlaps(other.box) { found.push("{name.text} touches {other.text}") }
+      if j != i and other.pointer is some(pointer) and pointer.overlaps(name.box) {
+        found.push("{other.text} points through {name.text}")
+      }
+    }
+  }
+
+  found
+}
+
+// Each color's class on a label, and on its area.
+const colors: List<(Text, Text)> = [
+  ("gain", "gain"), ("loss", "loss"), ("gap", "gap"), ("old_sward", "eaten"),
+]
+
+// The faults of the one chart that the selector finds.
+pub fn faults_in(tab: BrowserTab, chart: Str) -> List<Text> {
+  frame = tab.bounding_box(css("{chart} svg[role=img]"))
+  var areas = List<Area>(), shaded = Map<Text, (Text, BoundingBox?)>()
+  for (color, shade) in colors {
+    if tab.count(css("{chart} path.{shade}")) == 0 { continue }
+    path = tab.attribute(css("{chart} path.{shade}"), "d") else panic("it isn't a path")
+
+    // An area that stands on the axis has only two points along its floor.
+    areas.push(if shade == "eaten" { on_axis(color, path, frame) } else { Area(color, path, frame) })
+    pointer = css("{chart} .leader.{color}")
+    for text in tab.texts(css("{chart} .chart-label.{color}")) {
+      shaded[text] = (color, if tab.count(pointer) > 0 { tab.bounding_box(pointer) } else { none })
+    }
+  }
+
+  labels = css("{chart} :is(.chart-label, .wait-label, .gridline span, .months > span)")
+  (texts, boxes) = (tab.texts(labels), tab.bounding_boxes(labels))
+  names = List.filled_by(texts.size, i => {
+    (color, pointer) = shaded.get(texts[i]).map(it => (some(it.0), it.1)) else (none, none)
+    Name { text: texts[i], box: boxes[i], color, pointer }
+  })
+
+  faults(names, areas)
+}
+
+fn on_axis(color: Str, path: Str, chart: BoundingBox) -> Area {
+  points = points_of(path, chart)
+  Area { color, roof: points[..points.size - 2], floor: points[points.size - 2..].reversed() }
+}
+
+// The lines of the year chart that pass through the letters of one of its labels.
+pub fn lines_through(tab: BrowserTab, label: Str) -> List<Text> {
+  frame = tab.bounding_box(css(".year-chart svg"))
+  padded = tab.bounding_box(css(".year-chart .chart-label", text: label))
+  letters = BoundingBox { ..padded, y: padded.y + 3.0, height: padded.height - 6.0 }
+  lines: List<Text> = ["growth", "demand"]
+  lines.filter(line => {
+    path = tab.attribute(css(".year-chart path.{line}"), "d") else panic("it isn't a path")
+    runs_through(points_of(path, frame), letters)
+  })
+}

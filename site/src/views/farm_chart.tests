@@ -1,0 +1,58 @@
+import test_tabs { BrowserTab, css, open_tab }
+import ../rules/helpers { plan_of }
+import ./chart_reading { faults_in }
+import ./steps { example_with, open_plan }
+
+fn open_trial(tab: BrowserTab, forage: Str, paddock: Str) {
+  tab.click("All year")
+  tab.click("Try {forage}")
+  tab.type("Try it in", paddock)
+}
+
+fn labels(tab: BrowserTab, chart: Str) -> List<Text> {
+  tab.texts(css("{chart} :is(.chart-label, .wait-label)"))
+}
+
+fn plan_chart(number: Int) -> Text { ".plan-year:nth-child({number})" }
+
+test "with 300 ewes, what forage oats gain is named by the blue" with test_tabs {
+  set_time_limit(120s)
+  tab = example_with(300)
+  open_trial(tab, "Forage oats", "Top Bank")
+  for year in [".sowing", ".settled"] {
+    expect labels(tab, year).has("Gained")
+    expect faults_in(tab, year) == []
+  }
+}
+
+test "what settled lucerne loses in Long Acre is named by the red" with test_tabs {
+  set_time_limit(120s)
+  tab = open_tab("/")
+  open_trial(tab, "Lucerne", "Long Acre")
+  expect labels(tab, ".settled").has("Lost")
+  expect faults_in(tab, ".settled") == []
+}
+
+test "a plan that leaves little hay never names it by the blue or the red" with test_tabs {
+  set_time_limit(120s)
+  tab = open_plan(plan_of([
+    ("Top Bank", :lucerne, 1), ("Church Field", :chicory, 1), ("Long Acre", :kale, 1),
+  ]))
+  expect tab.texts(css(".apart .hay strong")) == ["5.3 days of hay"]
+  expect ["Gained", "Lost", "Still hay"].all(it => labels(tab, plan_chart(1)).has(it))
+  for number in 1..=6 { expect faults_in(tab, plan_chart(number)) == [] }
+}
+
+test "on a phone, no label of forage oats touches Establishing" with test_tabs {
+  set_time_limit(120s)
+  tab = open_tab("/")
+  tab.resize(360, 740)
+  open_trial(tab, "Forage oats", "Top Bank")
+  for paddock in ["Top Bank", "Long Acre", "Water Meadow"] {
+    tab.type("Try it in", paddock)
+    for year in [".sowing", ".settled"] {
+      expect labels(tab, year).has("Establishing")
+      expect faults_in(tab, year) == []
+    }
+  }
+}
