@@ -93,24 +93,32 @@ pub fn faults(names: [Name], areas: [Area]) -> List<Text> {
   found
 }
 
-// Each color's class on a label, and on its area.
-const colors: List<(Text, Text)> = [
-  ("gain", "gain"), ("loss", "loss"), ("gap", "gap"), ("old_sward", "eaten"),
-]
+fn path_of(tab: BrowserTab, shape: Str) -> Text {
+  tab.attribute(css(shape), "d") else panic("it isn't a path")
+}
+
+fn areas_in(tab: BrowserTab, chart: Str) -> List<Area> {
+  frame = tab.bounding_box(css("{chart} svg[role=img]"))
+  [gain, loss, gap] =
+    ["gain", "loss", "gap"].map(it => Area(it, path_of(tab, "{chart} path.{it}"), frame))
+    else panic("there are three")
+  if tab.count(css("{chart} path.eaten")) == 0 { return [gain, loss, gap] }
+
+  // A small chart paints its gain over the foot of its gap, and stands the old sward on the axis.
+  sward = points_of(path_of(tab, "{chart} path.eaten"), frame)
+  (roof, axis) = (sward[..sward.size - 2], sward[sward.size - 2..].reversed())
+  [gain, loss, Area { ..gap, floor: gain.roof }, Area { color: "old_sward", roof, floor: axis }]
+}
 
 // The faults of the one chart that the selector finds.
 pub fn faults_in(tab: BrowserTab, chart: Str) -> List<Text> {
-  frame = tab.bounding_box(css("{chart} svg[role=img]"))
-  var areas = List<Area>(), shaded = Map<Text, (Text, BoundingBox?)>()
-  for (color, shade) in colors {
-    if tab.count(css("{chart} path.{shade}")) == 0 { continue }
-    path = tab.attribute(css("{chart} path.{shade}"), "d") else panic("it isn't a path")
-
-    // An area that stands on the axis has only two points along its floor.
-    areas.push(if shade == "eaten" { on_axis(color, path, frame) } else { Area(color, path, frame) })
-    pointer = css("{chart} .leader.{color}")
-    for text in tab.texts(css("{chart} .chart-label.{color}")) {
-      shaded[text] = (color, if tab.count(pointer) > 0 { tab.bounding_box(pointer) } else { none })
+  areas = areas_in(tab, chart)
+  var shaded = Map<Text, (Text, BoundingBox?)>()
+  for area in areas {
+    leader = css("{chart} .leader.{area.color}")
+    pointer = if tab.count(leader) > 0 { some(tab.bounding_box(leader)) } else { none }
+    for text in tab.texts(css("{chart} .chart-label.{area.color}")) {
+      shaded[text] = (area.color, pointer)
     }
   }
 
@@ -124,19 +132,15 @@ pub fn faults_in(tab: BrowserTab, chart: Str) -> List<Text> {
   faults(names, areas)
 }
 
-fn on_axis(color: Str, path: Str, chart: BoundingBox) -> Area {
-  points = points_of(path, chart)
-  Area { color, roof: points[..points.size - 2], floor: points[points.size - 2..].reversed() }
+// Where the words of a label on the year chart are.
+pub fn without_padding(box: BoundingBox) -> BoundingBox {
+  BoundingBox { ..box, y: box.y + 3.0, height: box.height - 6.0 }
 }
 
 // The lines of the year chart that pass through the letters of one of its labels.
 pub fn lines_through(tab: BrowserTab, label: Str) -> List<Text> {
   frame = tab.bounding_box(css(".year-chart svg"))
-  padded = tab.bounding_box(css(".year-chart .chart-label", text: label))
-  letters = BoundingBox { ..padded, y: padded.y + 3.0, height: padded.height - 6.0 }
+  letters = without_padding(tab.bounding_box(css(".year-chart .chart-label", text: label)))
   lines: List<Text> = ["growth", "demand"]
-  lines.filter(line => {
-    path = tab.attribute(css(".year-chart path.{line}"), "d") else panic("it isn't a path")
-    runs_through(points_of(path, frame), letters)
-  })
+  lines.filter(it => runs_through(points_of(path_of(tab, ".year-chart path.{it}"), frame), letters))
 }

@@ -1,5 +1,8 @@
-import test_tabs { BrowserTab, css, open_tab }
+import random
+import test_tabs { BrowserTab, css, open_tab, wait }
+import ../rules/catalog { Entry }
 import ../rules/helpers { plan_of }
+import ../rules/presets { example_farm }
 import ./chart_reading { faults_in }
 import ./steps { example_with, open_plan }
 
@@ -55,4 +58,25 @@ test "on a phone, no label of forage oats touches Establishing" with test_tabs {
       expect faults_in(tab, year) == []
     }
   }
+}
+
+// Each sowing is tried, and then joins the plan. The widths give the narrowest and widest charts.
+test "on any screen, every chart's areas are named truly and its labels are apart" with test_tabs {
+  set_time_limit(300s)
+  (ewes, width) = each((120, 360), (220, 700), (300, 360), (450, 1280))
+  var rng = random.new(u64(ewes)), found = List<Text>()
+  tab = example_with(ewes)
+  tab.resize(width, 800)
+  tab.click("All year")
+  for paddock in example_farm().paddocks[..3] {
+    tab.type("Sown in", paddock.name)
+    found.extend(faults_in(tab, ".result:first-child"))
+    tab.click("Try {Entry.all[rng.below(Entry.all.size)].title}")
+    for year in [".sowing", ".settled"] { found.extend(faults_in(tab, year)) }
+    tab.press_in("Add to plan", "enter")
+    wait(11s)
+  }
+
+  for number in 1..=6 { found.extend(faults_in(tab, plan_chart(number))) }
+  expect found == []
 }

@@ -1,16 +1,10 @@
-import test_tabs { BoundingBox, BrowserTab, css }
+import test_tabs { BrowserTab, css }
 import ../rules/farm { Farm, Flock }
 import ../rules/helpers { level_paddock }
-import ./chart_reading { lines_through }
+import ./chart_reading { lines_through, without_padding }
 import ./steps { example_with, heights_at, open_farm }
 
 with test_tabs
-
-// Where the words of "Grass to spare" are, without their padding.
-fn words_box(tab: BrowserTab) -> BoundingBox {
-  box = tab.bounding_box(css(".aside"))
-  BoundingBox { ..box, y: box.y + 3.0, height: box.height - 6.0 }
-}
 
 // How far down the window one of the year chart's lines is, at each pixel from `left` to `right`.
 fn depths(tab: BrowserTab, line: Str, left: F64, right: F64) -> List<F64> {
@@ -30,7 +24,7 @@ fn depths(tab: BrowserTab, line: Str, left: F64, right: F64) -> List<F64> {
 }
 
 fn expect_clear(tab: BrowserTab) {
-  box = words_box(tab)
+  box = without_padding(tab.bounding_box(css(".aside")))
   expect depths(tab, "growth", box.x, box.x + box.width).all(it => it < box.y)
   expect depths(tab, "demand", box.x, box.x + box.width).all(it => it > box.y + box.height)
   expect not tab.bounding_boxes(css(".year-chart .chart-label:not(.aside)"))
@@ -81,4 +75,24 @@ test "on a phone, no line passes through the flock's name" {
   tab = example_with(220)
   tab.resize(360, 740)
   expect lines_through(tab, "Flock’s needs") == []
+}
+
+test "for any flock and screen, both lines' names are clear of the lines, and no labels touch" {
+  set_time_limit(300s)
+  ewes = each(20, 70, 150, 220, 300, 500)
+  tab = example_with(ewes)
+  var found = List<Text>()
+  for width in [360, 520, 700, 930, 1024, 1280] {
+    tab.resize(width, 800)
+    for name in ["Grass grown", "Flock’s needs"] {
+      found.extend(lines_through(tab, name).map(line => "{line} is through {name} at {width}"))
+    }
+
+    boxes = tab.bounding_boxes(css(".year-chart .chart-label")).map(without_padding)
+    for i, box in boxes {
+      if boxes[..i].any(it => it.overlaps(box)) { found.push("label {i} touches at {width}") }
+    }
+  }
+
+  expect found == []
 }
