@@ -120,6 +120,10 @@ It must always hold that:
   in" doesn't affect that. A standing crop, such as kale, counts when it's grazed.
 - The small charts are the results and the pins. Their scale follows the chosen paddock, and grows if
   a pin needs more. A trial's two charts show the whole farm, and share a scale of their own.
+- In a trial, the plan and the small charts, a shaded area's name is on that area, or on blank paper
+  right beside it, or on blank paper with a pointer to it. It's never on another color, and is left out
+  if it has no such place or the area is under a hundredth of the chart high. No two labels touch, and
+  "Establishing" is below the months. In a crowded chart, a line's name may lie across lines or shading.
 - "Grass to spare" is written between the year chart's two lines, and is left out where it wouldn't
   fit, as on a phone with 300 ewes on the example.
 - A forage on the wrong ground is flagged, and is never the best bet, but its figures aren't reduced.

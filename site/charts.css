@@ -49,6 +49,14 @@ path.line {
   > span { position: absolute; top: 0.25rem; translate: -50% }
 }
 
+.chart-label, .leader {
+  &.growth { color: var(--growth-ink) }
+  &.old_sward { color: var(--old-ink) }
+  &.gap { color: var(--gap-ink) }
+  &.gain { color: var(--gain-ink) }
+  &.loss { color: var(--loss-ink) }
+}
+
 .chart-label {
   --shift-x: -50%;
   --shift-y: -100%;
@@ -68,9 +76,7 @@ path.line {
   &.from-end { --shift-x: calc(0.2em - 100%); text-align: right }
   &.centered { --shift-x: -50%; --shift-y: -50% }
   &.below { --shift-y: 0.35em }
-  &.growth { color: var(--growth-ink) }
-  &.old_sward { color: var(--old-ink) }
-  &.gap { color: var(--gap-ink) }
+  &.name { padding-block: 0; line-height: 1 }
   &.aside { font: italic 1.25em var(--font-heading); -webkit-text-stroke: 0 }
   &.aside > span { white-space: nowrap }
   &.aside.tight { width: min-content; font-size: min(1.25em, 2cqi); line-height: 1 }
@@ -82,7 +88,11 @@ path.line {
 
 .weeks.chosen { background: color-mix(in srgb, var(--foreground) 6%, transparent) }
 
+/* A wait is named below the months, clear of every line and every other label. */
+.wait-label { bottom: -2.2rem; margin-left: 0.25rem; color: var(--old-ink); font-style: italic }
+
 .weeks.establishing {
+  bottom: -2.3rem;
   --hatch: color-mix(in srgb, var(--foreground) 12%, transparent);
   background: repeating-linear-gradient(135deg, var(--hatch) 0 1px, transparent 1px 6px);
 }
@@ -114,15 +124,21 @@ path.line {
 }
 
 .leader {
-  border-left: 1px solid var(--gap-ink);
+  border-left: 1px solid;
 
   &::after {
     content: "";
     position: absolute;
-    inset: auto auto -2px -3px;
-    border: 2.5px solid var(--gap-ink);
+    inset: 100% auto auto -0.5px;
+    translate: -50% -50%;
+    border: 2.5px solid;
     border-radius: 50%;
   }
+
+  &.upward::after { top: 0 }
+
+  /* A name may point to a thin strip, which a larger dot would hide. */
+  &:has(+ .name)::after { border-width: 2px }
 }
 
 /* An aside has to stay within the room that charts/notes.stet finds for it. */
@@ -134,5 +150,8 @@ path.line {
 @container (width < 27rem) {
   .month-ending, .callout small { display: none }
   .chart-label { font-size: 0.95em }
+
+  /* A name has to stay within the room that charts/placement.stet finds for it. */
+  .chart-label.name { font-size: min(0.95em, 4.8cqi) }
   .callout { max-width: 5.2em }
 }

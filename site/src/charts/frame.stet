@@ -3,7 +3,7 @@ import ../rules/calendar { Month, Stretch, Week }
 import ../rules/curve { Curve, Grams }
 import ../words
 import ./notes
-import ./placement { Wish, place }
+import ./placement { Tone, Wish, place }
 import ./plot { Plot }
 
 // The share of a chart's height, in percent, that a label needs.
@@ -73,10 +73,24 @@ pub fn name_spot(plot: Plot, line: Curve, week: Week, is_lower: Bool) -> (Grams,
   (nearby[if is_below { 0 } else { 4 }], is_below)
 }
 
+// A thin line from a label, which ends in a dot on what the label names.
+pub view Leader(plot: Plot, week: Week, from: Grams, to: Grams, tone: Tone) {
+  <div
+    class="leader {tone.name}"
+    class.upward={to > from}
+    style.left="{plot.across(week)}%"
+    style.top="{plot.down(max(from, to))}%"
+    style.bottom="{100.0 - plot.down(min(from, to))}%"
+  ></div>
+}
+
 // Names that find their own places, clear of each other and of the lines if they can.
-pub view Names(plot: Plot, wishes: [Wish], lines: [Curve], spacing: Size = 0) {
-  for name in place(plot, wishes, lines, spacing: spacing) {
-    <Label plot={plot} week={name.week} amount={name.amount} class="centered {name.tone.name}">
+pub view Names(plot: Plot, wishes: [Wish], lines: [Curve]) {
+  for name in place(plot, wishes, lines) {
+    if name.pointer is some(pointer) {
+      <Leader plot={plot} week={name.week} from={pointer.from} to={pointer.to} tone={name.tone}/>
+    }
+    <Label plot={plot} week={name.week} amount={name.amount} class="name centered {name.tone.name}">
       {name.text}
     </Label>
   }

@@ -15,12 +15,7 @@ fn spots(wishes: [Wish], lines: [Curve]) -> List<(Int, Int)> {
 
 test "a name moves aside for an earlier one, unless they're at different heights" {
   wishes = [at_midsummer("Rape", 0), at_midsummer("Kale", 2), at_midsummer("Oats", 60)]
-  expect spots(wishes, []).map(it => it.0) == [26, 21, 26]
-}
-
-test "names can be asked to keep further apart" {
-  wishes = [at_midsummer("Rape", 0), at_midsummer("Kale", 2)]
-  expect place(chart, wishes, [], spacing: 3).map(it => Int(it.week)) == [26, 18]
+  expect spots(wishes, []).map(it => it.0) == [26, 19, 26]
 }
 
 test "a name goes under its line if another line runs just above" {
@@ -32,4 +27,29 @@ test "an area is named in its middle, unless it's too thin to see" {
   expect spots([Wish.for_band("Lost", :loss, level(20), level(21))], []).is_empty()
   expect spots([Wish.for_band("Lost", :loss, level(20), level(60))], []).map(it => it.1) == [40]
   expect spots([Wish.for_band("Lost", :loss, level(60), level(20))], []).is_empty()
+}
+
+// The name of a red strip, which has yellow from its top to `hay_top` and blue from the axis up.
+fn lost_between(bottom: Grams, top: Grams, blue_top: Grams, hay_top: Grams) -> (Int, Pointer?)? {
+  wishes = [
+    Wish.for_band("Lost", :loss, level(bottom), level(top)),
+    Wish.for_band("Gained", :gain, level(0), level(blue_top)),
+    Wish.for_band("Still hay", :gap, level(top), level(hay_top)),
+  ]
+  lines = [level(bottom), level(top), level(hay_top)]
+  place(chart, wishes, lines)
+    .first_where(it => it.text == "Lost")
+    .map(it => (Int(it.amount), it.pointer))
+}
+
+test "a thin area is named beside it, or else by a pointer from blank paper, or else not at all" {
+  expect lost_between(40, 46, 0, 70) == some((35, none))
+  expect lost_between(40, 46, 40, 70) == some((75, some(Pointer { from: 70, to: 43 })))
+  expect lost_between(40, 46, 40, 95) is none
+}
+
+test "names keep clear of a scale's numbers that reach into the chart" {
+  vast = Plot { scale: Scale { top: 2_000_000_000, step: 500_000_000 } }
+  wish = Wish.for_line("Rape", :growth, level(0), by_week(week => 52 - week))
+  expect [chart, vast].map(it => Int(place(it, [wish], [])[0].week)) == [3, 7]
 }

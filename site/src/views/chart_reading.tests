@@ -99,9 +99,9 @@ fn path_of(tab: BrowserTab, shape: Str) -> Text {
 
 fn areas_in(tab: BrowserTab, chart: Str) -> List<Area> {
   frame = tab.bounding_box(css("{chart} svg[role=img]"))
-  [gain, loss, gap] =
-    ["gain", "loss", "gap"].map(it => Area(it, path_of(tab, "{chart} path.{it}"), frame))
-    else panic("there are three")
+  [gain, loss, gap] = ["gain", "loss", "gap"].map(
+    it => Area(it, path_of(tab, "{chart} path.{it}"), frame)
+  ) else panic("there are three")
   if tab.count(css("{chart} path.eaten")) == 0 { return [gain, loss, gap] }
 
   // A small chart paints its gain over the foot of its gap, and stands the old sward on the axis.

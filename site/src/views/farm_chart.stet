@@ -4,9 +4,6 @@ import ../charts/placement { Wish }
 import ../charts/plot { Plot }
 import ../rules/curve { Curve, excess, greater, lesser }
 
-// On a phone these charts' letters are more than a week wide, and two of their lines are often one.
-pub const name_spacing = 4
-
 pub data Lines { demand: Curve, before: Curve, after: Curve, before_name: Text, after_name: Text }
 
 // Its children are the strips that mark some of its weeks.
@@ -25,12 +22,7 @@ pub view FarmChart(title: Str, lines: Lines, plot: Plot, children: view(), ...di
     <Gridlines plot={plot}/>
     <Months plot={plot}/>
     children()
-    <Names
-      plot={plot}
-      wishes={part_names(lines)}
-      lines={[demand, before, after]}
-      spacing={name_spacing}
-    />
+    <Names plot={plot} wishes={part_names(lines)} lines={[demand, before, after]}/>
   </div>
 }
 

@@ -1,9 +1,15 @@
 import random
-import test_tabs { BrowserTab, css, open_tab, wait }
+import test_tabs { BoundingBox, BrowserTab, css, open_tab, wait }
+import ../charts/placement { place }
+import ../charts/scale { Scale }
+import ../rules/calendar { Week }
 import ../rules/catalog { Entry }
+import ../rules/curve { from_months }
+import ../rules/farm { Farm, Flock }
 import ../rules/helpers { plan_of }
 import ../rules/presets { example_farm }
-import ./chart_reading { faults_in }
+import ../rules/trial { sites }
+import ./chart_reading { Area, Name, faults, faults_in }
 import ./steps { example_with, open_plan }
 
 fn open_trial(tab: BrowserTab, forage: Str, paddock: Str) {
@@ -79,4 +85,84 @@ test "on any screen, every chart's areas are named truly and its labels are apar
 
   for number in 1..=6 { found.extend(faults_in(tab, plan_chart(number))) }
   expect found == []
+}
+
+// The narrowest chart, the lowest and the widest, each with the size of its letters.
+const screens: List<(F64, F64, F64)> = [
+  (227.0, 208.0, 10.9), (432.0, 176.0, 12.7), (667.0, 208.0, 12.7),
+]
+
+// Each name's width in ems, as Chromium draws it.
+table width_of(name: Str) -> F64 {
+  "Lost" or "Now" => 2.2
+  "Needs"         => 3.0
+  "Gained"        => 3.4
+  "Still hay"     => 3.9
+  else            => 4.8
+}
+
+// It lays out a chart as the browser would, so that thousands can be judged.
+fn faults_on_paper(demand: Curve, before: Curve, after: Curve, first_week: Week) -> List<Text> {
+  plot = Plot { scale: Scale.fitting([demand, before, after]), first_week }
+  lines = Lines { demand, before, after, before_name: "Now", after_name: "Reseeded" }
+  placed = place(plot, part_names(lines), [demand, before, after])
+  screens.flat_map(((width, height, em)) => {
+    frame = BoundingBox { x: 0.0, y: 0.0, width, height }
+    areas = [
+      Area("gap", plot.band(greater(before, after), demand), frame),
+      Area("gain", plot.band(before, lesser(after, demand)), frame),
+      Area("loss", plot.band(after, lesser(before, demand)), frame),
+    ]
+    names = placed.map(name => {
+      (x, y) = (plot.across(name.week) * width / 100.0, plot.down(name.amount) * height / 100.0)
+      wide = width_of(name.text) * em
+      pointer = name.pointer.map(it => {
+        (from, to) = (plot.down(it.from) * height / 100.0, plot.down(it.to) * height / 100.0)
+        BoundingBox { x, y: min(from, to), width: 1.0, height: (to - from).abs() }
+      })
+
+      Name {
+        text: name.text,
+        box: BoundingBox { x: x - wide / 2.0, y: y - em / 2.0, width: wide, height: em },
+        color: areas.first_where(it => it.color == name.tone.name)?.color,
+        pointer,
+      }
+    })
+
+    faults(names, areas)
+  })
+}
+
+test "every trial on the example farm has its areas named truly, and its names apart" {
+  set_time_limit(300s)
+  farm = Farm {
+    ..example_farm(),
+    flock: Flock { ..example_farm().flock, ewes: each(120, 220, 300) },
+  }
+
+  for site in sites(farm) {
+    for forage in catalog.forages {
+      for year in [site.sowing_year(forage), site.settled_year(forage)] {
+        (now, sown) = (year.before, forage.establishing.first)
+        expect faults_on_paper(now.demand, now.supply, year.after.supply, sown) == []
+      }
+    }
+  }
+}
+
+fn in_kilograms(months: [u8; 12]) -> Curve { from_months(months.map(it => Int(it) * 1000)) }
+
+test "so has a chart of any three lines" (
+  demand: [u8; 12],
+  before: [u8; 12],
+  after: [u8; 12],
+  first_week: Week,
+) {
+  set_time_limit(120s)
+  expect faults_on_paper(
+    in_kilograms(demand),
+    in_kilograms(before),
+    in_kilograms(after),
+    first_week,
+  ) == []
 }

@@ -83,11 +83,12 @@ view SmallChart(name: Str, growth: Curve, site: Site, plot: Plot, has_names: Boo
 }
 
 fn part_names(growth: Curve, sward: Curve, needed: Curve) -> List<Wish> {
+  lost = Wish.for_band("Lost", :loss, growth, lesser(sward, needed))
   [
     Wish.for_band("Filled", :gain, sward, lesser(growth, needed)),
     Wish.for_band("Your gap", :gap, greater(growth, sward), needed),
     Wish.for_line("New growth", :growth, growth, growth),
-    Wish.for_band("Old sward", :old_sward, by_week(_ => 0), sward),
-    Wish.for_band("Lost", :loss, growth, lesser(sward, needed)),
+    Wish.for_band("Old sward", :old_sward, by_week(_ => 0), sward).beneath(lost),
+    lost,
   ]
 }

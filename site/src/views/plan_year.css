@@ -9,10 +9,6 @@ h3 { display: flex; justify-content: space-between; gap: 1rem; padding-top: 0.5r
   font-size: 0.72rem;
 }
 
-/* A wait can be anywhere in the year, so it's named below the months, clear of every line. */
-.plan-chart :global(.establishing) { bottom: -2.3rem }
-.wait-label { bottom: -2.2rem; margin-left: 0.25rem; color: var(--old-ink); font-style: italic }
-
 /* It stops short of the scale's unit, which is on the same line. */
 .chart-label.your-weeks {
   --shift-x: -50%;

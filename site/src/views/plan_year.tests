@@ -5,7 +5,7 @@ import ../rules/catalog { Entry }
 import ../rules/helpers { half_fed_farm, plan_of, stocked_with }
 import ../rules/outlook { five_years }
 import ../rules/presets { example_farm }
-import ./farm_chart { name_spacing, part_names }
+import ./farm_chart { part_names }
 import ./steps { add_to_plan, heights_at, open_farm, open_plan, plan_hay, sowings }
 
 const herbal_ley = plan_of([("Top Bank", :herbal_ley, 1)])
@@ -161,12 +161,7 @@ test "every chart names its three lines, whichever forage is planned" {
     plot = Plot { scale: plan_scale(years) }
     for i, year in years {
       lines = lines_of(year)
-      placed = place(
-        plot,
-        part_names(lines),
-        [lines.demand, lines.before, lines.after],
-        spacing: name_spacing,
-      )
+      placed = place(plot, part_names(lines), [lines.demand, lines.before, lines.after])
       for text in ["Needs", "Now", "Planned"] {
         if not placed.any(it => it.text == text) {
           unnamed.push("{text}, for {entry.name} in chart {i + 1}")

@@ -14,12 +14,12 @@ h3 {
 .trial-chart {
   --gutter: 2.3rem;
   height: 13rem;
-  margin: 1.8rem 0 2rem var(--gutter);
+  margin: 1.8rem 0 2.7rem var(--gutter);
   font-size: 0.72rem;
 }
 
 /* The chart begins on the day of sowing, so the wait is always at its left edge. */
-.wait-label { bottom: 0.2rem; left: 0.25rem; color: var(--old-ink); font-style: italic }
+.wait-label { left: 0 }
 
 figcaption { margin: 0 0 1rem }
 .caption { margin-bottom: 0.2rem; color: var(--foreground); font: 1.08rem/1.4 var(--font-heading) }

@@ -7,7 +7,7 @@ import ../rules/curve { Curve }
 import ../rules/forage { Forage }
 import ../rules/presets { example_farm }
 import ../rules/trial { Site, sites }
-import ./farm_chart { name_spacing, part_names }
+import ./farm_chart { part_names }
 
 // The lines, in either year, whose name is missing, or is written across another line and not their
 // own.
@@ -17,7 +17,7 @@ fn misnamed_lines(site: Site, forage: Forage) -> List<Text> {
   var misnamed = List<Text>()
   for year in [sowing, settled] {
     lines = [year.before.demand, year.before.supply, year.after.supply]
-    placed = place(chart, part_names(lines_of(year, false)), lines, spacing: name_spacing)
+    placed = place(chart, part_names(lines_of(year, false)), lines)
     for i, text in ["Needs", "Now", "Reseeded"] {
       is_clear = placed.any(
         name => name.text == text

@@ -1,5 +1,5 @@
 // The words on the year chart, which take the place of a legend.
-import ../charts/frame { Label, LineName, label_height, name_spot }
+import ../charts/frame { Label, Leader, LineName, label_height, name_spot }
 import ../charts/notes { Aside, Callout }
 import ../charts/plot { Plot }
 import ../rules/budget { Budget }
@@ -53,12 +53,7 @@ view GapNote(plot: Plot, feed: Budget, callout: Callout) {
   height = min(callout.height + plot.scale.top / 20, plot.scale.top * 17 / 20)
   mid_gap = (feed.supply[week] + feed.demand[week]) / 2
 
-  <div
-    class="leader"
-    style.left="{plot.across(week)}%"
-    style.top="{plot.down(height)}%"
-    style.bottom="{100.0 - plot.down(mid_gap)}%"
-  ></div>
+  <Leader plot={plot} week={week} from={height} to={mid_gap} tone={:gap}/>
   <Label plot={plot} week={week} amount={height} class="gap callout">
     "{words.days(feed.hay_in(callout.gap))} of hay" <small>{callout.gap.label()}</small>
   </Label>
