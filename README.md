@@ -124,6 +124,8 @@ It must always hold that:
   right beside it, or on blank paper with a pointer to it. It's never on another color, and is left out
   if it has no such place or the area is under a hundredth of the chart high. No two labels touch, and
   "Establishing" is below the months. In a crowded chart, a line's name may lie across lines or shading.
+- The year chart names its upper line above both lines, and its lower one below both. If there's no
+  room below, that name goes between them, where a line may cross it. On a narrow chart, they wrap.
 - "Grass to spare" is written between the year chart's two lines, and is left out where it wouldn't
   fit, as on a phone with 300 ewes on the example.
 - A forage on the wrong ground is flagged, and is never the best bet, but its figures aren't reduced.

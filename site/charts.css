@@ -141,8 +141,9 @@ path.line {
   &:has(+ .name)::after { border-width: 2px }
 }
 
-/* An aside has to stay within the room that charts/notes.stet finds for it. */
+/* A line's name and an aside have to stay within the room that charts/notes.stet finds for them. */
 @container (width < 38rem) {
+  .chart-label.wraps { width: min-content; line-height: 1.1 }
   .chart-label.aside { width: min-content; font-size: min(1em, 4.2cqi); line-height: 1.1 }
   .chart-label.aside.tight { display: none }
 }

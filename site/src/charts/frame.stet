@@ -6,9 +6,6 @@ import ./notes
 import ./placement { Tone, Wish, place }
 import ./plot { Plot }
 
-// The share of a chart's height, in percent, that a label needs.
-pub const label_height = 12.0
-
 pub view Drawing(description: Str, children: view()) {
   <svg viewBox="0 0 52 100" preserveAspectRatio="none" role="img" aria-label={description}>
     children()
@@ -56,21 +53,6 @@ pub view Label(plot: Plot, week: Week, amount: Grams, children: view(), ...span)
   >
     children()
   </span>
-}
-
-// A line's name, which clears the line for a few weeks on each side. The lower of two lines is
-// named from below, if there's room.
-pub view LineName(plot: Plot, line: Curve, week: Week, is_lower: Bool, children: view(), ...Label) {
-  (amount, is_below) = name_spot(plot, line, week, is_lower)
-
-  <Label plot={plot} week={week} amount={amount} class.below={is_below} ...>children()</Label>
-}
-
-// The amount that a line's name rests on, and whether it hangs below that instead.
-pub fn name_spot(plot: Plot, line: Curve, week: Week, is_lower: Bool) -> (Grams, Bool) {
-  nearby = List.filled_by(5, i => line[calendar.week_after(week, i - 2)]).sorted()
-  is_below = is_lower and plot.down(nearby[0]) < 100.0 - label_height
-  (nearby[if is_below { 0 } else { 4 }], is_below)
 }
 
 // A thin line from a label, which ends in a dot on what the label names.

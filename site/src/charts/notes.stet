@@ -37,6 +37,54 @@ pub fn naming_week(feed: Budget, placed: [Callout]) -> Week {
   middle_best(free_weeks(placed), week => feed.shortfall(week) + feed.surplus(week))
 }
 
+// A line's name rests on its amount, or hangs below it. On a narrow chart it's wrapped if it can
+// be.
+pub data NameSpot { week: Week, amount: Grams, is_below: Bool = false, can_wrap: Bool = true }
+
+// The room that a line's name needs is set by charts.css. It reaches four weeks to each side,
+// except on a narrow chart where it can't be wrapped.
+const name_reach = 4
+const unwrapped_name_reach = 8
+
+pub fn name_height(scale: Scale) -> Grams { scale.top * 18 / 100 }
+
+// The upper line's name clears both lines.
+pub fn upper_name(feed: Budget, scale: Scale, week: Week) -> NameSpot {
+  highest = curve.greater(feed.supply, feed.demand)
+  amount = curve.peak(under_label(highest, week, name_reach))
+  if amount + name_height(scale) <= scale.top { return NameSpot { week, amount } }
+  NameSpot {
+    week,
+    amount: curve.peak(under_label(highest, week, unwrapped_name_reach)),
+    can_wrap: false,
+  }
+}
+
+// Nothing else is written under both lines, so the lower one's name goes there, in whichever week
+// lets it hang closest. If there's no room, it rests on its line.
+pub fn lower_name(line: Curve, other: Curve, scale: Scale, near: Week) -> NameSpot {
+  lowest = curve.lesser(line, other)
+  whole_year.weeks()
+      .filter(week => anchor(week) == :middle and line[week] <= other[week])
+      .map(week => {
+        amount = under_label(lowest, week, name_reach).min() else panic("it has a week")
+        NameSpot { week, amount, is_below: true }
+      })
+      .filter(it => it.amount >= name_height(scale))
+      .min_by(it => (line[it.week] - it.amount, (it.week - near).abs()))
+    else NameSpot { week: near, amount: curve.peak(under_label(line, near, name_reach)) }
+}
+
+fn under_label(line: Curve, week: Week, reach: Int) -> [Grams] {
+  first = match anchor(week) {
+    :start => week
+    :middle => week - reach
+    :end => week - 2 * reach
+  }
+
+  line[max(first, 0)..min(first + 2 * reach + 1, weeks_in_year)]
+}
+
 // The week and the amount are at the middle of a note that's written between two curves. One that's
 // tight has room only on a wide chart.
 pub data Aside { week: Week, amount: Grams, is_tight: Bool }

@@ -1,11 +1,14 @@
 // The words on the year chart, which take the place of a legend.
-import ../charts/frame { Label, Leader, LineName, label_height, name_spot }
-import ../charts/notes { Aside, Callout }
+import ../charts/frame { Label, Leader }
+import ../charts/notes { Aside, Callout, NameSpot }
 import ../charts/plot { Plot }
 import ../rules/budget { Budget }
 import ../rules/calendar { Week }
 import ../rules/curve { by_week }
 import ../words
+
+// The share of a chart's height, in percent, that a label needs.
+const label_height = 12.0
 
 pub view YearNotes(plot: Plot, feed: Budget) {
   live callouts = notes.callouts(feed)
@@ -15,15 +18,16 @@ pub view YearNotes(plot: Plot, feed: Budget) {
 }
 
 view LineNames(plot: Plot, feed: Budget, week: Week) {
-  (grown, eaten) = (feed.supply[week], feed.demand[week])
+  upper = notes.upper_name(feed, plot.scale, week)
+  (grass, flock) = if feed.supply[week] < feed.demand[week] {
+    (notes.lower_name(feed.supply, feed.demand, plot.scale, week), upper)
+  } else {
+    (upper, notes.lower_name(feed.demand, feed.supply, plot.scale, week))
+  }
 
-  <LineName plot={plot} line={feed.supply} week={week} is_lower={grown < eaten} class="growth">
-    "Grass grown"
-  </LineName>
-  <LineName plot={plot} line={feed.demand} week={week} is_lower={grown >= eaten}>
-    "Flock’s needs"
-  </LineName>
-  if spare_note(plot, feed, week) is some(note) {
+  <LineName plot={plot} spot={grass} class="growth">"Grass grown"</LineName>
+  <LineName plot={plot} spot={flock}>"Flock’s needs"</LineName>
+  if spare_note(plot, feed, week, flock) is some(note) {
     <Label
       plot={plot}
       week={note.week}
@@ -36,15 +40,27 @@ view LineNames(plot: Plot, feed: Budget, week: Week) {
   }
 }
 
+view LineName(plot: Plot, spot: NameSpot, children: view(), ...Label) {
+  <Label
+    plot={plot}
+    week={spot.week}
+    amount={spot.amount}
+    class.below={spot.is_below}
+    class.wraps={spot.can_wrap}
+    ...
+  >
+    children()
+  </Label>
+}
+
 // It goes between the lines' names, if they're well apart.
-fn spare_note(plot: Plot, feed: Budget, week: Week) -> Aside? {
+fn spare_note(plot: Plot, feed: Budget, week: Week, flock: NameSpot) -> Aside? {
   if plot.down(feed.demand[week]) - plot.down(feed.supply[week]) <= 2.0 * label_height {
     return none
   }
 
   // A small flock's line is named from above, where the spare grass is.
-  (amount, is_below) = name_spot(plot, feed.demand, week, true)
-  name_top = if is_below { 0 } else { amount + plot.scale.top / 10 }
+  name_top = if flock.is_below { 0 } else { flock.amount + notes.name_height(plot.scale) }
   notes.aside(by_week(it => max(feed.demand[it], name_top)), feed.supply, plot.scale, week)
 }
 
