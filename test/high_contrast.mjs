@@ -3,9 +3,9 @@
 import assert from "node:assert/strict"
 import { withPage } from "./chromium.mjs"
 
-// Runs in the page. It gives the words, in whatever the selector finds, that have less than
+// Runs in the page. It gives all the words there that have less than
 // WCAG's contrast for plain text, or have an outline, which the theme paints in the letters' color.
-function unreadable(selector) {
+function unreadable() {
   const paint = layers => {
     const pen = new OffscreenCanvas(1, 1).getContext("2d")
     for (const layer of layers) {
@@ -21,8 +21,7 @@ function unreadable(selector) {
   const backgrounds = it => it ? [...backgrounds(it.parentElement), getComputedStyle(it).backgroundColor] : []
   const ownWords = it => [...it.childNodes].filter(node => node instanceof Text).map(node => node.data).join("").trim()
 
-  const written = [...document.querySelectorAll(selector)].filter(it => it.checkVisibility() && ownWords(it))
-  if (written.length === 0) throw Error(`nothing is written in ${selector}`)
+  const written = [...document.querySelectorAll("body *")].filter(it => it.checkVisibility() && ownWords(it))
   return written.filter(element => {
     const style = getComputedStyle(element), behind = backgrounds(element)
     const [ink, paper] = [lightness([...behind, style.color]), lightness(behind)]
@@ -30,26 +29,31 @@ function unreadable(selector) {
   }).map(ownWords)
 }
 
+// It shows a pin, a trial, the plan, a notice, both forms and a question, and ends in a trial.
+const tour = [
+  "Pin Chicory", "Try Lucerne", "Add to plan", "Edit the flock", "Cancel", "Edit Home Close", "Remove",
+  "Back to the example", "Cancel", "Try Lucerne",
+]
+
 await withPage(async page => {
   const found = []
   for (const theme of ["dark", "light"]) {
-    const read = async selector => {
-      found.push(...(await page.run(unreadable, selector)).map(words => `${theme}: ${words}`))
+    const read = async () => {
+      found.push(...(await page.run(unreadable)).map(words => `${theme}: ${words}`))
     }
 
     const features = [{ name: "forced-colors", value: "active" }, { name: "prefers-color-scheme", value: theme }]
     await page.send("Emulation.setEmulatedMedia", { features })
     await page.openExample(1280, 800)
-    await read(".year-chart .chart-label")
-    await page.click("Try Lucerne")
-    await read(".trial .chart-label, .row-link")
+    await read()
+    for (const control of tour) {
+      await page.click(control)
+      await read()
+    }
 
     const [chosen, other] = await page.run(() => ["[aria-current]", ":not([aria-current])"]
       .map(it => getComputedStyle(document.querySelector(`.row-link${it}`)).backgroundColor))
     assert.notEqual(chosen, other, "the chosen row isn't marked")
-
-    await page.click("Add to plan")
-    await read(".plan .chart-label")
   }
 
   assert.deepEqual([...new Set(found)], [])
