@@ -128,6 +128,8 @@ It must always hold that:
   room below, that name goes between them, where a line may cross it. On a narrow chart, they wrap.
 - "Grass to spare" is written between the year chart's two lines, and is left out where it wouldn't
   fit, as on a phone with 300 ewes on the example.
+- In a high-contrast theme, labels take the theme's own colors, and the charts' lines and shading keep
+  theirs. The chosen paddock's name in a trial's table has the theme's highlight.
 - A forage on the wrong ground is flagged, and is never the best bet, but its figures aren't reduced.
 - The best bet saves the most days a year, of the pairings that are worth sowing and gain at least
   three quarters of the most that any of those does in her weeks. Days a year are its whole life's,

@@ -156,3 +156,10 @@ path.line {
   .chart-label.name { font-size: min(0.95em, 4.8cqi) }
   .callout { max-width: 5.2em }
 }
+
+/* A high-contrast theme would paint a halo in the color of its letters, and gives them a plain
+   background in its place. It would also drop the strips that "Establishing" and "Your weeks" name. */
+@media (forced-colors: active) {
+  .chart-label { -webkit-text-stroke: 0 }
+  .weeks:not(.year-chart *) { forced-color-adjust: none }
+}
