@@ -92,8 +92,8 @@ path.line {
 .wait-label { bottom: -2.2rem; margin-left: 0.25rem; color: var(--old-ink); font-style: italic }
 
 .weeks.establishing {
-  bottom: -2.3rem;
   --hatch: color-mix(in srgb, var(--foreground) 12%, transparent);
+  bottom: -2.3rem;
   background: repeating-linear-gradient(135deg, var(--hatch) 0 1px, transparent 1px 6px);
 }
 
@@ -151,10 +151,10 @@ path.line {
 @container (width < 27rem) {
   .month-ending, .callout small { display: none }
   .chart-label { font-size: 0.95em }
+  .callout { max-width: 5.2em }
 
   /* A name has to stay within the room that charts/placement.stet finds for it. */
   .chart-label.name { font-size: min(0.95em, 4.8cqi) }
-  .callout { max-width: 5.2em }
 }
 
 /* A high-contrast theme would paint a halo in the color of its letters, and gives them a plain

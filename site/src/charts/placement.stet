@@ -105,7 +105,7 @@ fn Wish.reach(self) -> Int {
   (3 * half_letters).ceil_div(8)
 }
 
-// It keeps a name to a tenth of the chart high too.
+// The style sheet keeps a name to a tenth of the chart high.
 fn name_height(plot: Plot) -> Int { max(plot.scale.top / 10, 1) }
 
 fn Wish.rooms(self, spot: Spot) -> List<Room> {
