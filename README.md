@@ -51,9 +51,15 @@ for a settled year.
 | Changing a paddock leaves the rest of the farm alone. | Saving or removing a paddock keeps the flock, and the other paddocks in order. Saving one again doesn't make a second copy. Undo loses nothing that's in the farm. Clearing the example keeps the flock, and removes exactly the example's unchanged paddocks. | The forms, and that the right paddock goes and comes back. That two tabs keep each other's figures, that no two paddocks share a name, and that a farm saved by an earlier version opens. |
 | The best bet is worth sowing. | It's chosen from every pairing of a result with an unplanned paddock, and no others. A pairing is worth sowing if it suits the ground, saves hay in her weeks, and saves hay over its whole life. If any is, one is chosen. Of those that gain at least three quarters of the most in her weeks, it saves the most days a year, with ties settled as below. If another is named beside it, none that's worth sowing gains more in her weeks. | That the results' order doesn't change it, when the other is named, and what's said when there's no best bet. |
 
-Finding the gaps, the brush, the catalog's other numbers, the placing of labels and asking about unsaved
-figures are only tested. The limits on her figures are checked at run time, as she enters them and as
-a saved farm is read.
+Finding the gaps, the brush, the catalog's other numbers, the placing of labels, high-contrast themes
+and asking about unsaved figures are only tested. The limits on her figures are checked at run time, as
+she enters them and as a saved farm is read.
+
+These must always hold too, and are only tested:
+
+- A figure in her farm changes only when she means to change it, and never by a swipe or by the second
+  half of a double click.
+- Whenever Undo is offered, she can see it and press it.
 
 ## The plan
 
@@ -75,8 +81,8 @@ a saved farm is read.
   it. If two tabs change the same sowing, the later save stands. A sowing whose paddock isn't in her
   farm is ignored.
 - A sowing goes when its paddock is removed. Undo brings it back, unless that paddock has been given
-  another since. "Clear the example" removes its paddocks' sowings too, without asking, and has no
-  Undo. "Back to the example" empties the plan.
+  another since. "Clear the example" removes its paddocks' sowings too. "Back to the example" empties
+  the plan.
 
 It must always hold that:
 
@@ -146,7 +152,7 @@ It must always hold that:
 - A form saves only the figures that she changed in it. If two tabs change the same one, the later
   save stands.
 - Escape, a reload and closing the tab ask before unsaved figures are lost, though a phone's browser
-  may not. Cancel doesn't ask, and nor does a button that fills in the months.
+  may not.
 - On any device, a finger's tap sets a month's bar, and its swipe scrolls the form. A pen counts as a
   finger. A mouse can drag a bar too.
 - The second click of a double click does nothing to whatever the first one opened, uncovered or
@@ -154,10 +160,31 @@ It must always hold that:
   slow as her device allows, and a double tap is within half a second and 24 pixels.
 - Units are metric, and the catalog's seasons are northern.
 
+## Limits
+
+The reviews asked about these seven, and the owner has left them as they are.
+
+- "Clear the example" takes its paddocks' sowings out of the plan without asking, and has no Undo.
+- A sowing on the wrong ground counts at full yield in the plan, the results and the next best bet.
+  Once it's planned, only its own trial and the list of sowings warn of that.
+- A button that fills in the months saves only those that differ from what the form opened with. If
+  another tab has saved other months meanwhile, she can end up with a mixture of the two.
+- She can't get back a saved farm or plan that can't be read. She's told, and her next change to it
+  replaces it.
+- Cancel, and the buttons that fill in the months, don't ask before losing what she has typed.
+- On a phone, a notice can cover a form's Remove, Cancel and Save until it goes or she dismisses it.
+- Undoing two removals in the order that she made them can change her paddocks' order, and so which is
+  "Sown in". Nothing is lost, but no control reorders them.
+
+Also, if the grass peaks within about a tenth of the top of the year chart, "Grass grown" can touch her
+weeks' dates above it.
+
 ## The code
 
 In site/src, rules/ has the sums and the catalog, charts/ has scales, shapes and labels, state/ has
-the saved farm, the saved plan, her pins and what she's browsing, and views/ has the page.
+the saved farm, the saved plan, her pins and what she's browsing, and views/ has the page. The scripts in
+test/ drive Chromium themselves, for what a page test can't do: forced colors, a slow double click and
+a double tap.
 
 It uses Stet's look, dialogs, toasts, icons and data table. It leaves these parts:
 
