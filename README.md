@@ -166,7 +166,7 @@ The reviews asked about these seven, and the owner has left them as they are.
 
 - "Clear the example" takes its paddocks' sowings out of the plan without asking, and has no Undo.
 - A sowing on the wrong ground counts at full yield in the plan, the results and the next best bet.
-  Once it's planned, only its own trial and the list of sowings warn of that.
+  The list of sowings flags it, but the figures that rest on it don't say so.
 - A button that fills in the months saves only those that differ from what the form opened with. If
   another tab has saved other months meanwhile, she can end up with a mixture of the two.
 - She can't get back a saved farm or plan that can't be read. She's told, and her next change to it
