@@ -32,6 +32,13 @@ test "facets narrow together, and can be cleared when they leave nothing" {
     == ["Any ground 27", "Any lifespan 27", "Any rest 27"]
 }
 
+test "one result is headed in the singular" {
+  tab = open_tab("/")
+  choose(tab, "Grazed only once")
+  expect tab.texts(css("#results-title, .result h3"))
+    == ["1 matching forage grows from Jul 2 to Sep 9", "Summer turnips"]
+}
+
 test "each choice of lifespan and of rest gives results that say what its label does" {
   (label, traits) = each(
     ("One season", "One season"),

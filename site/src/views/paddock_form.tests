@@ -1,5 +1,6 @@
 import json
 import test_tabs { BrowserTab, css, open_blank_tab, open_tab }
+import ../rules/calendar { Month }
 import ../rules/helpers { level_farm }
 import ../rules/presets { example_farm }
 import ./steps { open_farm, story }
@@ -70,6 +71,26 @@ test "a third decimal, or an area past the limits, is refused in words that say 
   expect paddocks(tab) == ["Ley 10,000 ha · Free-draining"]
 }
 
+fn months(tab: BrowserTab) -> List<Text> { Month.all.map(it => tab.value(it.label)) }
+
+test "a month is saved only if it's from 0 to 200, with one decimal at most" {
+  set_time_limit(120s)
+  tab = open_tab("/")
+  tab.click("Edit Top Bank")
+  as_opened = months(tab)
+  for mistake in ["", "-1", "1.25", "200.1"] {
+    tab.type("August", mistake)
+    tab.click("Save")
+    expect tab.count(css(".editor")) == 1 and tab.texts(css("mark")) == ["77.7 days of hay"]
+  }
+
+  tab.type("August", "200")
+  tab.click("Save")
+  expect tab.count(css(".editor")) == 0 and tab.texts(css("mark")) == ["63.9 days of hay"]
+  tab.click("Edit Top Bank")
+  expect months(tab) == as_opened[..7] + ["200.0"] + as_opened[8..]
+}
+
 test "a renamed paddock takes the place of the old one" {
   tab = open_farm(level_farm())
   tab.click("Edit Bank")
@@ -108,6 +129,24 @@ test "a new paddock needs an area and a name of its own" {
   expect paddocks(tab)[2..] == ["Brow 2.5 ha · Moderate"]
   tab.click("Edit Brow")
   expect tab.value("August") == "5.0"
+}
+
+test "a name's problem and an area's are each shown until she changes that field" {
+  tab = open_farm(level_farm())
+  tab.click("Edit Bank")
+  tab.type("Name", "Bog")
+  tab.click("Save")
+  expect tab.is_focused("Name")
+  tab.type("Hectares", "0")
+  tab.click("Save")
+  both: List<Text> = [
+    "Another paddock has that name.",
+    "Enter from 0.1 to 10,000 hectares, with no more than two decimals.",
+  ]
+  expect tab.texts(css(".editor p.danger")) == both and tab.is_focused("Hectares")
+  (field, left) = each(("Name", 1), ("Hectares", 0))
+  tab.type(field, "7")
+  expect tab.texts(css(".editor p.danger")) == [both[left]]
 }
 
 test "Undo puts a removed paddock back in its place" {

@@ -42,3 +42,21 @@ test "the headings have no sort ranks" {
     "All 6 years",
   ]
 }
+
+test "a heading sorts the rows either way, and leaves the trial where it is" {
+  tab = open_tab("/")
+  tab.click("Try Lucerne")
+  rising: List<Text> = [
+    "Long Acre", "Home Close", "Quarry Piece", "Church Field", "Water Meadow", "Top Bank",
+  ]
+  for (rows, ends) in [
+    (rising, ["+0.1 days", "+9.9 days"]),
+    (rising.reversed(), ["+9.9 days", "+0.1 days"]),
+  ] {
+    tab.click(css("th button", text: "Settled year"))
+    expect tab.texts(css(".row-link")) == rows
+    settled = tab.texts(css("tr:has(.row-link) > :nth-child(5)"))
+    expect [settled[0], settled[5]] == ends
+    expect tab.texts(css(".trial h2")) == ["Lucerne in Top Bank"]
+  }
+}

@@ -106,6 +106,18 @@ test "a pin is drawn over its own gap, and the results share its scale while it'
   expect Set.of(tab.texts(css(".small-chart .gridline"))) == Set.of(["200 kg a day"])
 }
 
+test "only the first pin names its parts" {
+  set_time_limit(120s)
+  tab = open_tab("/")
+  for name in ["Lucerne", "Chicory"] { tab.click("Pin {name}") }
+  parts: List<Text> = ["Filled", "Your gap", "New growth", "Old sward", "Lost"]
+  expect tab.texts(css(".pin:nth-child(1) .chart-label")) == parts
+  expect tab.count(css(".pin:nth-child(2) .chart-label")) == 0
+  tab.click("Unpin Lucerne")
+  expect tab.texts(css(".pin h3")) == ["Chicory in Top Bank"]
+  expect tab.texts(css(".pin .chart-label")) == parts
+}
+
 test "the focus stays on a result's button, and goes to a heading when a pin's has gone" {
   set_time_limit(120s)
   tab = pin_two(open_tab("/"))

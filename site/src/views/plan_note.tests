@@ -69,6 +69,21 @@ test "a planned paddock is tried from its old sward" {
   ]
 }
 
+test "a trial starts from Now, or from Before if it counts another paddock's sowing" {
+  set_time_limit(120s)
+  tab = open_plan(herbal_ley)
+  tab.click("Try Lucerne")
+  for (paddock, name, hay, spare) in [
+    ("Top Bank", "Now", "Hay falls from 77.7 to 67.8 days.", "against 45.1 tonnes now."),
+    ("Quarry Piece", "Before", "Hay rises from 59.2 to 63.6 days.", "against 63.4 tonnes before."),
+  ] {
+    tab.type("Try it in", paddock)
+    expect tab.texts(css(".settled .chart-label.old_sward")) == [name]
+    expect tab.has_text(css(".settled .caption"), hay)
+    expect tab.has_text(css(".settled .spare"), spare)
+  }
+}
+
 // Bog grows 60 kg a day now, and none in August under kale. So Bank would have to grow all 140.
 test "a small chart's gap is the one that the other paddocks' sowings leave" {
   set_time_limit(120s)
@@ -87,6 +102,17 @@ test "there's no best bet if every paddock is planned" {
   set_time_limit(120s)
   tab = open_plan(plan_of([("Ley", :kale, 2)]), farm: half_fed_farm())
   expect advice(tab) == ["Every paddock is planned, so there’s no best bet."]
+}
+
+test "she's told that her weeks need no hay, even if every paddock is planned too" {
+  set_time_limit(120s)
+  tab = open_plan(plan_of([("Ley", :herbal_ley, 1)]), farm: half_fed_farm())
+  tab.click("All year")
+  expect tab.has_text(css(".shortfall"), "Your settled plan leaves 85.8 days.")
+  expect advice(tab) == ["Every paddock is planned, so there’s no best bet."]
+  tab.type("First week", "Jul 2")
+  tab.type("Last week", "Sep 9")
+  expect advice(tab) == ["Your settled plan leaves no hay in these weeks, so there’s no best bet."]
 }
 
 // Fifty ewes eat 70 kg a day. With Bog bare, Bank's 40 leave three days of hay a week.

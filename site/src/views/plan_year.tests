@@ -15,6 +15,17 @@ fn days_in(tab: BrowserTab, chart: Int) -> List<Text> {
   tab.texts(css(".plan-year:nth-child({chart}) dd"))
 }
 
+// The first week of each hatched strip, and how many weeks wide it is.
+fn hatched_weeks(tab: BrowserTab, chart: Str) -> List<(Int, Int)> {
+  plot = tab.bounding_box(css("{chart} .plot"))
+  tab.bounding_boxes(css("{chart} .establishing")).map(strip => {
+    [first, length] = [strip.x - plot.x, strip.width].filter_map(
+      it => (it / plot.width * 52.0).round().to_int()
+    ) else panic("no number")
+    (first, length)
+  })
+}
+
 fn total(tab: BrowserTab) -> Text { tab.texts(css(".plan .total")).join("|") }
 
 test "each year gives its hay, in all and in her weeks, and a reload keeps it" with test_tabs {
@@ -81,10 +92,24 @@ test "an annual's years cost days, and their charts show the old sward until it'
   }
 
   expect tab.count(css(".plan-year:nth-child(1) .establishing")) == 0
-  [chart, hatch] = tab.bounding_boxes(css(".plan-year:nth-child(2) :is(.plot, .establishing)"))
-    else panic("one is missing")
-  expect [hatch.x - chart.x, hatch.width].map(it => (it / chart.width * 52.0).round())
-    == [19.0, 24.0]
+  expect hatched_weeks(tab, ".plan-year:nth-child(2)") == [(19, 24)]
+}
+
+// Winter vetch is sown on September 10, in week 36, and waits for 22 weeks.
+test "a wait over New Year is hatched at both ends of a chart, and is named once" with test_tabs {
+  set_time_limit(120s)
+  tab = open_plan(plan_of([("Top Bank", :winter_vetch, 2)]))
+  expect plan_hay(tab) == ["77.7", "83.6", "84.7", "84.7", "84.7", "84.7"]
+  expect tab.count(css(".plan-year:nth-child(1) :is(.establishing, .wait-label)")) == 0
+  for number in 2..=6 {
+    chart = ".plan-year:nth-child({number})"
+    expect hatched_weeks(tab, chart) == if number == 2 { [(36, 16)] } else { [(36, 16), (0, 6)] }
+    expect tab.texts(css("{chart} .wait-label")) == ["Establishing"]
+    strip = tab.bounding_boxes(css("{chart} .establishing"))[0]
+    label = tab.bounding_box(css("{chart} .wait-label"))
+    expect strip.x <= label.x and label.x + label.width <= strip.x + strip.width
+    expect label.y > tab.bounding_box(css("{chart} .months")).y
+  }
 }
 
 test "a forage that lasts two years waits in years 1, 3 and 5" with test_tabs {
