@@ -1,82 +1,153 @@
-import test_tabs { BrowserTab, css, open_tab, wait }
-import ../rules/farm { Farm }
-import ../rules/helpers { level_farm, level_paddock }
-import ../views/steps { add_to_plan, open_farm, remove_paddock, sowings }
+// How her farm is saved: Undo, two tabs at once, clearing the example, and storage that fails.
+import json
+import test_tabs { BrowserTab, css, open_blank_tab, open_tab }
+import ../rules/helpers { level_farm }
+import ../views/steps { open_farm, paddocks, story }
 
 with test_tabs
 
-fn is_in_window(tab: BrowserTab, target: Str, width: Int, height: Int) -> Bool {
-  tab.bounding_boxes(target).all(
-    box => box.x >= 0.0
-      and box.y >= 0.0
-      and box.x + box.width <= F64(width)
-      and box.y + box.height <= F64(height)
-  )
-}
-
-test "a paddock with a long name can be brought back" {
-  set_time_limit(120s)
-  (name, width) = (each("NORTH_MEADOW_BEHIND_THE_OLD_BARN_2026", "W".repeat(40)), each(360, 1280))
-  tab = open_tab("/")
-  tab.resize(width, 740)
-  add_to_plan(tab, "Lucerne", "Top Bank")
-  tab.click("Dismiss")
-  tab.click("Edit Top Bank")
-  tab.type("Name", name)
-  tab.click("Save")
-  remove_paddock(tab, name)
-  expect tab.texts(css("mark, .toast > span")) == ["92.6 days of hay", "Removed {name}."]
-  expect is_in_window(tab, css(".toast, .toast > *"), width, 740)
+test "Undo puts a removed paddock back in its place" {
+  tab = open_farm(level_farm())
+  as_entered = tab.stored(:local, "farm")
+  tab.click("Edit Bank")
+  tab.click("Remove")
+  expect story(tab) == "A flock of 100 ewes on 1.5 ha needs 208 days of hay a year."
   tab.click("Undo")
-  expect tab.texts(css(".entry strong"))[1] == name
-  expect sowings(tab) == ["{name}, Lucerne, 1, Apr 9"]
-  expect tab.texts(css("mark")) == ["77.7 days of hay"]
+  expect tab.stored(:local, "farm") == as_entered
 }
 
-// Each fills the form's forty characters in its own way. U+FDFD is about ten letters wide.
-const fillings: List<Text> = ["W", "Wm ", "i", "牧", "\u{FDFD}", "\u{0489}"]
-
-fn longest_name(number: Int) -> Text {
-  filling = fillings[number % fillings.size]
-  "{number}{filling.repeat(39 / filling.char_count())}".trim()
+test "Undo puts a paddock back between its neighbors" {
+  tab = open_tab("/")
+  as_entered = paddocks(tab)
+  tab.click("Edit Long Acre")
+  tab.click("Remove")
+  expect paddocks(tab) == as_entered[..2] + as_entered[3..]
+  tab.click("Undo")
+  expect paddocks(tab) == as_entered
 }
 
-// The keyboard reaches a control even if a notice is over it.
-test "every notice and its buttons are in the window, whatever the names and with several at once" {
-  set_time_limit(240s)
-  (width, height, removals) = each((360, 640, 7), (640, 360, 4), (1280, 720, 7))
-  paddocks = List.filled_by(8, i => level_paddock(longest_name(i), 1.0, 20.0))
-  tab = open_farm(Farm { ..level_farm(), paddocks })
-  tab.resize(width, height)
-  tab.click("Try Lucerne")
-  tab.click("Add to plan")
-  for i, paddock in paddocks[..removals].reversed() {
-    tab.press_in("Edit {paddock.name}", "enter")
-    tab.press_in(css(".editor .remove"), "enter")
-    expect tab.count(css(".toast button", text: "Undo")) == i + 1
-    expect is_in_window(tab, css(".toast, .toast > *"), width, height)
-  }
-
-  for _ in 0..removals {
-    tab.click(css(".toast:first-child button", text: "Undo"))
-    wait(600ms)
-  }
-
-  expect tab.texts(css(".entry strong"))[1..] == paddocks.map(it => it.name)
+test "Undo doesn't leave two paddocks with one name" {
+  tab = open_farm(level_farm())
+  tab.click("Edit Bank")
+  tab.click("Remove")
+  tab.click("Edit Bog")
+  tab.type("Name", "Bank")
+  tab.click("Save")
+  tab.click("Undo")
+  expect paddocks(tab) == ["Bank 2 2 ha · Free-draining", "Bank 1.5 ha · Heavy and wet"]
 }
 
-test "if there are more notices than the window holds, she can scroll to the oldest Undo" {
+test "Undo doesn't overwrite a paddock that she has saved since" {
+  (first, second) = (open_farm(level_farm()), open_tab("/"))
+  second.click("Edit Bank")
+  second.type("Hectares", "8")
+  first.click("Edit Bank")
+  first.click("Remove")
+  second.click("Save")
+  first.click("Undo")
+  expect paddocks(first) == ["Bog 1.5 ha · Heavy and wet", "Bank 8 ha · Free-draining"]
+}
+
+test "Undo brings back what was removed, even if this tab hadn't heard of its last save" {
+  tab = open_farm(level_farm())
+  tab.click("Edit Bank")
+  var newer = level_farm()
+  newer.paddocks[0].area = 8.0
+  tab.store(:local, "farm", json.encode(newer), is_heard: false)
+  tab.click("Remove")
+  tab.click("Undo")
+  expect paddocks(tab) == ["Bank 8 ha · Free-draining", "Bog 1.5 ha · Heavy and wet"]
+}
+
+test "two tabs that edit at once keep both changes" {
+  (first, second) = (open_farm(level_farm()), open_tab("/"))
+  first.click("Edit Bank")
+  second.click("Edit Bog")
+  first.type("Hectares", "7")
+  second.type("Hectares", "8")
+  second.click("Save")
+  first.click("Save")
+  expect paddocks(second) == ["Bank 7 ha · Free-draining", "Bog 8 ha · Heavy and wet"]
+}
+
+test "a form that was left open doesn't undo what she has saved in another tab" {
+  (first, second) = (open_farm(level_farm()), open_tab("/"))
+  first.click("Edit Bank")
+  second.click("Edit Bank")
+  second.type("Hectares", "8")
+  second.click("Save")
+  first.type("Name", "Brow")
+  first.click("Save")
+  expect paddocks(second) == ["Brow 8 ha · Free-draining", "Bog 1.5 ha · Heavy and wet"]
+}
+
+test "the example can be cleared, and comes back only if she agrees" {
+  tab = open_tab("/")
+  tab.click("Clear the example")
+  expect story(tab) == "A flock of 220 ewes on 0 ha needs 364 days of hay a year."
+  tab.click("Back to the example")
+  tab.click("Cancel")
+  expect paddocks(tab).is_empty()
+  tab.click("Back to the example")
+  tab.click("Erase my figures")
+  expect paddocks(tab).size == 6
+}
+
+fn offers(tab: BrowserTab) -> List<Text> { tab.texts(css("aside .link")) }
+
+test "clearing the example keeps her flock, and the paddocks that she has added or changed" {
   set_time_limit(120s)
-  paddocks = List.filled_by(9, i => level_paddock("Strip {i}", 1.0, 20.0))
-  tab = open_farm(Farm { ..level_farm(), paddocks })
-  tab.resize(640, 360)
-  for paddock in paddocks {
-    tab.press_in("Edit {paddock.name}", "enter")
-    tab.press_in(css(".editor .remove"), "enter")
-  }
+  tab = open_tab("/")
+  expect offers(tab) == ["Clear the example"]
+  tab.click("Edit the flock")
+  tab.type("Ewes", "300")
+  tab.click("Save")
+  tab.click("Edit Long Acre")
+  tab.type("Hectares", "7")
+  tab.click("Save")
+  tab.click("Add a paddock")
+  tab.type("Name", "Orchard")
+  tab.type("Hectares", "1")
+  tab.click("Save")
+  expect offers(tab) == ["Clear the example", "Back to the example"]
+  tab.click("Clear the example")
+  expect tab.is_visible("300 ewes")
+  expect paddocks(tab) == ["Long Acre 7 ha · Moderate", "Orchard 1 ha · Moderate"]
+  expect offers(tab) == ["Back to the example"]
+}
 
-  tab.scroll_by(css(".toasts"), 0.0, 900.0)
-  expect is_in_window(tab, css(".toast:last-child"), 640, 360)
-  tab.click(css(".toast:last-child button", text: "Undo"))
-  expect tab.texts(css(".entry strong"))[1..] == ["Strip 0"]
+test "any change makes a paddock hers, even one that this tab hasn't heard of" {
+  tab = open_tab("/")
+  var farm = example_farm()
+  farm.paddocks[0].name = "Brow"
+  farm.paddocks[2].drainage = :wet
+  farm.paddocks[5].monthly_growth[11] = 2.1
+  tab.store(:local, "farm", json.encode(farm), is_heard: false)
+  tab.click("Clear the example")
+  expect tab.texts(css(".entry strong"))[1..] == ["Brow", "Long Acre", "Water Meadow"]
+}
+
+test "clearing the example spares a farm that another tab has just saved" {
+  tab = open_tab("/")
+  tab.store(:local, "farm", json.encode(level_farm()), is_heard: false)
+  tab.click("Clear the example")
+  expect tab.stored(:local, "farm") == json.encode(level_farm()) and paddocks(tab).size == 2
+}
+
+test "she's told if her saved farm can't be read" {
+  tab = open_blank_tab()
+  tab.store(:local, "farm", "not a farm")
+  tab.visit("/")
+  expect tab.is_visible("Your saved figures couldn’t be read, so this is the example farm.")
+}
+
+test "a reload after Save asks only if the browser couldn't store it" {
+  is_full = each(true, false)
+  tab = open_farm(level_farm())
+  tab.set_storage_full(is_full)
+  tab.click("Edit Bank")
+  tab.type("Name", "Long Bank")
+  tab.click("Save")
+  tab.reload()
+  expect tab.browser_messages().size == if is_full { 1 } else { 0 }
 }

@@ -1,6 +1,7 @@
 import test_tabs { BrowserTab, css, open_tab, wait }
 import ../rules/calendar { Month }
 import ../rules/presets { example_farm }
+import ./steps { months }
 
 with test_tabs
 
@@ -11,8 +12,6 @@ fn example_at(width: Int, height: Int) -> BrowserTab {
 }
 
 fn bar(month: Month) -> Text { css(".monthly > :nth-child({Int(month) + 1}) > .bar") }
-
-fn months(tab: BrowserTab) -> List<Text> { Month.all.map(it => tab.value(it.label)) }
 
 test "a double click on Keep editing keeps her months" {
   set_time_limit(120s)

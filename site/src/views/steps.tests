@@ -1,5 +1,6 @@
 import json
 import test_tabs { BrowserTab, css, open_blank_tab }
+import ../rules/calendar { Month }
 import ../rules/farm { Ewes, Farm, Flock }
 import ../rules/plan { Plan }
 import ../rules/presets { example_farm }
@@ -95,3 +96,9 @@ pub fn heights_at(tab: BrowserTab, shape: Str, column: Int, top_kg: Int) -> List
     depth => ((100.0 - depth) / 100.0 * F64(top_kg)).round().to_int() else panic("no number")
   )
 }
+
+// Each of her paddocks, as in "Bank 2 ha · Free-draining".
+pub fn paddocks(tab: BrowserTab) -> List<Text> { tab.texts(css(".entry"))[1..] }
+
+// The twelve figures of the form that's open.
+pub fn months(tab: BrowserTab) -> List<Text> { Month.all.map(it => tab.value(it.label)) }

@@ -1,3 +1,4 @@
+// What the flock's form and a paddock's both do.
 import test_tabs { css, open_tab }
 import ../rules/helpers { level_farm }
 import ./steps { open_farm }
@@ -55,6 +56,16 @@ test "whatever she has changed, Escape asks before it's lost" {
   }
 }
 
+test "Escape doesn't throw away a paddock that she has typed in" {
+  tab = open_farm(level_farm())
+  tab.click("Add a paddock")
+  tab.type("Name", "Brow")
+  tab.press("escape")
+  expect tab.count(css(".editor")) == 1
+  tab.click("Keep editing")
+  expect tab.value("Name") == "Brow"
+}
+
 test "a reload asks while a form has changes" {
   (opener, preset) = each(("Edit the flock", "Lambing in May"), ("Add a paddock", "Dry bank"))
   tab = open_farm(level_farm())
@@ -62,17 +73,6 @@ test "a reload asks while a form has changes" {
   tab.click(preset)
   tab.reload()
   expect tab.browser_messages() == ["Leave site?"]
-}
-
-test "a reload after Save asks only if the browser couldn't store it" {
-  is_full = each(true, false)
-  tab = open_farm(level_farm())
-  tab.set_storage_full(is_full)
-  tab.click("Edit Bank")
-  tab.type("Name", "Long Bank")
-  tab.click("Save")
-  tab.reload()
-  expect tab.browser_messages().size == if is_full { 1 } else { 0 }
 }
 
 test "nothing is asked about a form that she hasn't changed" {
