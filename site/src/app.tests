@@ -2,9 +2,8 @@ import test_tabs { css, open_tab }
 import ./rules/catalog { Entry }
 import ./rules/farm { Farm, Flock }
 import ./rules/helpers { level_farm, level_paddock, plan_of, stocked_with }
-import ./views/steps {
-  brush_weeks, figures, heights_at, open_farm, open_plan, pin_two, pins, plan_hay, story,
-}
+import ./views/chart_reading { heights_at }
+import ./views/steps { brush_weeks, figures, open_farm, open_plan, pin_two, pins, plan_hay, story }
 
 with test_tabs
 

@@ -5,6 +5,7 @@ import ./curve { by_week }
 import ./farm { Ewes, Farm, Flock, GrowthRate, Hectares, Paddock }
 import ./forage { Forage }
 import ./plan { Plan, Sowing, Year }
+import ./presets { example_farm }
 
 pub fn level_paddock(name: Str, area: Hectares, growth: GrowthRate) -> Paddock {
   Paddock { id: name, name, area, drainage: :free, monthly_growth: [growth; 12] }
@@ -51,4 +52,14 @@ pub fn level_forage(name: Str, kg_a_hectare: u8) -> Forage {
 
 pub fn plan_of(sowings: [(Text, Entry, Year)]) -> Plan {
   Plan { sowings: Map.of(sowings, ((id, entry, year)) => (id, Sowing { entry, year })) }
+}
+
+// A plan for the example farm, with a sowing or none for each of its paddocks in turn.
+pub fn example_plan(sowings: [Sowing?; 6]) -> Plan {
+  var plan = Plan()
+  for i, paddock in example_farm().paddocks {
+    if sowings[i] is some(sowing) { plan.sowings[paddock.id] = sowing }
+  }
+
+  plan
 }

@@ -1,4 +1,4 @@
-import ./helpers { half_fed_farm, plan_of }
+import ./helpers { example_plan, half_fed_farm, plan_of }
 import ./presets { example_farm }
 
 fn hay(years: [Outlook]) -> List<DayTenths> { years.map(it => it.ledger().hay_after) }
@@ -68,13 +68,8 @@ fn walk(paddock: Paddock, sowing: Sowing?) -> List<(Int, Bool)> {
 
 test "any plan's five years are the plain model's" (sowings: [Sowing?; 6]) {
   farm = example_farm()
-  var plan = Plan(), walks = List<List<(Int, Bool)>>()
-  for i, paddock in farm.paddocks {
-    if sowings[i] is some(sowing) { plan.sowings[paddock.id] = sowing }
-    walks.push(walk(paddock, sowings[i]))
-  }
-
-  for i, year in five_years(farm, plan) {
+  walks = List.filled_by(6, i => walk(farm.paddocks[i], sowings[i]))
+  for i, year in five_years(farm, example_plan(sowings)) {
     for week in 0..52 {
       expect year.after.supply[week] == walks.sum(it => it[52 * i + week].0)
       expect year.is_establishing(week) == walks.any(it => it[52 * i + week].1)

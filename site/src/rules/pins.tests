@@ -1,6 +1,7 @@
 import ./calendar { Stretch }
 import ./catalog
-import ./plan { Plan, Sowing }
+import ./helpers { example_plan }
+import ./plan { Sowing }
 import ./presets { example_farm }
 import ./search { candidates }
 import ./trial { sites }
@@ -54,13 +55,7 @@ test "under any plan, a pin is the result that its paddock would list" (
   sowings: [Sowing?; 6],
   entry: Entry,
 ) {
-  farm = example_farm()
-  var plan = Plan()
-  for i, paddock in farm.paddocks {
-    if sowings[i] is some(sowing) { plan.sowings[paddock.id] = sowing }
-  }
-
-  all = sites(farm, plan: plan)
+  all = sites(example_farm(), plan: example_plan(sowings))
   for site in all {
     shown = pins_of([Pin { paddock_id: site.paddock.id, entry }]).as_results(all)
     expect shown.map(it => it.candidate) == candidates(site, [entry.forage()])

@@ -1,5 +1,5 @@
 import ./catalog { Entry }
-import ./helpers { level_farm, level_forage, plan_of }
+import ./helpers { example_plan, level_farm, level_forage, plan_of }
 import ./presets { example_farm }
 
 // Bank has 2 ha that grow 40 kg a day between them, and the farm needs two days of hay a week.
@@ -62,12 +62,7 @@ test "a trial's settled year is the plan's, once it has been added" (
   sowings: [Sowing?; 6],
   entry: Entry,
 ) {
-  farm = example_farm()
-  var plan = Plan()
-  for i, paddock in farm.paddocks {
-    if sowings[i] is some(sowing) { plan.sowings[paddock.id] = sowing }
-  }
-
+  (farm, plan) = (example_farm(), example_plan(sowings))
   for site in sites(farm, plan: plan) {
     var (with_it, without) = (copy plan, copy plan)
     with_it.add(site.paddock.id, entry)

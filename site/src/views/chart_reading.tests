@@ -1,5 +1,5 @@
-// Judges a chart's labels as a reader would, from where things are drawn. It's all in pixels, and
-// shares nothing with the code that places them.
+// Reads a chart back, and judges its labels as a reader would, from where things are drawn. It
+// shares nothing with the code that draws or places them.
 import test_tabs { BoundingBox, BrowserTab, css }
 
 // A name is right beside an area if it's no farther from it than its letters are high.
@@ -14,17 +14,38 @@ pub data Point { x: F64, y: F64 }
 pub data Area { color: Text, roof: List<Point>, floor: List<Point> }
 
 // A label that names a shaded area has that area's color.
-pub data Name { text: Text, box: BoundingBox, color: Text?, pointer: BoundingBox? }
+pub data Name { text: Text, box: BoundingBox, color: Text? = none, pointer: BoundingBox? = none }
 
-pub fn points_of(path: Str, chart: BoundingBox) -> List<Point> {
+fn path_of(tab: BrowserTab, shape: Str) -> Text {
+  tab.attribute(shape, "d") else panic("it isn't a path")
+}
+
+// A drawing is 52 wide and 100 high.
+fn points_of(path: Str) -> List<Point> {
   path.replace("M", "").replace("Z", "").split(' ').list().map(pair => {
     [x, y] = pair.split(',').list().filter_map(it => it.to_float()) else panic("it isn't a point")
-    Point { x: chart.x + chart.width * x / 52.0, y: chart.y + chart.height * y / 100.0 }
+    Point { x, y }
+  })
+}
+
+// Reads a shape back in kilograms, at one week's column. A line has one height, and a band has its
+// top and then its bottom.
+pub fn heights_at(tab: BrowserTab, shape: Str, column: Int, top_kg: Int) -> List<Int> {
+  points_of(path_of(tab, shape))
+    .filter(it => it.x == F64(column) + 0.5)
+    .map(it => ((100.0 - it.y) / 100.0 * F64(top_kg)).round().to_int() else panic("no number"))
+}
+
+// Where a path is in the window. Everything from here on is in pixels.
+fn pixels_of(path: Str, chart: BoundingBox) -> List<Point> {
+  points_of(path).map(it => Point {
+    x: chart.x + chart.width * it.x / 52.0,
+    y: chart.y + chart.height * it.y / 100.0,
   })
 }
 
 pub fn Area.new(color: Str, path: Str, chart: BoundingBox) -> Area {
-  points = points_of(path, chart)
+  points = pixels_of(path, chart)
   Area { color, roof: points[..points.size / 2], floor: points[points.size / 2..].reversed() }
 }
 
@@ -34,20 +55,15 @@ fn depth_at(line: [Point], x: F64) -> F64? {
   left.y + (right.y - left.y) * (x - left.x) / (right.x - left.x)
 }
 
-// Each pixel across a box, and a margin on either side.
-fn across(box: BoundingBox, margin: F64) -> List<F64> {
-  count = (box.width + 2.0 * margin).to_int() else panic("no number")
-  List.filled_by(count + 1, i => box.x - margin + F64(i))
-}
-
-pub fn runs_through(line: [Point], box: BoundingBox) -> Bool {
-  depths = across(box, 0.0).filter_map(x => depth_at(line, x))
-  depths.any(it => it > box.y) and depths.any(it => it < box.y + box.height)
+// Each pixel across a box.
+fn across(box: BoundingBox) -> List<F64> {
+  count = box.width.to_int() else panic("no number")
+  List.filled_by(count + 1, i => box.x + F64(i))
 }
 
 // It's none if no part of the area is straight above or below the box.
 fn Area.distance_to(self, box: BoundingBox) -> F64? {
-  across(box, 0.0)
+  across(box)
     .filter_map(x => {
       (top, bottom) = (try depth_at(@roof, x), try depth_at(@floor, x))
       if bottom - top < hairline { return none }
@@ -79,11 +95,22 @@ fn fault_of(name: Name, areas: [Area]) -> Text? {
   if others.any(it => it <= distance) { "is nearer to another color" } else { none }
 }
 
+// Each pair of labels that touch.
+pub fn touching(names: [Name]) -> List<Text> {
+  var found = List<Text>()
+  for i, name in names {
+    for other in names[..i] {
+      if name.box.overlaps(other.box) { found.push("{name.text} touches {other.text}") }
+    }
+  }
+
+  found
+}
+
 pub fn faults(names: [Name], areas: [Area]) -> List<Text> {
-  var found = names.filter_map(name => "{name.text} {try fault_of(name, areas)}")
+  var found = names.filter_map(name => "{name.text} {try fault_of(name, areas)}") + touching(names)
   for i, name in names {
     for j, other in names {
-      if j < i and name.box.overlaps(other.box) { found.push("{name.text} touches {other.text}") }
       if j != i and other.pointer is some(pointer) and pointer.overlaps(name.box) {
         found.push("{other.text} points through {name.text}")
       }
@@ -93,19 +120,26 @@ pub fn faults(names: [Name], areas: [Area]) -> List<Text> {
   found
 }
 
-fn path_of(tab: BrowserTab, shape: Str) -> Text {
-  tab.attribute(css(shape), "d") else panic("it isn't a path")
+pub fn names_at(tab: BrowserTab, selector: Str) -> List<Name> {
+  (texts, boxes) = (tab.texts(css(selector)), tab.bounding_boxes(css(selector)))
+  expect texts.size == boxes.size
+  List.filled_by(texts.size, i => Name { text: texts[i], box: boxes[i] })
+}
+
+// Everything that's written on the charts that the selector finds, with their scales and months.
+pub fn names_in(tab: BrowserTab, charts: Str) -> List<Name> {
+  names_at(tab, "{charts} :is(.chart-label, .wait-label, .gridline span, .months > span)")
 }
 
 fn areas_in(tab: BrowserTab, chart: Str) -> List<Area> {
   frame = tab.bounding_box(css("{chart} svg[role=img]"))
   [gain, loss, gap] = ["gain", "loss", "gap"].map(
-    it => Area(it, path_of(tab, "{chart} path.{it}"), frame)
+    it => Area(it, path_of(tab, css("{chart} path.{it}")), frame)
   ) else panic("there are three")
   if tab.count(css("{chart} path.eaten")) == 0 { return [gain, loss, gap] }
 
   // A small chart paints its gain over the foot of its gap, and stands the old sward on the axis.
-  sward = points_of(path_of(tab, "{chart} path.eaten"), frame)
+  sward = pixels_of(path_of(tab, css("{chart} path.eaten")), frame)
   (roof, axis) = (sward[..sward.size - 2], sward[sward.size - 2..].reversed())
   [gain, loss, Area { ..gap, floor: gain.roof }, Area { color: "old_sward", roof, floor: axis }]
 }
@@ -122,25 +156,28 @@ pub fn faults_in(tab: BrowserTab, chart: Str) -> List<Text> {
     }
   }
 
-  labels = css("{chart} :is(.chart-label, .wait-label, .gridline span, .months > span)")
-  (texts, boxes) = (tab.texts(labels), tab.bounding_boxes(labels))
-  names = List.filled_by(texts.size, i => {
-    (color, pointer) = shaded.get(texts[i]).map(it => (some(it.0), it.1)) else (none, none)
-    Name { text: texts[i], box: boxes[i], color, pointer }
+  names = names_in(tab, chart).map(name => {
+    (color, pointer) = shaded.get(name.text).map(it => (some(it.0), it.1)) else (none, none)
+    Name { ..name, color, pointer }
   })
 
   faults(names, areas)
 }
 
-// Where the words of a label on the year chart are.
-pub fn without_padding(box: BoundingBox) -> BoundingBox {
-  BoundingBox { ..box, y: box.y + 3.0, height: box.height - 6.0 }
+// Where the letters of a label on the year chart are.
+pub fn Name.without_padding(self) -> Name {
+  Name { ..self, box: BoundingBox { ..@box, y: @box.y + 3.0, height: @box.height - 6.0 } }
 }
 
-// The lines of the year chart that pass through the letters of one of its labels.
-pub fn lines_through(tab: BrowserTab, label: Str) -> List<Text> {
+pub type Side = above | through | below
+
+// Where one of the year chart's lines passes a label's letters.
+pub fn side_of(tab: BrowserTab, line: Str, name: Name) -> Side {
   frame = tab.bounding_box(css(".year-chart svg"))
-  letters = without_padding(tab.bounding_box(css(".year-chart .chart-label", text: label)))
-  lines: List<Text> = ["growth", "demand"]
-  lines.filter(it => runs_through(points_of(path_of(tab, ".year-chart path.{it}"), frame), letters))
+  points = pixels_of(path_of(tab, css(".year-chart path.{line}")), frame)
+  box = name.without_padding().box
+  depths = across(box).filter_map(x => depth_at(points, x))
+  expect not depths.is_empty()
+  if depths.all(it => it < box.y) { return :above }
+  if depths.all(it => it > box.y + box.height) { :below } else { :through }
 }

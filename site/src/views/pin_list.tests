@@ -1,6 +1,7 @@
 import test_tabs { BrowserTab, css, open_tab }
 import ../rules/helpers { level_farm, level_paddock, plan_of }
-import ./steps { figures, heights_at, open_farm, open_plan, pin_two, pins }
+import ./chart_reading { heights_at }
+import ./steps { figures, open_farm, open_plan, pin_two, pins }
 
 with test_tabs
 

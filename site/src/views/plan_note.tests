@@ -1,7 +1,8 @@
 // How the results and trials count her plan.
 import test_tabs { BrowserTab, css, in_row, open_tab }
 import ../rules/helpers { level_farm, plan_of }
-import ./steps { heights_at, open_plan }
+import ./chart_reading { heights_at }
+import ./steps { open_plan }
 
 with test_tabs
 

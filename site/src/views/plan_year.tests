@@ -5,8 +5,9 @@ import ../rules/catalog { Entry }
 import ../rules/helpers { half_fed_farm, plan_of, stocked_with }
 import ../rules/outlook { five_years }
 import ../rules/presets { example_farm }
+import ./chart_reading { heights_at, names_in, touching }
 import ./farm_chart { part_names }
-import ./steps { add_to_plan, heights_at, open_farm, open_plan, plan_hay, sowings }
+import ./steps { add_to_plan, open_farm, open_plan, plan_hay, sowings }
 
 const herbal_ley = plan_of([("Top Bank", :herbal_ley, 1)])
 
@@ -165,15 +166,8 @@ test "the plan fits a phone, and no label is on another" with test_tabs {
 
   tab.resize(360, 740)
   expect not tab.overflows_horizontally(css("html"))
-  boxes = tab.bounding_boxes(css(".plan :is(.chart-label, .wait-label)"))
-  expect boxes.size >= 30
-  for i, a in boxes {
-    for b in boxes[..i] {
-      // A label's box is about twice as high as its letters.
-      is_level = (a.y + a.height / 2.0 - b.y - b.height / 2.0).abs() < 11.0
-      expect not (is_level and a.x < b.x + b.width and b.x < a.x + a.width)
-    }
-  }
+  expect tab.count(css(".plan :is(.chart-label, .wait-label)")) >= 30
+  expect touching(names_in(tab, ".plan")) == []
 }
 
 test "every chart names its three lines, whichever forage is planned" {

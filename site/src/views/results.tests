@@ -1,7 +1,8 @@
 import test_tabs { BrowserTab, css, in_row, open_tab }
 import ../rules/helpers { level_farm, level_paddock, stocked_with }
 import ../rules/presets { example_farm }
-import ./steps { brush_weeks, heights_at, open_farm }
+import ./chart_reading { heights_at }
+import ./steps { brush_weeks, open_farm }
 
 with test_tabs
 

@@ -86,17 +86,6 @@ pub fn pins(tab: BrowserTab) -> List<Text> {
 
 pub fn story(tab: BrowserTab) -> Text { tab.texts(css(".headline p")).join("|") }
 
-// Reads a shape back in kilograms, at one week's column. A line has one height, and a band has its
-// top and then its bottom.
-pub fn heights_at(tab: BrowserTab, shape: Str, column: Int, top_kg: Int) -> List<Int> {
-  path = tab.attribute(shape, "d") else panic("it isn't a path")
-  depths =
-    path.split(' ').list().filter_map(point => (try point.strip_prefix("{column}.50,")).to_float())
-  depths.map(
-    depth => ((100.0 - depth) / 100.0 * F64(top_kg)).round().to_int() else panic("no number")
-  )
-}
-
 // Each of her paddocks, as in "Bank 2 ha · Free-draining".
 pub fn paddocks(tab: BrowserTab) -> List<Text> { tab.texts(css(".entry"))[1..] }
 

@@ -1,6 +1,7 @@
 import test_tabs { BrowserTab, css, open_tab }
 import ../rules/helpers { level_farm, stocked_with }
-import ./steps { heights_at, open_farm, story }
+import ./chart_reading { heights_at }
+import ./steps { open_farm, story }
 
 with test_tabs
 

@@ -7,6 +7,7 @@ import ../rules/curve { Curve }
 import ../rules/forage { Forage }
 import ../rules/presets { example_farm }
 import ../rules/trial { Site, sites }
+import ./chart_reading { names_in, touching }
 import ./farm_chart { part_names }
 
 // The lines, in either year, whose name is missing, or is written across another line and not their
@@ -60,9 +61,6 @@ test "on a phone, no two labels touch in either chart of lucerne in Top Bank" wi
   for year in [".sowing", ".settled"] {
     expect tab.texts(css("{year} .chart-label"))
       == ["Gained", "Lost", "Still hay", "Now", "Reseeded", "Needs"]
-    boxes = tab.bounding_boxes(
-      css("{year} :is(.chart-label, .wait-label, .gridline span, .months > span)")
-    )
-    for i, box in boxes { expect not boxes[..i].any(it => it.overlaps(box)) }
+    expect touching(names_in(tab, year)) == []
   }
 }

@@ -1,34 +1,29 @@
-import test_tabs { BrowserTab, css }
+import test_tabs { BrowserTab }
 import ../rules/farm { Farm, Flock }
 import ../rules/helpers { level_paddock }
-import ./chart_reading { lines_through, without_padding }
-import ./steps { example_with, heights_at, open_farm }
+import ./chart_reading { Name, names_at, side_of, touching }
+import ./steps { example_with, open_farm }
 
 with test_tabs
 
-// How far down the window one of the year chart's lines is, at each pixel from `left` to `right`.
-fn depths(tab: BrowserTab, line: Str, left: F64, right: F64) -> List<F64> {
-  chart = tab.bounding_box(css(".year-chart svg"))
-  heights =
-    List.filled_by(52, week => heights_at(tab, css(".year-chart path.{line}"), week, 10_000)[0])
-  var found = List<F64>(), x = left
-  while x <= right {
-    column = (x - chart.x) / chart.width * 52.0 - 0.5
-    week = column.floor().to_int() else panic("no number")
-    height = F64(heights[week]) + F64(heights[week + 1] - heights[week]) * (column - F64(week))
-    found.push(chart.y + chart.height * (1.0 - height / 10_000.0))
-    x += 1.0
-  }
+const labels = ".year-chart .chart-label"
 
-  found
+fn label(tab: BrowserTab, text: Str) -> Name {
+  names_at(tab, labels).first_where(it => it.text == text) else panic("it isn't on the chart")
+}
+
+fn lines_through(tab: BrowserTab, text: Str) -> List<Text> {
+  lines: List<Text> = ["growth", "demand"]
+  name = label(tab, text)
+  lines.filter(line => side_of(tab, line, name) == :through)
 }
 
 fn expect_clear(tab: BrowserTab) {
-  box = without_padding(tab.bounding_box(css(".aside")))
-  expect depths(tab, "growth", box.x, box.x + box.width).all(it => it < box.y)
-  expect depths(tab, "demand", box.x, box.x + box.width).all(it => it > box.y + box.height)
-  expect not tab.bounding_boxes(css(".year-chart .chart-label:not(.aside)"))
-    .any(it => it.overlaps(box))
+  spare = label(tab, "Grass to spare")
+  expect side_of(tab, "growth", spare) == :above and side_of(tab, "demand", spare) == :below
+  for other in names_at(tab, "{labels}:not(.aside)") {
+    expect touching([other, spare.without_padding()]) == []
+  }
 }
 
 test "on a desktop, with 300 ewes, the spare grass is named between the lines" {
@@ -88,10 +83,8 @@ test "for any flock and screen, both lines' names are clear of the lines, and no
       found.extend(lines_through(tab, name).map(line => "{line} is through {name} at {width}"))
     }
 
-    boxes = tab.bounding_boxes(css(".year-chart .chart-label")).map(without_padding)
-    for i, box in boxes {
-      if boxes[..i].any(it => it.overlaps(box)) { found.push("label {i} touches at {width}") }
-    }
+    letters = names_at(tab, labels).map(it => it.without_padding())
+    found.extend(touching(letters).map(it => "{it} at {width}"))
   }
 
   expect found == []
