@@ -75,13 +75,6 @@ path.line {
   &.from-start { --shift-x: -0.2em; text-align: left }
   &.from-end { --shift-x: calc(0.2em - 100%); text-align: right }
   &.centered { --shift-x: -50%; --shift-y: -50% }
-  &.below { --shift-y: 0.35em }
-  &.name { padding-block: 0; line-height: 1 }
-  &.aside { font: italic 1.25em var(--font-heading); -webkit-text-stroke: 0 }
-  &.aside > span { white-space: nowrap }
-  &.aside.tight { width: min-content; font-size: min(1.25em, 2cqi); line-height: 1 }
-
-  small { display: block; color: var(--foreground); font-size: 0.9em; font-weight: 400 }
 }
 
 .weeks { inset-block: 0 }
@@ -141,19 +134,48 @@ path.line {
   &:has(+ .name)::after { border-width: 2px }
 }
 
-/* A line's name and an aside have to stay within the room that charts/notes.stet finds for them. */
+@container (width < 27rem) {
+  .month-ending { display: none }
+  .chart-label { font-size: 0.95em }
+}
+
+/* The year chart's labels. Each has to stay within the room that charts/year_placement.stet finds
+   for it, and its comment names the constants for that. They rest on .chart-label's font too. */
+
+/* line_name_height, line_name_reach and unwrapped_name_reach */
+.chart-label.below { --shift-y: 0.35em }
+
 @container (width < 38rem) {
   .chart-label.wraps { width: min-content; line-height: 1.1 }
+}
+
+/* aside_height, aside_reach and tight_aside_reach */
+.chart-label.aside {
+  font: italic 1.25em var(--font-heading);
+  -webkit-text-stroke: 0;
+
+  > span { white-space: nowrap }
+  &.tight { width: min-content; font-size: min(1.25em, 2cqi); line-height: 1 }
+}
+
+@container (width < 38rem) {
   .chart-label.aside { width: min-content; font-size: min(1em, 4.2cqi); line-height: 1.1 }
   .chart-label.aside.tight { display: none }
 }
 
-@container (width < 27rem) {
-  .month-ending, .callout small { display: none }
-  .chart-label { font-size: 0.95em }
-  .callout { max-width: 5.2em }
+/* callout_height, and label_weeks in charts/anchor.stet */
+.callout small { display: block; color: var(--foreground); font-size: 0.9em; font-weight: 400 }
 
-  /* A name has to stay within the room that charts/placement.stet finds for it. */
+@container (width < 27rem) {
+  .callout { max-width: 5.2em }
+  .callout small { display: none }
+}
+
+/* The names on a before-and-after chart. Each has to stay within the room that
+   charts/reseeding_placement.stet finds for it, by name_height and Wish.reach. */
+.chart-label.name { padding-block: 0; line-height: 1 }
+
+@container (width < 27rem) {
   .chart-label.name { font-size: min(0.95em, 4.8cqi) }
 }
 

@@ -2,8 +2,8 @@
 import ../rules/calendar { Month, Stretch, Week }
 import ../rules/curve { Curve, Grams }
 import ../words
-import ./notes
-import ./placement { Tone, Wish, place }
+import ./anchor { anchor }
+import ./reseeding_placement { Tone, Wish, place }
 import ./plot { Plot }
 
 pub view Drawing(description: Str, children: view()) {
@@ -43,10 +43,10 @@ pub view Weeks(plot: Plot, stretch: Stretch, kind: Literal) {
 
 // Words that sit just above a point on the chart, or under it if they have the class "below".
 pub view Label(plot: Plot, week: Week, amount: Grams, children: view(), ...span) {
-  live anchor = notes.anchor(calendar.weeks_between(plot.first_week, week))
+  live part = anchor(calendar.weeks_between(plot.first_week, week))
 
   <span
-    class="chart-label from-{@anchor.name}"
+    class="chart-label from-{@part.name}"
     style.--across="{plot.across(week)}%"
     style.top="{plot.down(amount)}%"
     ...

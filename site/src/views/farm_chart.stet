@@ -1,6 +1,6 @@
 // The whole farm's growth before and after reseeding, with the days gained and lost shaded.
 import ../charts/frame { Drawing, Gridlines, Months, Names }
-import ../charts/placement { Wish }
+import ../charts/reseeding_placement { Wish }
 import ../charts/plot { Plot }
 import ../rules/curve { Curve, excess, greater, lesser }
 

@@ -1,6 +1,6 @@
 import random
 import test_tabs { BoundingBox, BrowserTab, css, open_tab, wait }
-import ../charts/placement { place }
+import ../charts/reseeding_placement { place }
 import ../charts/scale { Scale }
 import ../rules/calendar { Week }
 import ../rules/catalog { Entry }

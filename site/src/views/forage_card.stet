@@ -2,7 +2,7 @@
 // fills any.
 import icons { Icon }
 import ../charts/frame { Drawing, Gridlines, Months, Names, Weeks }
-import ../charts/placement { Wish }
+import ../charts/reseeding_placement { Wish }
 import ../charts/plot { Plot }
 import ../rules/catalog { Entry }
 import ../rules/curve { Curve, by_week, excess, greater, lesser }

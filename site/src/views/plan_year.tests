@@ -1,5 +1,5 @@
 import test_tabs { BrowserTab, css, open_tab }
-import ../charts/placement { place }
+import ../charts/reseeding_placement { place }
 import ../charts/whole_farm { plan_scale }
 import ../rules/catalog { Entry }
 import ../rules/helpers { half_fed_farm, plan_of, stocked_with }

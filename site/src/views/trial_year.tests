@@ -1,5 +1,5 @@
 import test_tabs { css, open_tab }
-import ../charts/placement { Placed, place }
+import ../charts/reseeding_placement { Placed, place }
 import ../charts/whole_farm { trial_scale }
 import ../rules/calendar { week_after }
 import ../rules/catalog

@@ -1,4 +1,5 @@
-// Finds room on a chart for the names of its lines and shaded areas.
+// Finds room for the names of the lines and shaded areas on a before-and-after chart, which is a
+// result's, a pin's, a trial's or the plan's.
 import ../rules/calendar { Week, week_after, weeks_in_year }
 import ../rules/curve { Curve, Grams, by_week, excess, peak }
 import ./plot { Plot }
@@ -98,14 +99,14 @@ fn choose_in_turn(wishes: [Wish], choices: [List<Spot>], first: Size) -> List<Sp
   chosen
 }
 
-// How many weeks a name reaches to each side of its middle. The style sheet keeps a letter to a
-// week and a half wide, and a thin one is half that.
+// How many weeks a name reaches to each side of its middle. In charts.css, `.name` keeps a
+// letter to a week and a half wide, and a thin one is half that.
 fn Wish.reach(self) -> Int {
   half_letters = 2 * @text.char_count() - @text.bytes.count(it => it is 'i' | 'l' | 't' | ' ')
   (3 * half_letters).ceil_div(8)
 }
 
-// The style sheet keeps a name to a tenth of the chart high.
+// In charts.css, `.name` is one line with no padding, which is under a tenth of the lowest chart.
 fn name_height(plot: Plot) -> Int { max(plot.scale.top / 10, 1) }
 
 fn Wish.rooms(self, spot: Spot) -> List<Room> {

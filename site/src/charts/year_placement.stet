@@ -1,26 +1,76 @@
 // Decides where the year chart's words go, so that they keep clear of each other for any farm.
 import ../rules/budget { Budget }
 import ../rules/calendar { Stretch, Week, weeks_between, weeks_in_year, whole_year }
-import ../rules/curve { Curve, Grams }
+import ../rules/curve { Curve, Grams, by_week }
+import ./anchor { anchor, label_center, label_weeks }
+import ./plot { Plot }
 import ./scale { Scale }
 
-// A label is about this many weeks wide on a phone, which is where room is tightest.
-const label_weeks = 12
+// The room that each kind of label takes follows from its rules in charts.css, under "The year
+// chart's labels". A height is in percent of the chart, at the lowest that year_chart.css makes it,
+// which is 14rem. A reach is in weeks, to each side of a label's middle.
 
-// A note that points down at the depth of a gap, from a height that clears both lines.
-pub data Callout { gap: Stretch, key week: Week, height: Grams }
+// A line's name is highest when `.wraps` breaks it in two, and widest when it can't.
+const line_name_height = 18
+const line_name_reach = 4
+const unwrapped_name_reach = 8
+
+// `.aside` has two short lines at most. On a wide chart, `.tight` wraps it to half its width.
+const aside_height = 13
+const aside_reach = 4
+const tight_aside_reach = 2
+
+// `.callout` has a line for its days, and one for its dates.
+const callout_height = 15
+
+// These two heights are chosen by eye, and follow from no style. A callout is lifted off the lines,
+// so that its leader shows, and the spare grass is named only if the lines are well apart.
+const callout_lift = 5
+const well_apart = 24.0
+
+fn in_grams(percent: Int, scale: Scale) -> Grams { scale.top * percent / 100 }
+
+pub data YearLabels { grass: NameSpot, flock: NameSpot, spare: Aside?, callouts: List<Callout> }
+
+// The callouts choose first, then the lines' names, and then the note on the spare grass.
+pub fn place(feed: Budget, plot: Plot) -> YearLabels {
+  placed = callouts(feed, plot.scale)
+  week = naming_week(feed, placed)
+  upper = upper_name(feed, plot.scale, week)
+  (grass, flock) = if feed.supply[week] < feed.demand[week] {
+    (lower_name(feed.supply, feed.demand, plot.scale, week), upper)
+  } else {
+    (upper, lower_name(feed.demand, feed.supply, plot.scale, week))
+  }
+
+  YearLabels { grass, flock, spare: spare_note(feed, plot, week, flock), callouts: placed }
+}
+
+// A note that rests on its amount, above both lines, and points down at the depth of a gap.
+pub data Callout { gap: Stretch, key week: Week, amount: Grams, points_to: Grams }
 
 // The worst gaps go first. One is left out if it would crowd another, or the lines' names.
-pub fn callouts(feed: Budget) -> List<Callout> {
+fn callouts(feed: Budget, scale: Scale) -> List<Callout> {
   var placed = List<Callout>()
   for gap in feed.gaps().sorted_by(it => -feed.hay_in(it)) {
     week = deep_week(feed, gap)
     if not is_clear_of(placed, week) { continue }
-    placed.push(Callout { gap, week, height: highest_line_under(feed, week) })
+    placed.push(callout_at(feed, scale, gap, week))
     if free_weeks(placed).is_empty() { _ = placed.pop() }
   }
 
   placed
+}
+
+// It stays within the chart, even if it then can't clear the lines.
+fn callout_at(feed: Budget, scale: Scale, gap: Stretch, week: Week) -> Callout {
+  lifted = highest_line_under(feed, week) + in_grams(callout_lift, scale)
+  Callout {
+    gap,
+    week,
+    amount: min(lifted, in_grams(100 - callout_height, scale)),
+    points_to: (feed.supply[week] + feed.demand[week]) / 2,
+  }
 }
 
 // A gap's floor is often almost level. So of the weeks within a tenth of its worst, this is the one
@@ -33,7 +83,7 @@ fn deep_week(feed: Budget, gap: Stretch) -> Week {
 }
 
 // The lines are named where they're farthest apart.
-pub fn naming_week(feed: Budget, placed: [Callout]) -> Week {
+fn naming_week(feed: Budget, placed: [Callout]) -> Week {
   middle_best(free_weeks(placed), week => feed.shortfall(week) + feed.surplus(week))
 }
 
@@ -41,18 +91,11 @@ pub fn naming_week(feed: Budget, placed: [Callout]) -> Week {
 // be.
 pub data NameSpot { week: Week, amount: Grams, is_below: Bool = false, can_wrap: Bool = true }
 
-// The room that a line's name needs is set by charts.css. It reaches four weeks to each side,
-// except on a narrow chart where it can't be wrapped.
-const name_reach = 4
-const unwrapped_name_reach = 8
-
-pub fn name_height(scale: Scale) -> Grams { scale.top * 18 / 100 }
-
 // The upper line's name clears both lines.
-pub fn upper_name(feed: Budget, scale: Scale, week: Week) -> NameSpot {
+fn upper_name(feed: Budget, scale: Scale, week: Week) -> NameSpot {
   highest = curve.greater(feed.supply, feed.demand)
-  amount = curve.peak(under_label(highest, week, name_reach))
-  if amount + name_height(scale) <= scale.top { return NameSpot { week, amount } }
+  amount = curve.peak(under_label(highest, week, line_name_reach))
+  if amount + in_grams(line_name_height, scale) <= scale.top { return NameSpot { week, amount } }
   NameSpot {
     week,
     amount: curve.peak(under_label(highest, week, unwrapped_name_reach)),
@@ -62,17 +105,17 @@ pub fn upper_name(feed: Budget, scale: Scale, week: Week) -> NameSpot {
 
 // Nothing else is written under both lines, so the lower one's name goes there, in whichever week
 // lets it hang closest. If there's no room, it rests on its line.
-pub fn lower_name(line: Curve, other: Curve, scale: Scale, near: Week) -> NameSpot {
+fn lower_name(line: Curve, other: Curve, scale: Scale, near: Week) -> NameSpot {
   lowest = curve.lesser(line, other)
   whole_year.weeks()
       .filter(week => anchor(week) == :middle and line[week] <= other[week])
       .map(week => {
-        amount = under_label(lowest, week, name_reach).min() else panic("it has a week")
+        amount = under_label(lowest, week, line_name_reach).min() else panic("it has a week")
         NameSpot { week, amount, is_below: true }
       })
-      .filter(it => it.amount >= name_height(scale))
+      .filter(it => it.amount >= in_grams(line_name_height, scale))
       .min_by(it => (line[it.week] - it.amount, (it.week - near).abs()))
-    else NameSpot { week: near, amount: curve.peak(under_label(line, near, name_reach)) }
+    else NameSpot { week: near, amount: curve.peak(under_label(line, near, line_name_reach)) }
 }
 
 fn under_label(line: Curve, week: Week, reach: Int) -> [Grams] {
@@ -89,12 +132,19 @@ fn under_label(line: Curve, week: Week, reach: Int) -> [Grams] {
 // tight has room only on a wide chart.
 pub data Aside { week: Week, amount: Grams, is_tight: Bool }
 
-// The room that it needs is set by charts.css. It's at most 13% of the chart high, and reaches four
-// weeks to each side. On a wide chart it can be wrapped to reach only two.
-pub fn aside(lower: Curve, upper: Curve, scale: Scale, near: Week) -> Aside? {
-  for (reach, is_tight) in [(4, false), (2, true)] {
+// "Grass to spare" goes between the lines' names.
+fn spare_note(feed: Budget, plot: Plot, week: Week, flock: NameSpot) -> Aside? {
+  if plot.down(feed.demand[week]) - plot.down(feed.supply[week]) <= well_apart { return none }
+
+  // A small flock's line is named from above, where the spare grass is.
+  name_top = if flock.is_below { 0 } else { flock.amount + in_grams(line_name_height, plot.scale) }
+  aside(by_week(it => max(feed.demand[it], name_top)), feed.supply, plot.scale, week)
+}
+
+fn aside(lower: Curve, upper: Curve, scale: Scale, near: Week) -> Aside? {
+  for (reach, is_tight) in [(aside_reach, false), (tight_aside_reach, true)] {
     (week, floor, roof) = tallest_room(lower, upper, near, reach)
-    if 100 * (roof - floor) >= 13 * scale.top {
+    if 100 * (roof - floor) >= aside_height * scale.top {
       return Aside { week, amount: (floor + roof) / 2, is_tight }
     }
   }
@@ -120,22 +170,6 @@ fn middle_best(weeks: [Week], score: fn(Week) -> Int) -> Week {
   best = weeks.map(week => score(week)).max() else panic("there are no weeks to choose from")
   tied = weeks.filter(week => score(week) == best)
   tied[tied.size / 2]
-}
-
-// Which part of a label is at its week. Near an edge that's one end, so that it isn't cut off.
-pub type Anchor = start | middle | end
-
-pub fn anchor(column: Week) -> Anchor {
-  if column < label_weeks / 2 { return :start }
-  if column >= weeks_in_year - label_weeks / 2 { :end } else { :middle }
-}
-
-fn label_center(week: Week) -> Int {
-  match anchor(week) {
-    :start => week + label_weeks / 2
-    :middle => week
-    :end => week - label_weeks / 2
-  }
 }
 
 fn free_weeks(placed: [Callout]) -> List<Week> {
