@@ -81,9 +81,6 @@ path.line {
 
 .weeks.chosen { background: color-mix(in srgb, var(--foreground) 6%, transparent) }
 
-/* A wait is named below the months, clear of every line and every other label. */
-.wait-label { bottom: -2.2rem; margin-left: 0.25rem; color: var(--old-ink); font-style: italic }
-
 .weeks.establishing {
   --hatch: color-mix(in srgb, var(--foreground) 12%, transparent);
   bottom: -2.3rem;

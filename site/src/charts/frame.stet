@@ -3,8 +3,8 @@ import ../rules/calendar { Month, Stretch, Week }
 import ../rules/curve { Curve, Grams }
 import ../words
 import ./anchor { anchor }
-import ./reseeding_placement { Tone, Wish, place }
 import ./plot { Plot }
+import ./reseeding_placement { Tone, Wish, place }
 
 pub view Drawing(description: Str, children: view()) {
   <svg viewBox="0 0 52 100" preserveAspectRatio="none" role="img" aria-label={description}>

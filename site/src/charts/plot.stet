@@ -11,6 +11,9 @@ pub data Plot { scale: Scale, first_week: Week = 0 }
 // Part of the plot's width, in percent.
 pub data Span { left: F64, width: F64 }
 
+// The area between two curves, but only where `upper` is the higher.
+pub data Band { lower: Curve, upper: Curve }
+
 data Point { x: F64, y: F64 }
 
 // How far the middle of a week is from the left, in percent.
@@ -41,9 +44,8 @@ pub fn Plot.line(self, curve: Curve) -> Text { path(@points(curve)) }
 
 pub fn Plot.area(self, curve: Curve) -> Text { "{@line(curve)} 52,100 0,100Z" }
 
-// The area between two curves, but only where `upper` is the higher.
-pub fn Plot.band(self, lower: Curve, upper: Curve) -> Text {
-  (lows, highs) = (@points(lower), @points(upper))
+pub fn Plot.band(self, band: Band) -> Text {
+  (lows, highs) = (@points(band.lower), @points(band.upper))
   var floor = List<Point>(), roof = List<Point>()
   for i, low in lows {
     if i > 0 and crossing(lows[i - 1], low, highs[i - 1], highs[i]) is some(point) {

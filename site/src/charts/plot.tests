@@ -9,7 +9,11 @@ test "a line begins at the plot's first week" {
 }
 
 test "a band opens and closes just where its curves cross" {
-  band = plot.band(by_week(_ => 10), by_week(week => if week == 5 { 40 } else { 0 }))
+  band = plot.band(Band {
+    lower: by_week(_ => 10),
+    upper: by_week(week => if week == 5 { 40 } else { 0 }),
+  })
+
   expect band.contains("4.50,90.00 4.75,90.00 5.50,60.00 6.25,90.00 6.50,90.00")
   expect not band.contains(",100.00")
 }

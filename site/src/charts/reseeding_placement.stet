@@ -2,7 +2,7 @@
 // result's, a pin's, a trial's or the plan's.
 import ../rules/calendar { Week, week_after, weeks_in_year }
 import ../rules/curve { Curve, Grams, by_week, excess, peak }
-import ./plot { Plot }
+import ./plot { Band, Plot }
 
 // Each cost is against 1 for the worst week, and 1 for being a name's height from its shape. So a
 // name is better off far from the best week than with a line through it.
@@ -13,24 +13,26 @@ const cost_of_leaving_out = 30.0
 
 pub type Tone = demand | growth | old_sward | gap | gain | loss
 
-// A name wants to be by the shape between two curves, in a week where `prefers` is high. An area's
-// is never put where that's too thin to see, since it would seem to name something else.
-pub type Wish { text: Text, tone: Tone, lower: Curve, upper: Curve, prefers: Curve, is_line: Bool }
+type Shape = line(Curve) | band(Band)
+
+// A name wants to be by its shape, in a week where `prefers` is high. A band's is never put where
+// that's too thin to see, since it would seem to name something else.
+pub type Wish { text: Text, tone: Tone, shape: Shape, prefers: Curve }
 
 pub fn Wish.for_line(text: Str, tone: Tone, line: Curve, prefers: Curve) -> Wish {
-  Wish { text, tone, lower: line, upper: line, prefers, is_line: true }
+  Wish { text, tone, shape: :line(line), prefers }
 }
 
-pub fn Wish.for_band(text: Str, tone: Tone, lower: Curve, upper: Curve) -> Wish {
-  Wish { text, tone, lower, upper, prefers: excess(upper, lower), is_line: false }
+pub fn Wish.for_band(text: Str, tone: Tone, band: Band) -> Wish {
+  Wish { text, tone, shape: :band(band), prefers: excess(band.upper, band.lower) }
 }
 
 // For a band that has another painted over it, and so is only named in weeks when that isn't there.
-pub fn Wish.beneath(self, other: Wish) -> Wish {
-  Wish { ..self, prefers: by_week(week => if other.shades(week) { 0 } else { @prefers[week] }) }
+pub fn Wish.beneath(self, cover: Band) -> Wish {
+  Wish { ..self, prefers: by_week(week => if shades(cover, week) { 0 } else { @prefers[week] }) }
 }
 
-fn Wish.shades(self, week: Week) -> Bool { @upper[week] > @lower[week] }
+fn shades(band: Band, week: Week) -> Bool { band.upper[week] > band.lower[week] }
 
 // It goes straight up or down, from the edge of a name to the middle of its area.
 pub data Pointer { from: Grams, to: Grams }
@@ -58,7 +60,12 @@ data Spot { column: Int, heights: Heights, pointer: Pointer?, cost: F64 }
 // that's how the other names know to keep off it.
 pub fn place(plot: Plot, wishes: [Wish], lines: [Curve]) -> List<Placed> {
   choices = wishes.map(wish => {
-    areas = wishes.filter(it => not it.is_line and it.tone != wish.tone)
+    areas = wishes.filter_map(it => if it.tone != wish.tone and it.shape is :band(band) {
+      some(band)
+    } else {
+      none
+    })
+
     wish.spots(plot, lines, areas).sorted_by(it => it.cost)
   })
 
@@ -119,27 +126,31 @@ fn Wish.rooms(self, spot: Spot) -> List<Room> {
 
 // Every place where the name would be read rightly. A halo keeps its ends legible, so a line only
 // counts as crossing it near its middle, which is all the room that it takes on a wide chart.
-fn Wish.spots(self, plot: Plot, lines: [Curve], areas: [Wish]) -> List<Spot> {
+fn Wish.spots(self, plot: Plot, lines: [Curve], areas: [Band]) -> List<Spot> {
   (reach, middle_reach) = (@reach(), @text.char_count() / 2)
   (height, most_preferred) = (name_height(plot), peak(@prefers))
   weeks = List.filled_by(weeks_in_year, column => week_after(plot.first_week, column))
   var spots = List<Spot>()
   for column in scale_overhang(plot) + reach..weeks_in_year - reach {
     week = weeks[column]
-    if @prefers[week] <= plot.scale.top / 100 and not @is_line { continue }
+    if @shape is :band(_) and @prefers[week] <= plot.scale.top / 100 { continue }
     middle_weeks = weeks[column - middle_reach..=column + middle_reach]
     near = Neighbors {
-      own: Heights { bottom: @lower[week], top: @upper[week] },
+      own: @shape.heights_in(week),
       lines: lines.map(line => heights_between(line, line, middle_weeks)),
       amounts: lines.map(line => line[week]),
-      areas: areas.filter_map(area => area.shading(weeks[column - reach..=column + reach])),
+      areas: areas.filter_map(area => shading(area, weeks[column - reach..=column + reach])),
     }
 
     dislike = 1.0 - F64(@prefers[week]) / F64(max(most_preferred, 1))
     for bottom in near.bottoms_to_try(height) {
       if not 0 <= bottom <= plot.scale.top - height { continue }
       name = Heights { bottom, top: bottom + height }
-      spot = if @is_line { by_line(column, name, near) } else { by_area(column, name, near) }
+      spot = match @shape {
+        :line(_) => by_line(column, name, near)
+        :band(_) => by_area(column, name, near)
+      }
+
       if spot is some(found) { spots.push(Spot { ..found, cost: found.cost + dislike }) }
     }
   }
@@ -168,8 +179,8 @@ fn by_line(column: Int, name: Heights, near: Neighbors) -> Spot? {
   if gap > name.size() { return none }
   if not name.overlaps(near.own) and near.lines.any(it => it.overlaps(name)) { return none }
   if near.amounts.any(it => name.gap_to(Heights { bottom: it, top: it }) < gap) { return none }
-  shading = cost_of_shading * F64(near.areas.count(it => it.overlaps(name)))
-  Spot { column, heights: name, pointer: none, cost: cost_of(name, near) + shading }
+  on_shading = cost_of_shading * F64(near.areas.count(it => it.overlaps(name)))
+  Spot { column, heights: name, pointer: none, cost: cost_of(name, near) + on_shading }
 }
 
 // An area's name is never on another color. It needs a pointer unless it's on its own area, or is
@@ -194,14 +205,23 @@ fn cost_of(name: Heights, near: Neighbors) -> F64 {
   F64(outside) / F64(name.size()) + cost_of_crossing * F64(crossings)
 }
 
+fn Shape.heights_in(self, week: Week) -> Heights {
+  match self {
+    :line(line) => Heights { bottom: line[week], top: line[week] }
+    :band(band) => Heights { bottom: band.lower[week], top: band.upper[week] }
+  }
+}
+
 // The heights that a band shades in some weeks. It tapers into the week on each side of it.
-fn Wish.shading(self, weeks: [Week]) -> Heights? {
+fn shading(band: Band, weeks: [Week]) -> Heights? {
   var shaded = List<Week>()
   for i, week in weeks {
-    if weeks[max(i - 1, 0)..min(i + 2, weeks.size)].any(it => @shades(it)) { shaded.push(week) }
+    if weeks[max(i - 1, 0)..min(i + 2, weeks.size)].any(it => shades(band, it)) {
+      shaded.push(week)
+    }
   }
 
-  if shaded.is_empty() { none } else { heights_between(@lower, @upper, shaded) }
+  if shaded.is_empty() { none } else { heights_between(band.lower, band.upper, shaded) }
 }
 
 fn heights_between(lower: Curve, upper: Curve, weeks: [Week]) -> Heights {

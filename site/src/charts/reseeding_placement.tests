@@ -5,6 +5,8 @@ const chart = Plot { scale: Scale { top: 100, step: 50 } }
 
 fn level(amount: Grams) -> Curve { by_week(_ => amount) }
 
+fn strip(bottom: Grams, top: Grams) -> Band { Band { lower: level(bottom), upper: level(top) } }
+
 fn at_midsummer(text: Str, amount: Grams) -> Wish {
   Wish.for_line(text, :growth, level(amount), by_week(week => 50 - (week - 26).abs()))
 }
@@ -24,17 +26,17 @@ test "a name goes under its line if another line runs just above" {
 }
 
 test "an area is named in its middle, unless it's too thin to see" {
-  expect spots([Wish.for_band("Lost", :loss, level(20), level(21))], []).is_empty()
-  expect spots([Wish.for_band("Lost", :loss, level(20), level(60))], []).map(it => it.1) == [40]
-  expect spots([Wish.for_band("Lost", :loss, level(60), level(20))], []).is_empty()
+  expect spots([Wish.for_band("Lost", :loss, strip(20, 21))], []).is_empty()
+  expect spots([Wish.for_band("Lost", :loss, strip(20, 60))], []).map(it => it.1) == [40]
+  expect spots([Wish.for_band("Lost", :loss, strip(60, 20))], []).is_empty()
 }
 
 // The name of a red strip, which has yellow from its top to `hay_top` and blue from the axis up.
 fn lost_between(bottom: Grams, top: Grams, blue_top: Grams, hay_top: Grams) -> (Int, Pointer?)? {
   wishes = [
-    Wish.for_band("Lost", :loss, level(bottom), level(top)),
-    Wish.for_band("Gained", :gain, level(0), level(blue_top)),
-    Wish.for_band("Still hay", :gap, level(top), level(hay_top)),
+    Wish.for_band("Lost", :loss, strip(bottom, top)),
+    Wish.for_band("Gained", :gain, strip(0, blue_top)),
+    Wish.for_band("Still hay", :gap, strip(top, hay_top)),
   ]
   lines = [level(bottom), level(top), level(hay_top)]
   place(chart, wishes, lines)

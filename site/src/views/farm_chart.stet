@@ -1,41 +1,65 @@
 // The whole farm's growth before and after reseeding, with the days gained and lost shaded.
-import ../charts/frame { Drawing, Gridlines, Months, Names }
-import ../charts/reseeding_placement { Wish }
+import ../charts/frame { Drawing, Gridlines, Months, Names, Weeks }
 import ../charts/plot { Plot }
+import ../charts/reseeding { Reseeding }
+import ../charts/reseeding_placement { Wish }
+import ../rules/calendar { Stretch }
 import ../rules/curve { Curve, excess, greater, lesser }
 
-pub data Lines { demand: Curve, before: Curve, after: Curve, before_name: Text, after_name: Text }
+// What a chart is of, and so what its lines of growth are called. A trial that counts other
+// paddocks' sowings doesn't start from the farm that she has now.
+pub table Subject  | before_name: Str | after_name: Str {
+  trial            | "Now"            | "Reseeded"
+  trial_under_plan | "Before"         | "Reseeded"
+  plan             | "Now"            | "Planned"
+}
 
-// Its children are the strips that mark some of its weeks.
-pub view FarmChart(title: Str, lines: Lines, plot: Plot, children: view(), ...div) {
-  (demand, before, after) = (lines.demand, lines.before, lines.after)
-
+// `waits` are the weeks when a sowing is establishing. Its children mark any other weeks.
+pub view FarmChart(
+  title: Str,
+  subject: Subject,
+  growth: Reseeding,
+  waits: [Stretch],
+  plot: Plot,
+  children: view(),
+  ...div,
+) {
   <div class="plot" ...>
     <Drawing description="{title}: the farm’s growth before and after reseeding">
-      <path class="gap" d={plot.band(greater(before, after), demand)}/>
-      <path class="gain" d={plot.band(before, lesser(after, demand))}/>
-      <path class="loss" d={plot.band(after, lesser(before, demand))}/>
-      <path class="line demand" d={plot.line(demand)}/>
-      <path class="line old" d={plot.line(before)}/>
-      <path class="line growth" d={plot.line(after)}/>
+      <path class="gap" d={plot.band(growth.gap())}/>
+      <path class="gain" d={plot.band(growth.gain())}/>
+      <path class="loss" d={plot.band(growth.loss())}/>
+      <path class="line demand" d={plot.line(growth.needed)}/>
+      <path class="line old" d={plot.line(growth.before)}/>
+      <path class="line growth" d={plot.line(growth.after)}/>
     </Drawing>
     <Gridlines plot={plot}/>
     <Months plot={plot}/>
+    <Waits waits={waits} plot={plot}/>
     children()
-    <Names plot={plot} wishes={part_names(lines)} lines={[demand, before, after]}/>
+    <Names plot={plot} wishes={part_names(growth, subject)} lines={lines_of(growth)}/>
   </div>
 }
 
-pub fn part_names(lines: Lines) -> List<Wish> {
-  (demand, before, after) = (lines.demand, lines.before, lines.after)
+// Each wait is hatched, and the widest strip is named.
+view Waits(waits: [Stretch], plot: Plot) {
+  for wait in waits key wait.first { <Weeks plot={plot} stretch={wait} kind="establishing"/> }
+  if waits.flat_map(it => plot.spans(it)).max_by(it => it.width) is some(widest) {
+    <span class="wait-label" style.left="{widest.left}%">"Establishing"</span>
+  }
+}
+
+pub fn part_names(growth: Reseeding, subject: Subject) -> List<Wish> {
   [
-    Wish.for_band("Gained", :gain, before, lesser(after, demand)),
-    Wish.for_band("Lost", :loss, after, lesser(before, demand)),
-    Wish.for_band("Still hay", :gap, greater(before, after), demand),
-    Wish.for_line(lines.before_name, :old_sward, before, before),
-    Wish.for_line(lines.after_name, :growth, after, after),
-    Wish.for_line("Needs", :demand, demand, apart(demand, after)),
+    Wish.for_band("Gained", :gain, growth.gain()),
+    Wish.for_band("Lost", :loss, growth.loss()),
+    Wish.for_band("Still hay", :gap, growth.gap()),
+    Wish.for_line(subject.before_name, :old_sward, growth.before, growth.before),
+    Wish.for_line(subject.after_name, :growth, growth.after, growth.after),
+    Wish.for_line("Needs", :demand, growth.needed, apart(growth.needed, growth.after)),
   ]
 }
+
+pub fn lines_of(growth: Reseeding) -> List<Curve> { [growth.needed, growth.before, growth.after] }
 
 fn apart(a: Curve, b: Curve) -> Curve { excess(greater(a, b), lesser(a, b)) }

@@ -1,5 +1,6 @@
 import random
 import test_tabs { BoundingBox, BrowserTab, css, open_tab, wait }
+import ../charts/plot { Band }
 import ../charts/reseeding_placement { place }
 import ../charts/scale { Scale }
 import ../rules/calendar { Week }
@@ -101,17 +102,18 @@ table width_of(name: Str) -> F64 {
   else            => 4.8
 }
 
-// It lays out a chart as the browser would, so that thousands can be judged.
+// It lays out a chart as the browser would, so that thousands can be judged. It works out the areas
+// for itself, so that a slip in Reseeding can't move both an area and its name.
 fn faults_on_paper(demand: Curve, before: Curve, after: Curve, first_week: Week) -> List<Text> {
   plot = Plot { scale: Scale.fitting([demand, before, after]), first_week }
-  lines = Lines { demand, before, after, before_name: "Now", after_name: "Reseeded" }
-  placed = place(plot, part_names(lines), [demand, before, after])
+  growth = Reseeding { needed: demand, before, after }
+  placed = place(plot, part_names(growth, :trial), lines_of(growth))
   screens.flat_map(((width, height, em)) => {
     frame = BoundingBox { x: 0.0, y: 0.0, width, height }
     areas = [
-      Area("gap", plot.band(greater(before, after), demand), frame),
-      Area("gain", plot.band(before, lesser(after, demand)), frame),
-      Area("loss", plot.band(after, lesser(before, demand)), frame),
+      Area("gap", plot.band(Band { lower: greater(before, after), upper: demand }), frame),
+      Area("gain", plot.band(Band { lower: before, upper: lesser(after, demand) }), frame),
+      Area("loss", plot.band(Band { lower: after, upper: lesser(before, demand) }), frame),
     ]
     names = placed.map(name => {
       (x, y) = (plot.across(name.week) * width / 100.0, plot.down(name.amount) * height / 100.0)

@@ -2,10 +2,11 @@
 // fills any.
 import icons { Icon }
 import ../charts/frame { Drawing, Gridlines, Months, Names, Weeks }
+import ../charts/plot { Band, Plot }
+import ../charts/reseeding { Reseeding }
 import ../charts/reseeding_placement { Wish }
-import ../charts/plot { Plot }
 import ../rules/catalog { Entry }
-import ../rules/curve { Curve, by_week, excess, greater, lesser }
+import ../rules/curve { Curve, by_week }
 import ../rules/pins { Pin }
 import ../rules/search { Candidate }
 import ../rules/trial { Site }
@@ -37,7 +38,7 @@ pub view ForageCard(
     <p class="traits">{words.traits(@forage)}</p>
     <SmallChart
       name={@forage.name}
-      growth={candidate.settled.new_growth}
+      new_growth={candidate.settled.new_growth}
       site={site}
       plot={plot}
       has_names={is_first}
@@ -57,38 +58,34 @@ pub view ForageCard(
   </li>
 }
 
-view SmallChart(name: Str, growth: Curve, site: Site, plot: Plot, has_names: Bool) {
-  live needed = site.needed()
+view SmallChart(name: Str, new_growth: Curve, site: Site, plot: Plot, has_names: Bool) {
+  live growth = Reseeding { needed: site.needed(), before: site.old_sward, after: new_growth }
 
   <div class="plot small-chart">
     <Drawing description="{name}’s growth in {site.paddock.name}, over your gap">
       <path class="eaten" d={plot.area(site.old_sward)}/>
-      <path class="gap" d={plot.band(site.old_sward, @needed)}/>
-      <path class="gain" d={plot.band(site.old_sward, lesser(growth, @needed))}/>
-      <path class="loss" d={plot.band(growth, lesser(site.old_sward, @needed))}/>
+      <path class="gap" d={plot.band(@growth.gap_under_gain())}/>
+      <path class="gain" d={plot.band(@growth.gain())}/>
+      <path class="loss" d={plot.band(@growth.loss())}/>
       <path class="line old" d={plot.line(site.old_sward)}/>
-      <path class="line growth" d={plot.line(growth)}/>
+      <path class="line growth" d={plot.line(new_growth)}/>
     </Drawing>
     <Gridlines plot={plot}/>
     <Months plot={plot}/>
     <Weeks plot={plot} stretch={browsing.stretch} kind="chosen"/>
     if has_names {
-      <Names
-        plot={plot}
-        wishes={part_names(growth, site.old_sward, @needed)}
-        lines={[growth, site.old_sward]}
-      />
+      <Names plot={plot} wishes={part_names(@growth)} lines={[new_growth, site.old_sward]}/>
     }
   </div>
 }
 
-fn part_names(growth: Curve, sward: Curve, needed: Curve) -> List<Wish> {
-  lost = Wish.for_band("Lost", :loss, growth, lesser(sward, needed))
+fn part_names(growth: Reseeding) -> List<Wish> {
+  (sward, loss) = (Band { lower: by_week(_ => 0), upper: growth.before }, growth.loss())
   [
-    Wish.for_band("Filled", :gain, sward, lesser(growth, needed)),
-    Wish.for_band("Your gap", :gap, greater(growth, sward), needed),
-    Wish.for_line("New growth", :growth, growth, growth),
-    Wish.for_band("Old sward", :old_sward, by_week(_ => 0), sward).beneath(lost),
-    lost,
+    Wish.for_band("Filled", :gain, growth.gain()),
+    Wish.for_band("Your gap", :gap, growth.gap()),
+    Wish.for_line("New growth", :growth, growth.after, growth.after),
+    Wish.for_band("Old sward", :old_sward, sward).beneath(loss),
+    Wish.for_band("Lost", :loss, loss),
   ]
 }

@@ -2,12 +2,7 @@ figure { border-top: 1px solid var(--foreground) }
 
 h3 { display: flex; justify-content: space-between; gap: 1rem; padding-top: 0.5rem; font-size: 1.2rem }
 
-.plan-chart {
-  --gutter: 2.3rem;
-  height: 11rem;
-  margin: 1.8rem 0 2.7rem var(--gutter);
-  font-size: 0.72rem;
-}
+.plan-chart { height: 11rem }
 
 /* It stops short of the scale's unit, which is on the same line. */
 .chart-label.your-weeks {

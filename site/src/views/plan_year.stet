@@ -1,13 +1,14 @@
 // One year of the plan: the whole farm's chart, its hay, and the days gained and lost.
 import ../charts/frame { Label, Weeks }
 import ../charts/plot { Plot }
+import ../charts/reseeding { Reseeding }
 import ../rules/budget { DayTenths }
 import ../rules/calendar { runs }
 import ../rules/outlook { Outlook }
 import ../state/browsing
 import ../words
 import ./change { Change }
-import ./farm_chart { FarmChart, Lines }
+import ./farm_chart { FarmChart }
 
 pub view PlanYear(outlook: Outlook, plot: Plot, ...figure) {
   live ledger = outlook.ledger()
@@ -15,8 +16,14 @@ pub view PlanYear(outlook: Outlook, plot: Plot, ...figure) {
 
   <figure class="plan-year" ...>
     <h3>{@title} " " <Change days={@ledger.net()}/></h3>
-    <FarmChart class="plan-chart" title={@title} lines={lines_of(outlook)} plot={plot}>
-      <Waits outlook={outlook} plot={plot}/>
+    <FarmChart
+      class="plan-chart"
+      title={@title}
+      subject={:plan}
+      growth={Reseeding.of_farm(outlook.before, outlook.after)}
+      waits={runs(week => outlook.is_establishing(week))}
+      plot={plot}
+    >
       <Weeks plot={plot} stretch={browsing.stretch} kind="chosen"/>
       <Label
         plot={plot}
@@ -42,26 +49,6 @@ pub view PlanYear(outlook: Outlook, plot: Plot, ...figure) {
       }
     </figcaption>
   </figure>
-}
-
-fn lines_of(outlook: Outlook) -> Lines {
-  Lines {
-    demand: outlook.before.demand,
-    before: outlook.before.supply,
-    after: outlook.after.supply,
-    before_name: "Now",
-    after_name: "Planned",
-  }
-}
-
-// The weeks when any sowing is establishing are hatched, and the widest strip is named.
-view Waits(outlook: Outlook, plot: Plot) {
-  waits = runs(week => outlook.is_establishing(week))
-
-  for wait in waits key wait.first { <Weeks plot={plot} stretch={wait} kind="establishing"/> }
-  if waits.flat_map(it => plot.spans(it)).max_by(it => it.width) is some(widest) {
-    <span class="wait-label" style.left="{widest.left}%">"Establishing"</span>
-  }
 }
 
 view Days(label: Str, days: DayTenths, tone: Literal) {

@@ -6,7 +6,7 @@ import ../rules/helpers { half_fed_farm, plan_of, stocked_with }
 import ../rules/outlook { five_years }
 import ../rules/presets { example_farm }
 import ./chart_reading { heights_at, names_in, touching }
-import ./farm_chart { part_names }
+import ./farm_chart { lines_of, part_names }
 import ./steps { add_to_plan, open_farm, open_plan, plan_hay, sowings }
 
 const herbal_ley = plan_of([("Top Bank", :herbal_ley, 1)])
@@ -46,6 +46,7 @@ test "each year gives its hay, in all and in her weeks, and a reload keeps it" w
     tab.reload()
   }
 
+  expect tab.texts(css(".apart .chart-label:is(.old_sward, .growth)")) == ["Now", "Planned"]
   expect tab.texts(css(".plan-year h3"))[4..] == ["Year 5 +13.1 days", "A settled year +18.5 days"]
   tab.click("Nov 5 to Mar 11")
   expect tab.texts(css(".apart .hay")) == ["59.2 days of hay, with 55.1 in your weeks."]
@@ -179,8 +180,8 @@ test "every chart names its three lines, whichever forage is planned" {
     years = five_years(farm, plan) + [Outlook(farm, plan, :settled)]
     plot = Plot { scale: plan_scale(years) }
     for i, year in years {
-      lines = lines_of(year)
-      placed = place(plot, part_names(lines), [lines.demand, lines.before, lines.after])
+      growth = Reseeding.of_farm(year.before, year.after)
+      placed = place(plot, part_names(growth, :plan), lines_of(growth))
       for text in ["Needs", "Now", "Planned"] {
         if not placed.any(it => it.text == text) {
           unnamed.push("{text}, for {entry.name} in chart {i + 1}")

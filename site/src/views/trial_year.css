@@ -11,15 +11,7 @@ h3 {
 
 .setting, .spare { color: var(--muted-foreground); font-size: 0.85rem }
 
-.trial-chart {
-  --gutter: 2.3rem;
-  height: 13rem;
-  margin: 1.8rem 0 2.7rem var(--gutter);
-  font-size: 0.72rem;
-}
-
-/* The chart begins on the day of sowing, so the wait is always at its left edge. */
-.wait-label { left: 0 }
+.trial-chart { height: 13rem }
 
 figcaption { margin: 0 0 1rem }
 .caption { margin-bottom: 0.2rem; color: var(--foreground); font: 1.08rem/1.4 var(--font-heading) }

@@ -1,12 +1,12 @@
 // One year of a trial: the whole farm's chart, and a caption of the days gained and lost.
-import ../charts/frame { Weeks }
 import ../charts/plot { Plot }
+import ../charts/reseeding { Reseeding }
 import ../rules/calendar { whole_year }
 import ../rules/ledger { Ledger }
 import ../rules/trial { Outcome }
 import ../words
 import ./change { Change }
-import ./farm_chart { FarmChart, Lines }
+import ./farm_chart { FarmChart }
 
 // If it counts other paddocks' sowings, the farm that it starts from isn't the one that she has
 // now.
@@ -23,27 +23,19 @@ pub view TrialYear(
   <figure ...>
     <h3>{title} " " <Change days={@ledger.net()}/></h3>
     <p class="setting">children()</p>
-    <FarmChart class="trial-chart" title={title} lines={lines_of(outcome, counts_plan)} plot={plot}>
-      if outcome.establishing is some(wait) {
-        <Weeks plot={plot} stretch={wait} kind="establishing"/>
-        <span class="wait-label">"Establishing"</span>
-      }
-    </FarmChart>
+    <FarmChart
+      class="trial-chart"
+      title={title}
+      subject={if counts_plan { :trial_under_plan } else { :trial }}
+      growth={Reseeding.of_farm(outcome.before, outcome.after)}
+      waits={if outcome.establishing is some(wait) { [wait] } else { [] }}
+      plot={plot}
+    />
     <figcaption>
       <p class="caption"><Caption ledger={@ledger} has_wait={outcome.establishing is not none}/></p>
       <p class="spare">{spare_sentence(outcome, counts_plan)}</p>
     </figcaption>
   </figure>
-}
-
-fn lines_of(outcome: Outcome, counts_plan: Bool) -> Lines {
-  Lines {
-    demand: outcome.before.demand,
-    before: outcome.before.supply,
-    after: outcome.after.supply,
-    before_name: if counts_plan { "Before" } else { "Now" },
-    after_name: "Reseeded",
-  }
 }
 
 view Caption(ledger: Ledger, has_wait: Bool) {

@@ -18,7 +18,7 @@ fn misnamed_lines(site: Site, forage: Forage) -> List<Text> {
   var misnamed = List<Text>()
   for year in [sowing, settled] {
     lines = [year.before.demand, year.before.supply, year.after.supply]
-    placed = place(chart, part_names(lines_of(year, false)), lines)
+    placed = place(chart, part_names(Reseeding.of_farm(year.before, year.after), :trial), lines)
     for i, text in ["Needs", "Now", "Reseeded"] {
       is_clear = placed.any(
         name => name.text == text

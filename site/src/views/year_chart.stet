@@ -1,6 +1,6 @@
 // The main chart: a year of grass against a year of appetite.
 import ../charts/frame { Drawing, Gridlines, Label, Months, Weeks }
-import ../charts/plot { Plot }
+import ../charts/plot { Band, Plot }
 import ../charts/whole_farm { year_scale }
 import ../state/browsing
 import ../state/my_farm
@@ -15,8 +15,8 @@ pub view YearChart() {
     <div class="plot">
       <Drawing description="The grass grown and the feed needed in each week of the year">
         <path class="eaten" d={@plot.area(@feed.supply)}/>
-        <path class="spare" d={@plot.band(@feed.demand, @feed.supply)}/>
-        <path class="gap" d={@plot.band(@feed.supply, @feed.demand)}/>
+        <path class="spare" d={@plot.band(Band { lower: @feed.demand, upper: @feed.supply })}/>
+        <path class="gap" d={@plot.band(Band { lower: @feed.supply, upper: @feed.demand })}/>
         <path class="line demand" d={@plot.line(@feed.demand)}/>
         <path class="line growth" d={@plot.line(@feed.supply)}/>
       </Drawing>
