@@ -14,12 +14,9 @@ claim every forage in forages { forage.sowing_year()[forage.first_grazing()] > 0
 
 pub fn Entry.forage(self) -> read Forage { forages[Int(self)] }
 
-pub fn Entry.of_forage(forage: Forage) -> Entry {
-  Entry.all.first_where(it => it.title == forage.name) else panic("it isn't from the catalog")
-}
-
 fn Entry.build(self) -> Forage {
   Forage {
+    entry: self,
     name: @title,
     family: @family,
     soils: soils(self),

@@ -23,6 +23,6 @@ test "an annual is all but finished by the time that it's sown again" {
 }
 
 test "each forage leads back to its own entry" {
-  expect forages.map(it => Entry.of_forage(it)) == Entry.all
+  expect forages.map(it => it.entry) == Entry.all
   expect Entry.all.map(it => it.forage().name) == forages.map(it => it.name)
 }

@@ -1,5 +1,6 @@
 // Something to sow, and what a hectare of it gives in its sowing year and in a settled one.
 import ./calendar { Stretch, Week, week_after, weeks_in_year }
+import ./catalog { Entry }
 import ./curve { Curve, by_week }
 import ./farm { Drainage, Paddock }
 
@@ -28,6 +29,7 @@ pub type Years = Int where it >= 1
 pub type Percent = Int where 0 <= it <= 100
 
 pub data Forage {
+  entry: Entry,  // This is how a pin or the plan names it.
   key name: Text,
   family: Family,
   soils: List<Drainage>,

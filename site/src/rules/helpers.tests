@@ -38,6 +38,7 @@ pub fn stocked_with(ewes: Ewes) -> Farm {
 // It's sown on April 9, can be grazed ten weeks later, and gives half as much in its first year.
 pub fn level_forage(name: Str, kg_a_hectare: u8) -> Forage {
   Forage {
+    entry: :cocksfoot,  // Any would do, since it's never pinned or planned.
     name,
     family: :grass,
     soils: [:free],

@@ -1,6 +1,5 @@
 // The one control in a trial that saves anything.
 import widgets/toasts
-import ../rules/catalog { Entry }
 import ../rules/farm { Paddock }
 import ../rules/forage { Forage }
 import ../state/browsing
@@ -16,7 +15,7 @@ pub view AddToPlan(forage: Forage, paddock: Paddock) {
         <button class="primary" on.click={add(forage, paddock)}>"Add to plan"</button>
         <p>"It goes in for year 1, and you can move it."</p>
       }
-      some(sowing) if sowing.entry == Entry.of_forage(forage) => {
+      some(sowing) if sowing.entry == forage.entry => {
         <button disabled>"In your plan"</button>
         <p>"It’s planned for year {sowing.year}."</p>
       }
@@ -33,7 +32,7 @@ pub view AddToPlan(forage: Forage, paddock: Paddock) {
 action add(forage: Forage, paddock: Paddock) {
   overlap if running
 
-  my_plan.add(paddock.id, Entry.of_forage(forage))
+  my_plan.add(paddock.id, forage.entry)
   browsing.close_trial()
   if await toasts.show_with_button("Planned {forage.name} in {paddock.name}.", "See the plan") {
     go_to_plan()

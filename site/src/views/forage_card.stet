@@ -5,7 +5,6 @@ import ../charts/frame { Drawing, Gridlines, Months, Names, Weeks }
 import ../charts/plot { Band, Plot }
 import ../charts/reseeding { Reseeding }
 import ../charts/reseeding_placement { Wish }
-import ../rules/catalog { Entry }
 import ../rules/curve { Curve, by_week }
 import ../rules/pins { Pin }
 import ../rules/search { Candidate }
@@ -27,7 +26,7 @@ pub view ForageCard(
   ...li,
 ) {
   live forage = candidate.forage
-  live pin = Pin { paddock_id: site.paddock.id, entry: Entry.of_forage(@forage) }
+  live pin = Pin { paddock_id: site.paddock.id, entry: @forage.entry }
 
   <li class="forage-card" ...>
     <h3>
