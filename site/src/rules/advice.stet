@@ -1,83 +1,42 @@
 // Which field to reseed, and with what.
-import ./budget { DayTenths }
-import ./calendar { Stretch, whole_year }
-import ./farm { Paddock }
+import ./calendar { Stretch }
 import ./forage { Forage }
-import ./trial { Outcome, Site }
-
-// The net days that one forage would gain in one paddock.
-pub data Prospect {
-  paddock: Paddock,
-  forage: Forage,
-  in_stretch: DayTenths,  // This is for a settled year.
-  sowing_year: DayTenths,
-  settled_year: DayTenths,
-}
-
-spec fn hay_saved(year: Outcome, stretch: Stretch) -> Int {
-  year.before.hay_in(stretch) - year.after.hay_in(stretch)
-}
-
-pub fn prospect(site: Site, forage: Forage, stretch: Stretch) -> Prospect {
-  claim result.paddock == site.paddock and result.forage == forage
-  claim result.in_stretch == hay_saved(site.settled_year(forage), stretch)
-  claim result.sowing_year == hay_saved(site.sowing_year(forage), whole_year)
-  claim result.settled_year == hay_saved(site.settled_year(forage), whole_year)
-
-  settled = site.settled_year(forage)
-  Prospect {
-    paddock: site.paddock,
-    forage,
-    in_stretch: settled.ledger(stretch: stretch).net(),
-    sowing_year: site.sowing_year(forage).ledger().net(),
-    settled_year: settled.ledger().net(),
-  }
-}
-
-// The sowing year and all the settled years that follow it, until the forage is spent.
-pub fn Prospect.lifetime(self) -> DayTenths { @sowing_year + (@forage.years - 1) * @settled_year }
-
-// This is only for showing. Prospects are compared unrounded.
-pub fn Prospect.days_a_year(self) -> DayTenths {
-  // It's the nearest tenth of a day, and a half rounds up.
-  claim (2 * result - 1) * @forage.years <= 2 * whole_life(self) < (2 * result + 1) * @forage.years
-
-  (2 * @lifetime() + @forage.years).floor_div(2 * @forage.years)
-}
+import ./prospect { Prospect, whole_life }
+import ./trial { Site }
 
 pub fn every_pairing(sites: [Site], forages: [Forage], stretch: Stretch) -> List<Prospect> {
   claim every site in sites {
-    every forage in forages { result.has(prospect(site, forage, stretch)) }
+    every forage in forages { result.has(Prospect(site, forage, stretch)) }
   }
 
   claim every found in result {
     any site in sites {
-      any forage in forages { found == prospect(site, forage, stretch) }
+      any forage in forages { found == Prospect(site, forage, stretch) }
     }
   }
 
-  sites.flat_map(site => forages.map(forage => prospect(site, forage, stretch)))
+  sites.flat_map(site => forages.map(forage => Prospect(site, forage, stretch)))
 }
 
 // What the next sowing is chosen from.
 pub fn unplanned_pairings(sites: [Site], forages: [Forage], stretch: Stretch) -> List<Prospect> {
   claim every site in sites {
     every forage in forages {
-      site.planned is not none or result.has(prospect(site, forage, stretch))
+      site.planned is not none or result.has(Prospect(site, forage, stretch))
     }
   }
 
   claim every found in result {
     any site in sites {
-      site.planned is none and any forage in forages { found == prospect(site, forage, stretch) }
+      site.planned is none and any forage in forages { found == Prospect(site, forage, stretch) }
     }
   }
 
   every_pairing(sites.filter(it => it.planned is none), forages, stretch)
 }
 
-fn Prospect.is_sound(self) -> Bool {
-  @forage.suits(@paddock) and @in_stretch > 0 and @lifetime() > 0
+fn is_sound(bet: Prospect) -> Bool {
+  bet.forage.suits(bet.paddock) and bet.in_stretch > 0 and bet.lifetime() > 0
 }
 
 // What she expects of any advice: it isn't for the wrong ground, it helps in the weeks that she
@@ -85,16 +44,6 @@ fn Prospect.is_sound(self) -> Bool {
 // code, so that one slip can't change both.
 spec fn is_worth_sowing(bet: Prospect) -> Bool {
   bet.forage.soils.has(bet.paddock.drainage) and bet.in_stretch > 0 and whole_life(bet) > 0
-}
-
-spec fn whole_life(bet: Prospect) -> Int {
-  bet.sowing_year + (bet.forage.years - 1) * bet.settled_year
-}
-
-// The better prospect has the lower rank. Ties are common, since none can save more than all her
-// hay. The name comes last, so that no tie depends on the order of the results.
-pub fn Prospect.rank(self) -> (Int, Int, Int, Int, Text) {
-  (-@in_stretch, -@settled_year, -@sowing_year, -@lifetime(), @forage.name)
 }
 
 // Of the sound prospects, the one that gains most in the stretch. A tie goes to the better settled
@@ -122,7 +71,7 @@ pub fn best_in_stretch(prospects: [Prospect]) -> Prospect? {
     }
   }
 
-  prospects.filter(it => it.is_sound()).min_by(it => it.rank())
+  prospects.filter(it => is_sound(it)).min_by(it => it.rank())
 }
 
 spec fn is_contender(bet: Prospect, prospects: [Prospect]) -> Bool {
@@ -174,11 +123,11 @@ pub fn best_bet(prospects: [Prospect]) -> Prospect? {
 
   var best = try best_in_stretch(prospects)
   most = best.in_stretch
-  contenders = prospects.filter(it => it.is_sound() and 4 * it.in_stretch >= 3 * most)
+  contenders = prospects.filter(it => is_sound(it) and 4 * it.in_stretch >= 3 * most)
   for at, other in contenders {
     invariant every seen in contenders[..at] { is_as_good(best, seen) }
 
-    if other.beats(best) {
+    if beats(other, best) {
       prove every seen in contenders[..at] { is_as_good(other, seen) } by {
         leads_add_up(other, best, seen)
       }
@@ -190,9 +139,9 @@ pub fn best_bet(prospects: [Prospect]) -> Prospect? {
   best
 }
 
-fn Prospect.beats(self, other: Prospect) -> Bool {
-  claim if result { is_as_good(self, other) } else { is_as_good(other, self) }
+fn beats(bet: Prospect, other: Prospect) -> Bool {
+  claim if result { is_as_good(bet, other) } else { is_as_good(other, bet) }
 
-  (mine, theirs) = (@lifetime() * other.forage.years, other.lifetime() * @forage.years)
-  if mine == theirs { @rank() < other.rank() } else { mine > theirs }
+  (mine, theirs) = (bet.lifetime() * other.forage.years, other.lifetime() * bet.forage.years)
+  if mine == theirs { bet.rank() < other.rank() } else { mine > theirs }
 }

@@ -12,7 +12,7 @@ fn advice_on(forages: [Forage]) -> Text? {
 }
 
 test "a lifetime is one sowing year, and then settled ones" {
-  expect prospect(sites(level_farm())[0], level_forage("Ley", 30), whole_year).lifetime()
+  expect Prospect(sites(level_farm())[0], level_forage("Ley", 30), whole_year).lifetime()
     == -410 + 2 * 520
 }
 
@@ -66,7 +66,14 @@ fn in_bank(
   years: Years,
 ) -> Prospect {
   forage = Forage { ..level_forage(name, 0), years }
-  Prospect { paddock: level_farm().paddocks[0], forage, in_stretch, sowing_year, settled_year }
+  Prospect {
+    paddock: level_farm().paddocks[0],
+    forage,
+    new_growth: by_week(_ => 0),
+    in_stretch,
+    sowing_year,
+    settled_year,
+  }
 }
 
 test "a pairing that isn't worth sowing doesn't set the bar" {

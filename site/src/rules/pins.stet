@@ -1,8 +1,9 @@
 // The results that she has pinned, to compare across paddocks. A pin has no figures, only its
 // paddock's id and its forage, so it follows any change to her farm or her plan.
+import ./calendar { Stretch }
 import ./catalog { Entry }
 import ./farm { Paddock }
-import ./search { Candidate }
+import ./prospect { Prospect }
 import ./trial { Site }
 
 pub const max_pins = 3
@@ -44,9 +45,9 @@ pub fn Pins.keep_in(edit self, paddocks: [Paddock]) {
 }
 
 // A pin, as a result in its own paddock.
-pub data Pinned { key pin: Pin, site: Site, candidate: Candidate }
+pub data Pinned { key pin: Pin, site: Site, prospect: Prospect }
 
-pub fn Pins.as_results(self, sites: [Site]) -> List<Pinned> {
+pub fn Pins.as_results(self, sites: [Site], stretch: Stretch) -> List<Pinned> {
   claim result.map(it => it.pin)
     == @oldest_first.filter(pin => sites.any(it => it.paddock.id == pin.paddock_id))
 
@@ -54,13 +55,11 @@ pub fn Pins.as_results(self, sites: [Site]) -> List<Pinned> {
   claim every shown in result {
     sites.has(shown.site)
       and shown.site.paddock.id == shown.pin.paddock_id
-      and shown.candidate.forage == shown.pin.entry.forage()
-      and shown.candidate.sowing == shown.site.sowing_year(shown.candidate.forage)
-      and shown.candidate.settled == shown.site.settled_year(shown.candidate.forage)
+      and shown.prospect == Prospect(shown.site, shown.pin.entry.forage(), stretch)
   }
 
   @oldest_first.filter_map(pin => {
     site = try sites.first_where(it => it.paddock.id == pin.paddock_id)
-    Pinned { pin, site, candidate: Candidate(site, pin.entry.forage()) }
+    Pinned { pin, site, prospect: Prospect(site, pin.entry.forage(), stretch) }
   })
 }

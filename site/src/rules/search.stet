@@ -3,27 +3,10 @@ import ./calendar { Stretch }
 import ./curve { Curve }
 import ./farm { Drainage }
 import ./forage { Forage, Lifespan, Rest }
-import ./trial { Outcome, Site }
+import ./prospect { Prospect }
 
 // On any farm, a forage grows in a stretch if a hectare of it averages this many kilograms a day.
 pub const useful_growth = 10
-
-// A forage, with how its two kinds of year would go in one paddock.
-pub data Candidate { forage: Forage, sowing: Outcome, settled: Outcome }
-
-pub fn Candidate.new(site: Site, forage: Forage) -> Candidate {
-  Candidate { forage, sowing: site.sowing_year(forage), settled: site.settled_year(forage) }
-}
-
-pub fn candidates(site: Site, forages: [Forage]) -> List<Candidate> {
-  claim result.map(it => it.forage) == forages
-  claim every found in result {
-    found.sowing == site.sowing_year(found.forage)
-      and found.settled == site.settled_year(found.forage)
-  }
-
-  forages.map(forage => Candidate(site, forage))
-}
 
 // A facet that's none lets anything through.
 pub data Facets { drainage: Drainage? = none, lifespan: Lifespan? = none, rest: Rest? = none }
@@ -91,33 +74,29 @@ spec fn outgrows_a_paddock(growth: Curve, stretch: Stretch, swards: [Curve]) -> 
   }
 }
 
-fn Candidate.matches(self, swards: [Curve], stretch: Stretch, facets: Facets) -> Bool {
+fn matches(forage: Forage, swards: [Curve], stretch: Stretch, facets: Facets) -> Bool {
   claim result
-    == (is_as_chosen(@forage, facets)
-      and (averages_ten_kg(@forage.settled_year(), stretch)
-        or outgrows_a_paddock(@forage.settled_year(), stretch, swards)))
+    == (is_as_chosen(forage, facets)
+      and (averages_ten_kg(forage.settled_year(), stretch)
+        or outgrows_a_paddock(forage.settled_year(), stretch, swards)))
 
-  facets.allow(@forage) and grows_in(@forage, stretch, swards)
+  facets.allow(forage) and grows_in(forage, stretch, swards)
 }
 
-spec fn gains(candidate: Candidate, stretch: Stretch) -> (Int, Int, Int) {
-  (
-    candidate.settled.ledger(stretch: stretch).net(),
-    candidate.settled.ledger().net(),
-    candidate.sowing.ledger().net(),
-  )
+spec fn gains(prospect: Prospect) -> (Int, Int, Int) {
+  (prospect.in_stretch, prospect.settled_year, prospect.sowing_year)
 }
 
 // Those that gain most in the stretch come first. A tie goes to the better settled year, and then
 // to the better sowing year.
 pub fn results(
-  all: [Candidate],
+  all: [Prospect],
   swards: [Curve],
   stretch: Stretch,
   facets: Facets,
-) -> List<Candidate> {
-  claim is_permutation(result, all.filter(it => it.matches(swards, stretch, facets)))
-  claim every i in 1..result.size { gains(result[i - 1], stretch) >= gains(result[i], stretch) }
+) -> List<Prospect> {
+  claim is_permutation(result, all.filter(it => matches(it.forage, swards, stretch, facets)))
+  claim every i in 1..result.size { gains(result[i - 1]) >= gains(result[i]) }
 
   // She's never offered a forage that would fail on the ground that she asked about.
   claim if facets.drainage is some(drainage) {
@@ -125,19 +104,13 @@ pub fn results(
   }
 
   all
-    .filter(it => it.matches(swards, stretch, facets))
-    .sorted_by(
-      it => (
-        -it.settled.ledger(stretch: stretch).net(),
-        -it.settled.ledger().net(),
-        -it.sowing.ledger().net(),
-      )
-    )
+    .filter(it => matches(it.forage, swards, stretch, facets))
+    .sorted_by(it => (-it.in_stretch, -it.settled_year, -it.sowing_year))
 }
 
 // The number that's shown beside a choice.
 pub fn count_for(
-  all: [Candidate],
+  all: [Prospect],
   swards: [Curve],
   stretch: Stretch,
   facets: Facets,
@@ -146,5 +119,5 @@ pub fn count_for(
   claim result == results(all, swards, stretch, facets.choosing(choice)).size
 
   chosen = facets.choosing(choice)
-  all.count(it => it.matches(swards, stretch, chosen))
+  all.count(it => matches(it.forage, swards, stretch, chosen))
 }

@@ -2,6 +2,7 @@ import ./calendar { whole_year }
 import ./catalog
 import ./curve { by_week }
 import ./helpers { level_farm, level_forage }
+import ./prospect { prospects_in }
 import ./trial { sites }
 
 const august = Stretch.spanning(30, 34)
@@ -12,7 +13,7 @@ fn names(
   facets: Facets = Facets {},
   swards: [Curve] = [],
 ) -> List<Text> {
-  results(candidates(sites(level_farm())[0], forages), swards, stretch, facets)
+  results(prospects_in(sites(level_farm())[0], forages, stretch), swards, stretch, facets)
     .map(it => it.forage.name)
 }
 

@@ -2,7 +2,8 @@
 import ../rules/calendar { Month, Stretch, whole_year }
 import ../rules/catalog
 import ../rules/forage { Forage }
-import ../rules/search { Candidate, Choice, Facets }
+import ../rules/prospect { Prospect, prospects_in }
+import ../rules/search { Choice, Facets }
 import ../rules/trial
 import ./my_farm
 import ./my_plan
@@ -36,14 +37,15 @@ task end_stranded_trial {
   close_trial()
 }
 
-pub live candidates: List<Candidate> =
-  @site.map(it => search.candidates(it, catalog.forages)) else []
+// The whole catalog, in that paddock.
+pub live prospects: List<Prospect> =
+  @site.map(it => prospects_in(it, catalog.forages, @stretch)) else []
 
 // These are of all her paddocks, so what's listed doesn't depend on the one that she has picked.
 pub live swards = my_farm.figures.paddocks.map(it => it.each_hectare())
 
 pub live is_narrowed = @facets != Facets {}
-pub live results = search.results(@candidates, @swards, @stretch, @facets)
+pub live results = search.results(@prospects, @swards, @stretch, @facets)
 
 pub fn choose(choice: Choice) { @facets = @facets.choosing(choice) }
 
@@ -56,5 +58,11 @@ pub fn choose_weeks(weeks: Stretch) { (@chosen_weeks, @brushing) = (weeks, none)
 pub fn preview_weeks(weeks: Stretch?) { @brushing = weeks }
 
 pub fn open_trial(forage: Forage) { @on_trial = forage }
+
+// A pin or the best bet has its own paddock, which becomes the chosen one.
+pub fn open_in_its_paddock(prospect: Prospect) {
+  choose_paddock(prospect.paddock.id)
+  open_trial(prospect.forage)
+}
 
 pub fn close_trial() { @on_trial = none }

@@ -5,7 +5,7 @@ import ./my_farm
 
 pub var current = Pins()
 
-pub live pinned = @current.as_results(browsing.sites)
+pub live pinned = @current.as_results(browsing.sites, browsing.stretch)
 
 // No pin is out of sight, taking up one of her three or waiting for an Undo.
 tested claim @pinned.size == @current.oldest_first.size

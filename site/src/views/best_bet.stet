@@ -1,6 +1,6 @@
 // The page's answer to "which field, and with what?", out of every unplanned paddock and every
 // result.
-import ../rules/advice { Prospect, best_bet, best_in_stretch, unplanned_pairings }
+import ../rules/advice { best_bet, best_in_stretch, unplanned_pairings }
 import ../rules/budget { DayTenths }
 import ../state/browsing
 import ../state/planning
@@ -46,7 +46,7 @@ view BestBet() {
           </small>
         }
       </p>
-      <button class="primary" on.click={open(best)}>"Try it"</button>
+      <button class="primary" on.click={browsing.open_in_its_paddock(best)}>"Try it"</button>
     } else {
       <p>
         if planning.has_plan {
@@ -58,9 +58,4 @@ view BestBet() {
       </p>
     }
   </div>
-}
-
-fn open(best: Prospect) {
-  browsing.choose_paddock(best.paddock.id)
-  browsing.open_trial(best.forage)
 }

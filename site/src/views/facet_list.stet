@@ -30,7 +30,7 @@ pub view FacetList() {
 
 view Option(group: Literal, label: Str, choice: Choice) {
   live count =
-    count_for(browsing.candidates, browsing.swards, browsing.stretch, browsing.facets, choice)
+    count_for(browsing.prospects, browsing.swards, browsing.stretch, browsing.facets, choice)
   live is_chosen = browsing.facets.choosing(choice) == browsing.facets
 
   <label class="option" class.leaves-nothing={@count == 0}>

@@ -7,7 +7,7 @@ import ../charts/reseeding { Reseeding }
 import ../charts/reseeding_placement { Wish }
 import ../rules/curve { Curve, by_week }
 import ../rules/pins { Pin }
-import ../rules/search { Candidate }
+import ../rules/prospect { Prospect }
 import ../rules/trial { Site }
 import ../state/browsing
 import ../words
@@ -17,7 +17,7 @@ import ./pin_button { PinButton }
 // As in a newspaper, only the first small chart of a list names its parts.
 pub view ForageCard(
   title: Str,
-  candidate: Candidate,
+  prospect: Prospect,
   site: Site,
   plot: Plot,
   is_first: Bool,
@@ -25,7 +25,7 @@ pub view ForageCard(
   on.unpin,
   ...li,
 ) {
-  live forage = candidate.forage
+  live forage = prospect.forage
   live pin = Pin { paddock_id: site.paddock.id, entry: @forage.entry }
 
   <li class="forage-card" ...>
@@ -37,7 +37,7 @@ pub view ForageCard(
     <p class="traits">{words.traits(@forage)}</p>
     <SmallChart
       name={@forage.name}
-      new_growth={candidate.settled.new_growth}
+      new_growth={prospect.new_growth}
       site={site}
       plot={plot}
       has_names={is_first}
@@ -45,10 +45,10 @@ pub view ForageCard(
     <dl>
       <div class="main">
         <dt>"These weeks"</dt>
-        <dd><Change days={candidate.settled.ledger(stretch: browsing.stretch).net()}/></dd>
+        <dd><Change days={prospect.in_stretch}/></dd>
       </div>
-      <div><dt>"Sowing year"</dt> <dd><Change days={candidate.sowing.ledger().net()}/></dd></div>
-      <div><dt>"Settled year"</dt> <dd><Change days={candidate.settled.ledger().net()}/></dd></div>
+      <div><dt>"Sowing year"</dt> <dd><Change days={prospect.sowing_year}/></dd></div>
+      <div><dt>"Settled year"</dt> <dd><Change days={prospect.settled_year}/></dd></div>
     </dl>
     if not @forage.suits(site.paddock) {
       <p class="unsuited">"Not for {site.paddock.drainage.ground} ground"</p>

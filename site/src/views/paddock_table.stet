@@ -1,9 +1,10 @@
 // The same forage in every paddock, to settle which field it should go in.
 import fields
 import extra/data_table { column }
-import ../rules/advice { Prospect, every_pairing }
+import ../rules/advice { every_pairing }
 import ../rules/farm { Paddock }
 import ../rules/forage { Forage }
+import ../rules/prospect { Prospect }
 import ../state/browsing
 import ./change { Change }
 

@@ -1,7 +1,6 @@
 // The pinned results, side by side, each in its own paddock.
 import browser
 import ../charts/plot { Plot }
-import ../rules/pins { Pinned }
 import ../state/browsing
 import ../state/pinning
 import ../state/planning
@@ -21,23 +20,18 @@ pub view PinList(plot: Plot) {
         for i, pinned in pinning.pinned {
           <ForageCard
             class="pin"
-            title="{pinned.candidate.forage.name} in {pinned.site.paddock.name}"
-            candidate={pinned.candidate}
+            title="{pinned.prospect.forage.name} in {pinned.site.paddock.name}"
+            prospect={pinned.prospect}
             site={pinned.site}
             plot={plot}
             is_first={i == 0}
-            on.open={open(pinned)}
+            on.open={browsing.open_in_its_paddock(pinned.prospect)}
             on.unpin={keep_focus()}
           />
         }
       </ul>
     </section>
   }
-}
-
-fn open(pinned: Pinned) {
-  browsing.choose_paddock(pinned.site.paddock.id)
-  browsing.open_trial(pinned.candidate.forage)
 }
 
 // The button that she pressed has gone with its pin.

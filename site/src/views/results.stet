@@ -18,7 +18,7 @@ import ./plan_note { PlanNote }
 import ./your_plan { go_to_plan }
 
 pub view Results(site: Site) {
-  live plot = Plot { scale: shared_scale(site, browsing.candidates, pinning.pinned) }
+  live plot = Plot { scale: shared_scale(site, browsing.prospects, pinning.pinned) }
   live hay_left = planning.settled.after.hay_in(browsing.stretch)
 
   <section class="catalog" aria-labelledby="results-title">
@@ -50,15 +50,15 @@ pub view Results(site: Site) {
         </div>
       }
       <ul class="cards">
-        for i, candidate in browsing.results key candidate.forage.name {
+        for i, prospect in browsing.results key prospect.forage.name {
           <ForageCard
             class="result"
-            title={candidate.forage.name}
-            candidate={candidate}
+            title={prospect.forage.name}
+            prospect={prospect}
             site={site}
             plot={@plot}
             is_first={i == 0}
-            on.open={browsing.open_trial(candidate.forage)}
+            on.open={browsing.open_trial(prospect.forage)}
           />
         }
       </ul>
