@@ -1,6 +1,5 @@
 // The farmer's own figures, which are saved in her browser. Only the functions here can change
 // them. A paddock that goes takes its sowing out of the plan.
-import router
 import storage
 import widgets/dialog
 import widgets/toasts
@@ -8,6 +7,7 @@ import ../rules/budget { Budget }
 import ../rules/edits { edited_flock, edited_paddock }
 import ../rules/farm { Farm, Flock, Paddock }
 import ../rules/presets { example_farm, is_as_it_came, remove_example_paddocks }
+import ./leaving
 import ./my_plan
 
 live saved = storage.slot("farm", example_farm())
@@ -20,11 +20,7 @@ pub live feed = Budget.of_farm(@figures)
 pub live gaps = @feed.gaps()
 
 // If the browser has refused a save, her figures are only in this tab.
-task guard_unsaved {
-  run while @saved.has_failed
-
-  await router.ask_before_leaving("Leave without saving?")
-}
+live guard = leaving.guard_unsaved(@saved.has_failed)
 
 pub fn save_flock(opened: Flock, entered: Flock) {
   @saved.change(it => it.flock = edited_flock(it.flock, opened, entered))

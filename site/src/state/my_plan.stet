@@ -1,9 +1,9 @@
 // Her plan, which is saved in her browser apart from her farm. Only the functions here can change
 // it, and they can't change anything else.
-import router
 import storage
 import ../rules/catalog { Entry }
 import ../rules/plan { Plan, Sowing, Year }
+import ./leaving
 
 live saved = storage.slot("plan", Plan())
 
@@ -11,11 +11,7 @@ pub live current = @saved.value
 pub live is_unreadable = @saved.is_unreadable
 
 // If the browser has refused a save, her plan is only in this tab.
-task guard_unsaved {
-  run while @saved.has_failed
-
-  await router.ask_before_leaving("Leave without saving?")
-}
+live guard = leaving.guard_unsaved(@saved.has_failed)
 
 pub fn add(id: Str, entry: Entry) { @saved.change(it => it.add(id, entry)) }
 

@@ -1,13 +1,9 @@
 // The dialog round a form. It asks before Escape, or leaving the page, loses her changes.
-import router
 import widgets/dialog
+import ../state/leaving
 
 pub view Editor(title: Str, is_changed: Bool, on.close, children: view()) {
-  task guard_changes {
-    run while is_changed
-
-    await router.ask_before_leaving("Leave without saving?")
-  }
+  live guard = leaving.guard_unsaved(is_changed)
 
   action escape() {
     skip if running
