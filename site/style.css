@@ -65,18 +65,6 @@ h1, h2, h3 { font-family: var(--font-heading); font-weight: 700 }
   .lead { grid-template-columns: minmax(0, 1fr) }
 }
 
-dialog.editor {
-  width: 46rem;
-  max-width: calc(100vw - 1rem);
-
-  h2 { font-size: 1.5rem }
-  form { max-width: none }
-  input:user-invalid { border-color: var(--loss-ink); outline-color: var(--loss-ink) }
-  .fields { display: grid; grid-template-columns: repeat(auto-fill, minmax(11rem, 1fr)); gap: 1rem }
-  .remove { margin-right: auto }
-  .presets { --gap: 0.4rem; margin-bottom: 0.5rem; color: var(--muted-foreground) }
-}
-
 /* A notice's buttons have to stay in the window. So its words break anywhere, and are cut short if
    the notices would be too tall. If there's no room even for their buttons, the list scrolls. */
 .toasts { flex-direction: column; max-width: calc(100% - 2rem) }

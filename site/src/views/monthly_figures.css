@@ -1,3 +1,5 @@
+.presets { --gap: 0.4rem; margin-bottom: 0.5rem; color: var(--muted-foreground) }
+
 .monthly {
   display: grid;
   grid-template-columns: repeat(12, minmax(0, 1fr));

@@ -6,31 +6,49 @@ import ./double_click
 // The height of a slider's thumb, as in the style sheet.
 const thumb_pixels = 6.0
 
-// A figure is none while its field is blank or can't be read. The sliders cover the usual range,
-// and the fields go on to `limit`.
+// A figure is none while its field is blank or can't be read.
+pub type MonthsDraft = List<Tenths?>
+
+pub fn draft_of(months: [Tenths]) -> MonthsDraft { months.map(kg => some(kg)) }
+
+// It's none if any month is missing, or if `accept` refuses it.
+pub fn read_back<T: Copy>(draft: MonthsDraft, accept: fn(Tenths) -> T?) -> [T; 12]? {
+  var months = [try accept(try draft[0]); 12]
+  for i, figure in draft { months[i] = try accept(try figure) }
+  months
+}
+
+// The sliders cover the usual range, and the fields go on to `limit`. Its children are the buttons
+// that fill in all twelve.
 pub view MonthlyFigures(
-  edit figures: List<Tenths?>,
+  legend: Str,
+  edit figures: MonthsDraft,
   usual_most: Tenths,
   slider_step: Tenths,
   limit: Tenths,
+  children: view(),
 ) {
-  <div class="monthly">
-    for i, month in Month.all key i {
-      <div>
-        <Bar month={month} figure={edit @figures[i]} most={usual_most} step={slider_step}/>
-        <input
-          type="number"
-          aria-label={month.label}
-          required
-          min="0"
-          max="{limit}"
-          step="0.1"
-          value={edit @figures[i]}
-        />
-        <small aria-hidden="true">{month.short}</small>
-      </div>
-    }
-  </div>
+  <fieldset>
+    <legend>{legend}</legend>
+    <div class="row presets">children()</div>
+    <div class="monthly">
+      for i, month in Month.all key i {
+        <div>
+          <Bar month={month} figure={edit @figures[i]} most={usual_most} step={slider_step}/>
+          <input
+            type="number"
+            aria-label={month.label}
+            required
+            min="0"
+            max="{limit}"
+            step="0.1"
+            value={edit @figures[i]}
+          />
+          <small aria-hidden="true">{month.short}</small>
+        </div>
+      }
+    </div>
+  </fieldset>
 }
 
 // A slider would take a finger's swipe, so the label round it takes every pointer in its place. A

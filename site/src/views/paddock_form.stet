@@ -2,12 +2,12 @@
 import browser
 import page
 import unicode
-import ../rules/farm { Drainage, GrowthRate, Hectares, Paddock, Tenths, max_growth, name_key }
+import ../rules/farm { Drainage, GrowthRate, Hectares, Paddock, max_growth, name_key }
 import ../rules/presets { Sward, typical_growth }
 import ../state/my_farm
 import ../words
 import ./editor { Editor }
-import ./monthly_figures { MonthlyFigures }
+import ./monthly_figures { MonthlyFigures, draft_of, read_back }
 
 // With no paddock, it adds a new one.
 pub view PaddockForm(paddock: Paddock?, on.close) {
@@ -26,11 +26,7 @@ pub view PaddockForm(paddock: Paddock?, on.close) {
   fn save() {
     @name_problem = problem_with(@name, @id)
     if @name_problem is not none { return Window.focus("paddock-name") }
-    var monthly_growth: [GrowthRate; 12] = [0; 12]
-    for i, figure in @figures {
-      monthly_growth[i] = GrowthRate.of(figure else return) else return
-    }
-
+    monthly_growth = read_back(@figures, kg => GrowthRate.of(kg)) else return
     my_farm.save_paddock(paddock, Paddock {
       id: @id,
       name: unicode.trim(@name),
@@ -53,83 +49,69 @@ pub view PaddockForm(paddock: Paddock?, on.close) {
     on.close()
   }
 
-  <Editor title={@title} is_changed={@is_changed} on.close={on.close()}>
-    <form on.submit={save()}>
-      <h2>{@title}</h2>
-      <div class="fields">
-        <label>
-          "Name"
-          <input
-            id="paddock-name"
-            maxlength="40"
-            autocomplete="off"
-            value={edit @name}
-            on.input={@name_problem = none}
-          />
-        </label>
-        <label>
-          "Hectares"
-          // Left to itself, the field would open with 2.20 for her 2.2.
-          <input
-            id="paddock-area"
-            inputmode="decimal"
-            required
-            value={edit @area}
-            on.mount={if @area is some(area) { element.value = words.typed_area(area) }}
-            on.input={@is_area_refused = false}
-            on.invalid={
-              event.prevent_default()
-              refuse_area()
-            }
-          />
-        </label>
-        <label>
-          "Ground"
-          <select value={edit @drainage}>
-            for choice in Drainage.all { <option value={choice.name}>{choice.label}</option> }
-          </select>
-        </label>
-      </div>
-      if @name_problem is some(problem) { <p class="danger" role="alert">{problem}</p> }
-      if @is_area_refused {
-        <p class="danger" role="alert">
-          "Enter from 0.1 to 10,000 hectares, with no more than two decimals."
-        </p>
-      }
-      <fieldset>
-        <legend>"Roughly what a hectare grows, in kg of dry matter a day"</legend>
-        <div class="row presets">
-          "Fill in for"
-          for sward in Sward.all {
-            <button
-              type="button"
-              class="small"
-              on.click={@figures = draft_of(typical_growth(sward))}
-            >
-              {sward.label}
-            </button>
-          }
-        </div>
-        <MonthlyFigures
-          figures={edit @figures}
-          usual_most={90.0}
-          slider_step={1.0}
-          limit={max_growth}
+  <Editor
+    title={@title}
+    is_changed={@is_changed}
+    can_remove={paddock is not none}
+    on.save={save()}
+    on.remove={remove()}
+    on.close={on.close()}
+  >
+    <div class="fields">
+      <label>
+        "Name"
+        <input
+          id="paddock-name"
+          maxlength="40"
+          autocomplete="off"
+          value={edit @name}
+          on.input={@name_problem = none}
         />
-      </fieldset>
-      <footer>
-        if paddock is not none {
-          <button type="button" class="ghost danger remove" on.click={remove()}>"Remove"</button>
-        }
-        <button type="button" on.click={on.close()}>"Cancel"</button>
-        <button class="primary">"Save"</button>
-      </footer>
-    </form>
+      </label>
+      <label>
+        "Hectares"
+        // Left to itself, the field would open with 2.20 for her 2.2.
+        <input
+          id="paddock-area"
+          inputmode="decimal"
+          required
+          value={edit @area}
+          on.mount={if @area is some(area) { element.value = words.typed_area(area) }}
+          on.input={@is_area_refused = false}
+          on.invalid={
+            event.prevent_default()
+            refuse_area()
+          }
+        />
+      </label>
+      <label>
+        "Ground"
+        <select value={edit @drainage}>
+          for choice in Drainage.all { <option value={choice.name}>{choice.label}</option> }
+        </select>
+      </label>
+    </div>
+    if @name_problem is some(problem) { <p class="danger" role="alert">{problem}</p> }
+    if @is_area_refused {
+      <p class="danger" role="alert">
+        "Enter from 0.1 to 10,000 hectares, with no more than two decimals."
+      </p>
+    }
+    <MonthlyFigures
+      legend="Roughly what a hectare grows, in kg of dry matter a day"
+      figures={edit @figures}
+      usual_most={90.0}
+      slider_step={1.0}
+      limit={max_growth}
+    >
+      "Fill in for"
+      for sward in Sward.all {
+        <button type="button" class="small" on.click={@figures = draft_of(typical_growth(sward))}>
+          {sward.label}
+        </button>
+      }
+    </MonthlyFigures>
   </Editor>
-}
-
-fn draft_of(growth: [GrowthRate]) -> List<Tenths?> {
-  growth.map(kg => some(Tenths.units(kg.units)))
 }
 
 fn problem_with(name: Str, id: Str) -> Text? {
