@@ -143,6 +143,16 @@ test "a name's problem and an area's are each shown until she changes that field
   expect tab.texts(css(".editor p.danger")) == [both[left]]
 }
 
+test "a mistake stays as she typed it while she changes the other fields" {
+  tab = open_farm(level_farm())
+  tab.click("Edit Bank")
+  entries: List<(Text, Text)> = [
+    ("Hectares", "2.255"), ("May", "1.25"), ("June", "7"), ("Name", "Brow "), ("Ground", "wet"),
+  ]
+  for (field, text) in entries { tab.type(field, text) }
+  expect entries.map(it => tab.value(it.0)) == entries.map(it => it.1)
+}
+
 test "a name is judged by how it looks on the page" {
   (name, problem) =
     each(("Top  Bank", "Another paddock has that name."), ("\u{200b}", "Give the paddock a name."))
