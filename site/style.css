@@ -25,10 +25,6 @@
 }
 
 html, body, dialog { background: var(--paper) }
-dialog.trial { --background: var(--paper); --card: var(--paper); --popover: var(--paper) }
-
-/* The data table numbers the columns that it's sorted by, which reads as part of their headings. */
-dialog.trial th button small { display: none }
 
 :root:has(:modal) { overflow: hidden; scrollbar-gutter: stable }
 
@@ -66,9 +62,12 @@ h1, h2, h3 { font-family: var(--font-heading); font-weight: 700 }
 }
 
 /* A notice's buttons have to stay in the window. So its words break anywhere, and are cut short if
-   the notices would be too tall. If there's no room even for their buttons, the list scrolls. */
+   the notices would be too tall. */
 .toasts { flex-direction: column; max-width: calc(100% - 2rem) }
 .toasts:popover-open { display: flex }
-.toasts:has(> :nth-child(5)) { overflow-y: auto }
 .toast { min-height: 2.6rem }
 .toast > span { align-self: stretch; align-content: center; overflow: hidden; overflow-wrap: anywhere }
+
+/* If there's no room even for their buttons, the list scrolls. That cuts off the notices' shadows, so
+   it waits for the fifth. Four shrink to 200 pixels, which fits a phone on its side. */
+.toasts:has(> :nth-child(5)) { overflow-y: auto }

@@ -71,7 +71,7 @@ pub fn best_in_stretch(prospects: [Prospect]) -> Prospect? {
     }
   }
 
-  prospects.filter(it => is_sound(it)).min_by(it => it.rank())
+  prospects.filter(it => is_sound(it)).min_by(it => it.stretch_order())
 }
 
 spec fn is_contender(bet: Prospect, prospects: [Prospect]) -> Bool {
@@ -143,5 +143,5 @@ fn beats(bet: Prospect, other: Prospect) -> Bool {
   claim if result { is_as_good(bet, other) } else { is_as_good(other, bet) }
 
   (mine, theirs) = (bet.lifetime() * other.forage.years, other.lifetime() * bet.forage.years)
-  if mine == theirs { bet.rank() < other.rank() } else { mine > theirs }
+  if mine == theirs { bet.stretch_order() < other.stretch_order() } else { mine > theirs }
 }

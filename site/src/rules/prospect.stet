@@ -62,8 +62,9 @@ pub fn Prospect.days_a_year(self) -> DayTenths {
   (2 * @lifetime() + @forage.years).floor_div(2 * @forage.years)
 }
 
-// The better prospect has the lower rank. Ties are common, since none can save more than all her
-// hay. The name comes last, so that no tie depends on the order of the results.
-pub fn Prospect.rank(self) -> (Int, Int, Int, Int, Text) {
+// A key that sorts the most days in the stretch first. Ties are common, since none can save more
+// than all her hay. The name comes last, so that no tie depends on the order of the results. The
+// best bet goes by days a year, and uses this only if those tie.
+pub fn Prospect.stretch_order(self) -> (Int, Int, Int, Int, Text) {
   (-@in_stretch, -@settled_year, -@sowing_year, -@lifetime(), @forage.name)
 }

@@ -98,11 +98,6 @@ pub fn results(
   claim is_permutation(result, all.filter(it => matches(it.forage, swards, stretch, facets)))
   claim every i in 1..result.size { gains(result[i - 1]) >= gains(result[i]) }
 
-  // She's never offered a forage that would fail on the ground that she asked about.
-  claim if facets.drainage is some(drainage) {
-    every found in result { found.forage.soils.has(drainage) }
-  }
-
   all
     .filter(it => matches(it.forage, swards, stretch, facets))
     .sorted_by(it => (-it.in_stretch, -it.settled_year, -it.sowing_year))

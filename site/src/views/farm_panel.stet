@@ -25,21 +25,21 @@ pub view FarmPanel() {
       <p class="muted">"This one is an example. Open any line to put in your own figures."</p>
     }
     <ul>
-      <Entry
+      <EditButton
         title={@flock.ewes.with_noun("ewe", "ewes")}
         aria-label="Edit the flock"
         on.click={@form = :flock(@flock)}
       >
         "Eating up to {words.kg(curve.peak(my_farm.feed.demand))} kg a day"
-      </Entry>
+      </EditButton>
       for paddock in my_farm.figures.paddocks {
-        <Entry
+        <EditButton
           title={paddock.name}
           aria-label="Edit {paddock.name}"
           on.click={@form = :paddock(paddock)}
         >
           "{words.hectares(paddock.area)} · {paddock.drainage.label}"
-        </Entry>
+        </EditButton>
       }
     </ul>
     <div class="row">
@@ -63,7 +63,7 @@ pub view FarmPanel() {
   }
 }
 
-view Entry(title: Str, children: view(), ...button) {
+view EditButton(title: Str, children: view(), ...button) {
   <li>
     <button class="plain entry" ...>
       <span><strong>{title}</strong> <small>children()</small></span>

@@ -35,7 +35,7 @@ fn Row.new(prospect: Prospect) -> Row {
 pub view PaddockTable(forage: Forage, chosen: Paddock) {
   // The table keeps this order among rows that tie.
   live rows = every_pairing(browsing.sites, [forage], browsing.stretch)
-    .sorted_by(it => it.rank())
+    .sorted_by(it => it.stretch_order())
     .map(it => Row(it))
   live columns = [
     column("name", "Paddock"),
@@ -54,6 +54,7 @@ pub view PaddockTable(forage: Forage, chosen: Paddock) {
   )
 
   <data_table.Table
+    class="paddocks"
     table={@table}
     label="Grazing days gained in each paddock"
     style.max-height="max(22rem, 70dvh)"

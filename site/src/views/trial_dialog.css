@@ -1,4 +1,11 @@
-.trial { width: 70rem; max-width: calc(100vw - 1rem); max-height: calc(100dvh - 1.5rem) }
+.trial {
+  --background: var(--paper);
+  --card: var(--paper);
+  --popover: var(--paper);
+  width: 70rem;
+  max-width: calc(100vw - 1rem);
+  max-height: calc(100dvh - 1.5rem);
+}
 
 .heading {
   display: grid;

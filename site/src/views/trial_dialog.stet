@@ -62,7 +62,7 @@ view BothYears(forage: Forage, site: Site) {
       plot={@plot}
       counts_plan={@counts_plan}
     >
-      {sowing_plan(forage)}
+      {sowing_dates(forage)}
     </TrialYear>
     <TrialYear
       class="settled"
@@ -80,7 +80,7 @@ view BothYears(forage: Forage, site: Site) {
   </div>
 }
 
-fn sowing_plan(forage: Forage) -> Text {
+fn sowing_dates(forage: Forage) -> Text {
   (sown, grazed) = (forage.establishing.first, forage.first_grazing())
   dates = "Sown {start_date(sown)} and first grazed {start_date(grazed)}"
   if forage.first_year_percent == 100 {
