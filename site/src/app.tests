@@ -3,7 +3,9 @@ import ./rules/catalog { Entry }
 import ./rules/farm { Farm, Flock }
 import ./rules/helpers { level_farm, level_paddock, plan_of, stocked_with }
 import ./views/chart_reading { heights_at }
-import ./views/steps { brush_weeks, figures, open_farm, open_plan, pin_two, pins, plan_hay, story }
+import ./views/steps {
+  brush_weeks, figures, open_farm, open_plan, pin_two, pins, plan_hay, sowings, story,
+}
 
 with test_tabs
 
@@ -14,6 +16,26 @@ test "the first visit tells the story of an example farm" {
     == ["57.6 days of hay Nov 5 to Mar 11", "20.1 days of hay Jul 2 to Sep 9"]
   expect tab.texts(css("mark")) == ["77.7 days of hay"]
   expect tab.texts(css(".year-chart .gridline")) == ["500", "1,000", "1,500 kg a day"]
+}
+
+test "README.md's example runs as it's shown" {
+  set_time_limit(120s)
+  tab = open_tab("/")
+  expect story(tab) == "A flock of 220 ewes on 27 ha needs 77.7 days of hay a year."
+  tab.click("Jul 2 to Sep 9")
+  expect tab.has_text(css(".shortfall"), "which is 20.1 days of hay.")
+  expect tab.count(css(".result")) == 27
+  tab.click(css(".option-name", text: "4 to 5 weeks"))
+  expect tab.count(css(".result")) == 14
+  expect tab.has_text(css(".best-bet"), "Best bet: Herbal ley in Top Bank. It would save 16 days")
+  tab.click("Try it")
+  expect tab.texts(css(".years h3")) == ["The sowing year +11.6 days", "A settled year +18.5 days"]
+  expect tab.has_text(css(".settled .caption"), "Hay falls from 77.7 to 59.2 days.")
+  tab.click("Add to plan")
+  tab.click("See the plan")
+  expect sowings(tab) == ["Top Bank, Herbal ley, 1, Apr 9"]
+  expect plan_hay(tab)[..5] == ["65.6", "60.7", "59.2", "59.2", "64.6"]
+  expect tab.is_visible("The five years save 79.2 days of hay in all.")
 }
 
 test "the example's year chart names both its lines, and its spare grass" {
